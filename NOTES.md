@@ -1,0 +1,14 @@
+# Notes
+
+## Open questions
+- **What counts as mounted?** The spec says only "not mounted". A drive also counts as mounted here if one of its partitions is, if it's swap, or if it's part of a RAID array, a volume group or the like, since wiping it would do the same harm. If that can't be found out, the wipe is skipped.
+- **May a team write destructive checks of its own?** The spec names only the wipe, so that's the only check that can write.
+
+## Rules that must always hold
+1. No drive is written unless it's on the machine's wipe list.
+2. No drive is written if it was mounted when its check started, or if nobody could tell. That check is skipped, and says why.
+3. Nothing is written unless the team has opted in to the wipe.
+4. No check touches a path or a host that it didn't declare.
+5. Every chosen check is in the report once, as passed, failed or skipped, even if it crashes, hangs or is canceled.
+6. The report lists exactly the paths and hosts that each check used.
+7. A check that didn't finish its work never passes.
