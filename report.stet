@@ -1,0 +1,63 @@
+// What a run returns.
+
+part of acceptance
+
+// It has an entry for each chosen check, in the order that they were given.
+pub data Report { machine: Text, entries: List<Entry> }
+
+pub data Entry { name: Text, outcome: Outcome, started: Moment, took: Duration }
+
+pub type Outcome = passed(Text) | failed(Failure) | skipped(SkipReason)
+
+pub type Failure =
+  | rejected(Text)  // The check's own finding.
+
+pub type SkipReason =
+  | not_applicable(Text)  // The check's own reason.
+
+// Whether there were checks, and they all passed. A skipped check has shown nothing about the
+// machine, so it doesn't count as a pass.
+pub fn Report.all_passed(self) -> Bool {
+  not @entries.is_empty() and @entries.all(entry => entry.outcome is :passed(_))
+}
+
+Report is Shown {
+  fn text(self) -> Text {
+    passed = @entries.count(entry => entry.outcome is :passed(_))
+    failed = @entries.count(entry => entry.outcome is :failed(_))
+    skipped = @entries.count(entry => entry.outcome is :skipped(_))
+    var text = "{@machine}: {passed} passed, {failed} failed, {skipped} skipped"
+    for entry in @entries { text.add("\n{entry}") }
+    text
+  }
+}
+
+Entry is Shown {
+  fn text(self) -> Text { "{@name} ({@took}): {@outcome}" }
+}
+
+Outcome is Shown {
+  fn text(self) -> Text {
+    match self {
+      :passed(finding) => "passed: {finding}"
+      :failed(failure) => "failed: {failure}"
+      :skipped(reason) => "skipped: {reason}"
+    }
+  }
+}
+
+Failure is Shown {
+  fn text(self) -> Text {
+    match self {
+      :rejected(finding) => finding
+    }
+  }
+}
+
+SkipReason is Shown {
+  fn text(self) -> Text {
+    match self {
+      :not_applicable(reason) => reason
+    }
+  }
+}
