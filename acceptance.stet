@@ -3,3 +3,6 @@
 pub module
 
 part check, report, runner
+
+import runtime
+import tasks

@@ -5,9 +5,12 @@ part of acceptance
 // The server that's being checked.
 pub data Machine { name: Text }
 
-pub type Check { pub readonly name: Text, first_step: Step }
+pub type Check { pub readonly name: Text, pub readonly time_limit: Duration, first_step: Step }
 
-pub fn Check.new(name: Str, take first_step: Step) -> Check { Check { name, first_step } }
+// The check fails if it's still running after `time_limit`, so that it can't hold up the report.
+pub fn Check.new(name: Str, take first_step: Step, time_limit: Duration = 10m) -> Check {
+  Check { name, time_limit, first_step }
+}
 
 // What a check does next. It either ends the check, or asks the runner for one thing and names the
 // function, `then`, that turns the answer into the step after it.

@@ -10,10 +10,14 @@ pub data Entry { name: Text, outcome: Outcome, started: Moment, took: Duration }
 pub type Outcome = passed(Text) | failed(Failure) | skipped(SkipReason)
 
 pub type Failure =
-  | rejected(Text)  // The check's own finding.
+  | rejected(Text)       // The check's own finding.
+  | timed_out(Duration)  // It ran past this time limit.
+  | canceled             // The run was canceled while this check was running.
+  | crashed(Text)        // It panicked, or ran out of memory.
 
 pub type SkipReason =
   | not_applicable(Text)  // The check's own reason.
+  | canceled              // The run was canceled before this check started.
 
 // Whether there were checks, and they all passed. A skipped check has shown nothing about the
 // machine, so it doesn't count as a pass.
@@ -50,6 +54,9 @@ Failure is Shown {
   fn text(self) -> Text {
     match self {
       :rejected(finding) => finding
+      :timed_out(limit) => "it ran past its time_limit of {limit}"
+      :canceled => "the run was canceled before it finished"
+      :crashed(details) => "it crashed: {details}"
     }
   }
 }
@@ -58,6 +65,7 @@ SkipReason is Shown {
   fn text(self) -> Text {
     match self {
       :not_applicable(reason) => reason
+      :canceled => "the run was canceled before it started"
     }
   }
 }
