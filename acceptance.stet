@@ -2,7 +2,7 @@
 
 pub module
 
-part check, report, runner
+part check, hardware, journal, report, runner
 
 import runtime
 import tasks

@@ -1,3 +1,5 @@
+with acceptance
+
 fn server() -> Machine { Machine { name: "r12-07" } }
 
 fn outcomes(checks: [Check]) -> List<Outcome> {

@@ -5,21 +5,40 @@ part of acceptance
 // The server that's being checked.
 pub data Machine { name: Text }
 
-pub type Check { pub readonly name: Text, pub readonly time_limit: Duration, first_step: Step }
+pub type Check {
+  pub readonly name: Text,
+  pub readonly reads: List<DevicePath>,
+  pub readonly time_limit: Duration,
+  first_step: Step,
+}
 
-// The check fails if it's still running after `time_limit`, so that it can't hold up the report.
-pub fn Check.new(name: Str, take first_step: Step, time_limit: Duration = 10m) -> Check {
-  Check { name, time_limit, first_step }
+// A check that may read the paths in `reads`. It fails if a step asks for any other, or if it's
+// still running after `time_limit`, so that it can't hold up the report.
+pub fn Check.new(
+  name: Str,
+  take first_step: Step,
+  take reads: List<DevicePath> = [],
+  time_limit: Duration = 10m,
+) -> Check {
+  Check { name, reads, time_limit, first_step }
 }
 
 // What a check does next. It either ends the check, or asks the runner for one thing and names the
-// function, `then`, that turns the answer into the step after it.
+// function, `then`, that turns the answer into the step after it. If the request fails, so
+// does the check.
 //
 // `then` is a stored function and not a closure, because a stored function can't use any port. That
 // leaves a check no way to reach a path or a host except by asking the runner.
 pub type Step { action: Action }
 
-type Action = finish(Outcome) | compute(fn(Machine) -> Step)
+type Action =
+  | finish(Outcome)
+  | compute(fn(Machine) -> Step)
+  | size(DevicePath, fn(Size) -> Step)
+  | read(DevicePath, Size, Size, fn(Reply) -> Step)
+
+// What a target answered, and how long it took to.
+pub data Reply { bytes: List<u8>, took: Duration }
 
 // Passes the check. `finding` is for the report, as in "BIOS 2.4.1".
 pub fn Step.passed(finding: Str) -> Step { Step { action: :finish(:passed(finding)) } }
@@ -34,3 +53,41 @@ pub fn Step.skipped(reason: Str) -> Step {
 
 // Calls `then` once the check is running. It's for work that needs no device or host.
 pub fn Step.compute(take then: fn(Machine) -> Step) -> Step { Step { action: :compute(then) } }
+
+// Asks for a device's capacity in bytes.
+pub fn Step.size(take device: DevicePath, take then: fn(Size) -> Step) -> Step {
+  Step { action: :size(device, then) }
+}
+
+// Reads `size` bytes from the offset `at`, or fewer if the device ends first.
+pub fn Step.read(
+  take device: DevicePath,
+  at: Size,
+  size: Size,
+  take then: fn(Reply) -> Step,
+) -> Step {
+  Step { action: :read(device, at, size, then) }
+}
+
+// Reads the whole of a text file, such as one in /sys, without the whitespace at its ends.
+pub fn Step.read_text(
+  device: DevicePath,
+  take then: fn(Str) -> Step,
+  max_bytes: u32 = 1 << 20,
+) -> Step {
+  Step.read(device, 0, Int(max_bytes) + 1, decode_text(_, device, max_bytes, then))
+}
+
+fn decode_text(
+  reply: Reply,
+  device: DevicePath,
+  max_bytes: u32,
+  take then: fn(Str) -> Step,
+) -> Step {
+  if reply.bytes.size > max_bytes {
+    return Step.failed("{device} is longer than the max_bytes of {max_bytes}")
+  }
+
+  text = reply.bytes.utf8() else return Step.failed("{device} isn't UTF-8 text")
+  then(text.trim())
+}

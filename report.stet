@@ -5,12 +5,17 @@ part of acceptance
 // It has an entry for each chosen check, in the order that they were given.
 pub data Report { machine: Text, entries: List<Entry> }
 
-pub data Entry { name: Text, outcome: Outcome, started: Moment, took: Duration }
+pub data Entry { name: Text, outcome: Outcome, started: Moment, took: Duration, used: Targets }
+
+// Each target is listed once, in the order of first use, whether or not it answered.
+pub data Targets { read: List<DevicePath> = [] }
 
 pub type Outcome = passed(Text) | failed(Failure) | skipped(SkipReason)
 
 pub type Failure =
-  | rejected(Text)       // The check's own finding.
+  | rejected(Text)               // The check's own finding.
+  | undeclared_path(DevicePath)  // It asked for this without declaring it, and was refused.
+  | device_error(DevicePath, Text)
   | timed_out(Duration)  // It ran past this time limit.
   | canceled             // The run was canceled while this check was running.
   | crashed(Text)        // It panicked, or ran out of memory.
@@ -37,7 +42,11 @@ Report is Shown {
 }
 
 Entry is Shown {
-  fn text(self) -> Text { "{@name} ({@took}): {@outcome}" }
+  fn text(self) -> Text {
+    var text = "{@name} ({@took}): {@outcome}"
+    for device in @used.read { text.add("\n  read {device}") }
+    text
+  }
 }
 
 Outcome is Shown {
@@ -54,6 +63,8 @@ Failure is Shown {
   fn text(self) -> Text {
     match self {
       :rejected(finding) => finding
+      :undeclared_path(device) => "it asked for {device}, which it hadn't declared"
+      :device_error(device, details) => "{device}: {details}"
       :timed_out(limit) => "it ran past its time_limit of {limit}"
       :canceled => "the run was canceled before it finished"
       :crashed(details) => "it crashed: {details}"

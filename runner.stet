@@ -5,12 +5,14 @@ part of acceptance
 // How long a step may go on computing after its time limit or a cancel, before it's stopped.
 const grace_period = 1s
 
+const broken_answer: Str = "the hardware's provider gave a malformed answer"
+
 // The check's time ran out, or the run was canceled. Only `supervise` can tell which.
 type Interrupted {}
 
 // Runs the checks one after another. However one of them ends, the rest still run. If the
 // caller's task is canceled, it still returns a report that has every check.
-pub fn run(machine: Machine, checks: [Check]) -> Report uses Clock, tasks {
+pub fn run(machine: Machine, checks: [Check]) -> Report uses Hardware, Clock, tasks {
   claim result.entries.size == checks.size
   claim every i, check in checks { result.entries[i].name == check.name }
 
@@ -22,22 +24,23 @@ pub fn run(machine: Machine, checks: [Check]) -> Report uses Clock, tasks {
 fn run_check(machine: Machine, check: Check) -> Entry {
   started = Clock.now()
   start = Clock.monotonic()
-  outcome: Outcome = if tasks.is_canceled() {
-    :skipped(:canceled)
-  } else {
-    supervise(machine, check)
+  with Journal = Targets {} {
+    outcome = supervise(machine, check)
+    took = Clock.monotonic() - start
+    Entry { name: check.name, outcome, started, took, used: Journal.snapshot() }
   }
-
-  Entry { name: check.name, outcome, started, took: Clock.monotonic() - start }
 }
 
 // Runs the check in a task of its own, so that it has an outcome whatever its code does.
 fn supervise(machine: Machine, check: Check) -> Outcome {
+  if tasks.is_canceled() { return :skipped(:canceled) }
+
   limits = tasks.Limits { stop_after_cancel: grace_period }
   tasks.limit_waits(check.time_limit, () => {
     tasks.isolated(limits, () => follow_steps(machine, check))
   }) catch problem {
     match problem {
+      Failure(failure) => :failed(failure)
       Interrupted(_) => :failed(interruption(check))
       tasks.StopReport(stop) => match stop.reason {
         :canceled | :cpu => :failed(interruption(check))
@@ -67,6 +70,36 @@ fn follow_steps(machine: Machine, check: Check) -> Outcome {
     step = match step.action {
       :finish(outcome) => return outcome
       :compute(then) => then(machine)
+      :size(device, then) => then(device_size(check, device))
+      :read(device, at, size, then) => then(read_device(check, device, at, size))
     }
+  }
+}
+
+// Refuses a path that the check didn't declare, and records one that it did.
+fn admit_read(check: Check, device: DevicePath) {
+  if not check.reads.has(device) { fail Failure.undeclared_path(device) }
+  Journal.note_read(device)
+}
+
+fn device_size(check: Check, device: DevicePath) -> Size {
+  admit_read(check, device)
+  match Hardware.size(device) {
+    :ok(size) => size
+    :failed(details) => fail Failure.device_error(device, "can't find its size: {details}")
+    :malformed => fail Failure.device_error(device, broken_answer)
+    :timed_out | :canceled => fail Interrupted {}
+  }
+}
+
+fn read_device(check: Check, device: DevicePath, at: Size, size: Size) -> Reply {
+  admit_read(check, device)
+  start = Clock.monotonic()
+  match take Hardware.read(device, at, size) {
+    :ok(bytes) => Reply { bytes, took: Clock.monotonic() - start }
+    :failed(details) =>
+      fail Failure.device_error(device, "can't read {size} bytes at {at}: {details}")
+    :malformed => fail Failure.device_error(device, broken_answer)
+    :timed_out | :canceled => fail Interrupted {}
   }
 }

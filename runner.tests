@@ -1,5 +1,7 @@
 import sim
 
+with acceptance
+
 fn crash(_machine: Machine) -> Step { panic("no such sensor") }
 
 test "a check that panics has failed, and the next one still runs" {
@@ -22,4 +24,78 @@ test "a run that's already canceled reports every check as skipped" {
   })
 
   expect ended == [:skipped(:canceled), :skipped(:canceled)]
+}
+
+fn measure(size: Size) -> Step { Step.passed("{size} bytes") }
+fn quote(reply: Reply) -> Step { Step.passed(reply.bytes.utf8_lossy()) }
+fn read_next(_reply: Reply, device: DevicePath) -> Step { Step.read(device, 0, 1, quote) }
+fn crash_on(_reply: Reply) -> Step { Step.compute(crash) }
+
+fn entry_for(check: Check) -> Entry { run(server(), [check]).entries[0] }
+
+test "an entry has the check's timing, and just the targets that it used" {
+  sim.set_max_delay(0ms)
+  Hardware.devices["/dev/sda"] = FakeDevice { ..FakeDevice.file("abc"), delay: 2s }
+  step = Step.read("/dev/sda", 1, 1, read_next(_, "/dev/sda"))
+  check = Check.new("twice", step, reads: ["/dev/sdb", "/dev/sda"])
+  start = Clock.now()
+  entries = run(server(), [check, check, passing()]).entries
+  expect entries.map(entry => entry.started - start) == [0s, 4s, 8s]
+  expect entries.map(entry => entry.took) == [4s, 4s, 0s]
+  expect entries[1].used == Targets { read: ["/dev/sda"] } and entries[2].used == Targets {}
+  expect "{entries[0]}" == "twice (4s): passed: a\n  read /dev/sda"
+}
+
+test "a path that wasn't declared is refused before it's touched" {
+  Hardware.devices["/dev/sda"] = FakeDevice.drive(8)
+  Hardware.devices["/dev/sda1"] = FakeDevice.drive(8)
+  step = each(Step.read("/dev/sda1", 0, 1, quote), Step.size("/dev/sda1", measure))
+  entry = entry_for(Check.new("stray", step, reads: ["/dev", "/dev/sda"]))
+  expect entry.outcome == :failed(:undeclared_path("/dev/sda1"))
+  expect entry.used == Targets {} and Hardware.touched == Targets {}
+}
+
+test "a check can't use what another check declared" {
+  Hardware.devices["/dev/sda"] = FakeDevice.drive(8)
+  step = Step.size("/dev/sda", measure)
+  expect outcomes([Check.new("a", step, reads: ["/dev/sda"]), Check.new("b", step)])
+    == [:passed("8 bytes"), :failed(:undeclared_path("/dev/sda"))]
+}
+
+test "a device's error fails the check" {
+  size = Check.new("size", Step.size("/dev/sda", measure), reads: ["/dev/sda"])
+  read = Check.new("read", Step.read("/dev/sda", 4, 2, quote), reads: ["/dev/sda"])
+  expect outcomes([size, read]) == [
+    :failed(:device_error("/dev/sda", "can't find its size: no such device")),
+    :failed(:device_error("/dev/sda", "can't read 2 bytes at 4: no such device")),
+  ]
+
+  Hardware.size.answer_next(:malformed)
+  Hardware.read.answer_next(:malformed)
+  broken = Outcome.failed(:device_error("/dev/sda", broken_answer))
+  expect outcomes([size, read]) == [broken, broken]
+}
+
+test "a check that crashes still reports the targets that it had used" {
+  sim.allow_panics(1)
+  Hardware.devices["/dev/sda"] = FakeDevice.drive(8)
+  entry = entry_for(Check.new("crash", Step.read("/dev/sda", 0, 1, crash_on), reads: ["/dev/sda"]))
+  expect entry.outcome is :failed(:crashed(_)) and entry.used == Targets { read: ["/dev/sda"] }
+}
+
+fn hanging(time_limit: Duration) -> Check {
+  Hardware.devices["/dev/sda"] = FakeDevice { ..FakeDevice.drive(8), delay: 24h }
+  Check.new("hang", Step.read("/dev/sda", 0, 1, quote), reads: ["/dev/sda"], time_limit: time_limit)
+}
+
+test "a device that hangs fails its check at the time limit" {
+  entries = run(server(), [hanging(1m), passing()]).entries
+  expect entries.map(entry => entry.outcome) == [:failed(:timed_out(1m)), :passed("6 fans")]
+  expect entries[0].took == 1m and entries[0].used == Targets { read: ["/dev/sda"] }
+}
+
+test "a cancel fails the check that's running, and skips the rest" {
+  checks = [passing(), hanging(1h), passing()]
+  expect tasks.limit_waits(1m, () => outcomes(checks))
+    == [:passed("6 fans"), :failed(:canceled), :skipped(:canceled)]
 }

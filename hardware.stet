@@ -1,0 +1,30 @@
+// The targets that checks touch, and the port that the runner reaches them through.
+
+part of acceptance
+
+// An absolute path on the machine, such as "/dev/sda" or "/sys/class/dmi/id/bios_version". It
+// stands for that one file, and not for anything below it. It has no empty, "." or ".." part, so
+// that a declaration can't seem to name one device and lead to another.
+pub type DevicePath = distinct Text where is_device_path(it)
+
+fn is_device_path(text: Str) -> Bool {
+  text.starts_with("/")
+    and not text.has(0)
+    and ["//", "/./", "/../"].all(part => not text.contains(part))
+    and ["/", "/.", "/.."].all(ending => not text.ends_with(ending))
+}
+
+// The program provides this, for the machine that's being checked. Its operations are called from
+// a task, so a provider that changes its own state has to be a shared type. The text in `failed` is
+// for the report.
+//
+// The operations have no verbs, because a package that calls one with a verb has to be trusted with
+// all of its importer's rights. Each check's time limit bounds their waits.
+pub port Hardware {
+  // The device's capacity in bytes.
+  size(device: DevicePath) within forever -> ok(Size) | failed(Text)
+
+  // Reads `size` bytes from the offset `at`, or fewer only if the device ends first.
+  read(device: DevicePath, at: Size, size: Size) within forever -> ok(List<u8>) | failed(Text)
+    guarded claim if result is :ok(bytes) { bytes.size <= size }
+}

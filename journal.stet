@@ -1,0 +1,10 @@
+// Records the targets that one check has used. It's kept outside the check's task, so that it
+// outlasts a crash.
+
+part of acceptance
+
+shared port Journal = Targets { note_read, snapshot }
+
+fn Targets.note_read(edit self, device: DevicePath) { _ = @read.push_unique(device) }
+
+fn Targets.snapshot(self) -> Targets { self }
