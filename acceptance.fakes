@@ -16,8 +16,16 @@ pub fn FakeDevice.drive(size: Size) -> FakeDevice {
 // A file such as a firmware version in /sys.
 pub fn FakeDevice.file(text: Str) -> FakeDevice { FakeDevice { contents: copy text.bytes } }
 
+pub data FakeHost {
+  // With none, it replies with the number of bytes that it received, as `wc -c` does.
+  reply: List<u8>? = none,
+  delay: Duration = 0s,           // Each exchange takes this long, in simulated time.
+  requests: List<List<u8>> = [],  // What it has been sent, without the repeats.
+}
+
 pub shared type FakeHardware {
   pub devices: Map<DevicePath, FakeDevice> = Map(),
+  pub hosts: Map<ManagementHost, FakeHost> = Map(),
 
   // Every target that it has been asked for, whether or not that exists.
   pub touched: Targets = Targets {},
@@ -38,7 +46,16 @@ pub FakeHardware is Hardware {
     if found.unreadable_at is some(bad) and at <= bad < at + size { return :failed("I/O error") }
     :ok(copy found.contents[min(at, found.contents.size)..].first_items(size))
   }
+
+  fn exchange(edit self, host: ManagementHost, request: [u8], repeats: Size) -> Hardware.exchange {
+    _ = @touched.dialed.push_unique(host)
+    edit found = @hosts.get(host) else return :failed("connection refused")
+    Sim.delay(found.delay.ms())
+    found.requests.push(request)
+    :ok(found.reply else copy "{request.size * repeats}\n".bytes)
+  }
 }
 
-// A test that says `with acceptance` starts with no devices, and adds to `Hardware.devices`.
+// A test that says `with acceptance` starts with nothing, and adds to `Hardware.devices` and
+// `Hardware.hosts`.
 with Hardware = replaceable(FakeHardware {})

@@ -8,19 +8,22 @@ pub data Machine { name: Text }
 pub type Check {
   pub readonly name: Text,
   pub readonly reads: List<DevicePath>,
+  pub readonly dials: List<ManagementHost>,
   pub readonly time_limit: Duration,
   first_step: Step,
 }
 
-// A check that may read the paths in `reads`. It fails if a step asks for any other, or if it's
-// still running after `time_limit`, so that it can't hold up the report.
+// A check that may read the paths in `reads`, and connect to the hosts in `dials`. It fails if a
+// step asks for any other. It also fails if it's still running after `time_limit`, so that it can't
+// hold up the report.
 pub fn Check.new(
   name: Str,
   take first_step: Step,
   take reads: List<DevicePath> = [],
+  take dials: List<ManagementHost> = [],
   time_limit: Duration = 10m,
 ) -> Check {
-  Check { name, reads, time_limit, first_step }
+  Check { name, reads, dials, time_limit, first_step }
 }
 
 // What a check does next. It either ends the check, or asks the runner for one thing and names the
@@ -36,6 +39,7 @@ type Action =
   | compute(fn(Machine) -> Step)
   | size(DevicePath, fn(Size) -> Step)
   | read(DevicePath, Size, Size, fn(Reply) -> Step)
+  | exchange(ManagementHost, List<u8>, Size, fn(Reply) -> Step)
 
 // What a target answered, and how long it took to.
 pub data Reply { bytes: List<u8>, took: Duration }
@@ -90,4 +94,15 @@ fn decode_text(
 
   text = reply.bytes.utf8() else return Step.failed("{device} isn't UTF-8 text")
   then(text.trim())
+}
+
+// Sends a request to a host over a new connection, and waits for the whole reply. To send more than
+// fits in memory, have the request sent `repeats` times over.
+pub fn Step.exchange(
+  take host: ManagementHost,
+  request: [u8],
+  take then: fn(Reply) -> Step,
+  repeats: Size = 1,
+) -> Step {
+  Step { action: :exchange(host, request, repeats, then) }
 }

@@ -14,6 +14,10 @@ fn is_device_path(text: Str) -> Bool {
     and ["/", "/.", "/.."].all(ending => not text.ends_with(ending))
 }
 
+// A management host, such as "mgmt.lab.example:5201". The provider of `Hardware` gives the name its
+// meaning. A check has to dial a host by the same spelling that it declared.
+pub type ManagementHost = distinct Text where not it.is_empty()
+
 // The program provides this, for the machine that's being checked. Its operations are called from
 // a task, so a provider that changes its own state has to be a shared type. The text in `failed` is
 // for the report.
@@ -27,4 +31,9 @@ pub port Hardware {
   // Reads `size` bytes from the offset `at`, or fewer only if the device ends first.
   read(device: DevicePath, at: Size, size: Size) within forever -> ok(List<u8>) | failed(Text)
     guarded claim if result is :ok(bytes) { bytes.size <= size }
+
+  // Connects, sends `request` `repeats` times over and ends its side. It returns all that the host
+  // then replies, up to when that closes the connection.
+  exchange(host: ManagementHost, request: [u8], repeats: Size) within forever
+    -> ok(List<u8>) | failed(Text)
 }

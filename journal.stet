@@ -3,8 +3,10 @@
 
 part of acceptance
 
-shared port Journal = Targets { note_read, snapshot }
+shared port Journal = Targets { note_read, note_dial, snapshot }
 
 fn Targets.note_read(edit self, device: DevicePath) { _ = @read.push_unique(device) }
+
+fn Targets.note_dial(edit self, host: ManagementHost) { _ = @dialed.push_unique(host) }
 
 fn Targets.snapshot(self) -> Targets { self }

@@ -8,14 +8,16 @@ pub data Report { machine: Text, entries: List<Entry> }
 pub data Entry { name: Text, outcome: Outcome, started: Moment, took: Duration, used: Targets }
 
 // Each target is listed once, in the order of first use, whether or not it answered.
-pub data Targets { read: List<DevicePath> = [] }
+pub data Targets { read: List<DevicePath> = [], dialed: List<ManagementHost> = [] }
 
 pub type Outcome = passed(Text) | failed(Failure) | skipped(SkipReason)
 
 pub type Failure =
-  | rejected(Text)               // The check's own finding.
-  | undeclared_path(DevicePath)  // It asked for this without declaring it, and was refused.
+  | rejected(Text)                   // The check's own finding.
+  | undeclared_path(DevicePath)      // It asked for this without declaring it, and was refused.
+  | undeclared_host(ManagementHost)  // The same, for a host.
   | device_error(DevicePath, Text)
+  | host_error(ManagementHost, Text)
   | timed_out(Duration)  // It ran past this time limit.
   | canceled             // The run was canceled while this check was running.
   | crashed(Text)        // It panicked, or ran out of memory.
@@ -45,6 +47,7 @@ Entry is Shown {
   fn text(self) -> Text {
     var text = "{@name} ({@took}): {@outcome}"
     for device in @used.read { text.add("\n  read {device}") }
+    for host in @used.dialed { text.add("\n  dialed {host}") }
     text
   }
 }
@@ -64,7 +67,9 @@ Failure is Shown {
     match self {
       :rejected(finding) => finding
       :undeclared_path(device) => "it asked for {device}, which it hadn't declared"
+      :undeclared_host(host) => "it asked for {host}, which it hadn't declared"
       :device_error(device, details) => "{device}: {details}"
+      :host_error(host, details) => "{host}: {details}"
       :timed_out(limit) => "it ran past its time_limit of {limit}"
       :canceled => "the run was canceled before it finished"
       :crashed(details) => "it crashed: {details}"

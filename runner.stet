@@ -72,6 +72,7 @@ fn follow_steps(machine: Machine, check: Check) -> Outcome {
       :compute(then) => then(machine)
       :size(device, then) => then(device_size(check, device))
       :read(device, at, size, then) => then(read_device(check, device, at, size))
+      :exchange(host, request, repeats, then) => then(exchange(check, host, request, repeats))
     }
   }
 }
@@ -100,6 +101,18 @@ fn read_device(check: Check, device: DevicePath, at: Size, size: Size) -> Reply 
     :failed(details) =>
       fail Failure.device_error(device, "can't read {size} bytes at {at}: {details}")
     :malformed => fail Failure.device_error(device, broken_answer)
+    :timed_out | :canceled => fail Interrupted {}
+  }
+}
+
+fn exchange(check: Check, host: ManagementHost, request: [u8], repeats: Size) -> Reply {
+  if not check.dials.has(host) { fail Failure.undeclared_host(host) }
+  Journal.note_dial(host)
+  start = Clock.monotonic()
+  match take Hardware.exchange(host, request, repeats) {
+    :ok(bytes) => Reply { bytes, took: Clock.monotonic() - start }
+    :failed(details) => fail Failure.host_error(host, details)
+    :malformed => fail Failure.host_error(host, broken_answer)
     :timed_out | :canceled => fail Interrupted {}
   }
 }

@@ -99,3 +99,30 @@ test "a cancel fails the check that's running, and skips the rest" {
   expect tasks.limit_waits(1m, () => outcomes(checks))
     == [:passed("6 fans"), :failed(:canceled), :skipped(:canceled)]
 }
+
+fn ping(take dials: List<ManagementHost>) -> Check {
+  Check.new("ping", Step.exchange("mgmt:7", "ping", quote), dials: dials)
+}
+
+test "a check gets the reply of a host that it declared" {
+  sim.set_max_delay(0ms)
+  Hardware.hosts["mgmt:7"] = FakeHost { reply: copy "pong".bytes, delay: 1s }
+  expect "{entry_for(ping(["spare:7", "mgmt:7"]))}" == "ping (1s): passed: pong\n  dialed mgmt:7"
+  expect Hardware.hosts.get("mgmt:7")?.requests == [copy "ping".bytes]
+}
+
+test "a host that wasn't declared is refused before it's dialed" {
+  Hardware.hosts["mgmt:7"] = FakeHost {}
+  entry = entry_for(ping(["mgmt:70", "mgmt"]))
+  expect entry.outcome == :failed(:undeclared_host("mgmt:7"))
+  expect entry.used == Targets {} and Hardware.touched == Targets {}
+}
+
+test "a host that's down, broken or silent fails the check" {
+  check = ping(["mgmt:7"])
+  expect outcomes([check]) == [:failed(:host_error("mgmt:7", "connection refused"))]
+  Hardware.exchange.answer_next(:malformed)
+  expect outcomes([check]) == [:failed(:host_error("mgmt:7", broken_answer))]
+  Hardware.hosts["mgmt:7"] = FakeHost { delay: 24h }
+  expect outcomes([check]) == [:failed(:timed_out(10m))]
+}
