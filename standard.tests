@@ -1,0 +1,76 @@
+import sim
+import ./acceptance { FakeDevice, FakeHost, Hardware, Outcome, Targets }
+
+with acceptance
+
+fn outcome_of(check: Check) -> Outcome {
+  acceptance.run(Machine { name: "r12-07" }, [check]).entries[0].outcome
+}
+
+test "sound memory passes, and no target is touched" {
+  expect outcome_of(memory(1)) == :passed("1 MiB read back right")
+  expect Hardware.touched == Targets {}
+}
+
+test "a flipped bit, or two addresses that share a cell, is found" {
+  var words = List.filled(16, u64(0))
+  mask = each(u64(0), ~u64(0))
+  write_pattern(edit words, mask)
+  expect find_wrong_word(words, mask) is none
+  words[15] ^= u64(1) << each(0, 31, 63)
+  expect find_wrong_word(words, mask) == 15
+  words[0] = words[8]
+  expect find_wrong_word(words, mask) == 0
+}
+
+const chunk = surface.chunk_bytes
+
+test "a scan reads each byte once" {
+  size = each(1, chunk, chunk + 1)
+  Hardware.devices["/dev/sda"] = FakeDevice.drive(size)
+  expect outcome_of(surface_scan("/dev/sda")) == :passed("{size} bytes read")
+  expect Hardware.read.calls.sum(call => call.args.size) == size
+}
+
+test "a scan finds a bad byte at either end of a chunk" {
+  bad = each(0, chunk - 1, chunk)
+  Hardware.devices["/dev/sda"] = FakeDevice { ..FakeDevice.drive(chunk + 1), unreadable_at: bad }
+  part = if bad < chunk { "{chunk} bytes at 0" } else { "1 bytes at {chunk}" }
+  expect outcome_of(surface_scan("/dev/sda"))
+    == :failed(:device_error("/dev/sda", "can't read {part}: I/O error"))
+}
+
+test "a drive that's empty, or smaller than it says, fails its scan" {
+  Hardware.devices["/dev/sda"] = FakeDevice.drive(0)
+  expect outcome_of(surface_scan("/dev/sda")) == :failed(:rejected("/dev/sda has a size of 0"))
+  Hardware.devices["/dev/sda"] = FakeDevice.drive(99)
+  Hardware.size.answer_next(:ok(100))
+  expect outcome_of(surface_scan("/dev/sda"))
+    == :failed(:rejected("/dev/sda ends after 99 of its 100 bytes"))
+}
+
+test "throughput has to reach the minimum" {
+  sim.set_max_delay(0ms)
+
+  // 1,000 MiB is 8,388.6 megabits.
+  Hardware.hosts["mgmt:5201"] = FakeHost { delay: 1s }
+  expect outcome_of(throughput("mgmt:5201", 1000, 8388)) == :passed("8388 Mbit/s")
+  expect outcome_of(throughput("mgmt:5201", 1000, 8389))
+    == :failed(:rejected("8388 Mbit/s is below 8389 Mbit/s"))
+}
+
+test "an upload that the host didn't count in full fails, however fast it was" {
+  Hardware.hosts["short:1"] = FakeHost { reply: copy "1048575\n".bytes }
+  Hardware.hosts["silent:1"] = FakeHost { reply: List<u8>() }
+  expect outcome_of(throughput("short:1", 1, 0))
+    == :failed(:rejected("the host received 1048575 of 1048576 bytes"))
+  expect outcome_of(throughput("silent:1", 1, 0))
+    == :failed(:rejected("the host didn't reply with a count of bytes"))
+}
+
+test "firmware has to be exactly an accepted version" {
+  Hardware.devices["/sys/bios"] = FakeDevice.file("2.4.1\n")
+  expect outcome_of(firmware("/sys/bios", ["2.4.0", "2.4.1"])) == :passed("version 2.4.1")
+  expect outcome_of(firmware("/sys/bios", ["2.4", "2.4.10"]))
+    == :failed(:rejected("version 2.4.1 isn't one of: 2.4, 2.4.10"))
+}

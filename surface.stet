@@ -1,0 +1,37 @@
+// Steps that go over the whole of a drive.
+
+import ./acceptance { DevicePath, Reply, Step }
+
+// Large enough to keep a drive streaming, even if the provider opens it again for each read.
+internal const chunk_bytes: Size = 4 << 20
+
+// One trip from the start of a drive to its end, and the step that follows it.
+internal data Pass { drive: DevicePath, size: Size, then: Step }
+
+// Finds the drive's size. An empty drive fails, or else a dead one or an empty bay would pass by
+// having nothing to read.
+internal fn measure(drive: DevicePath, take then: fn(Size) -> Step) -> Step {
+  Step.size(drive, refuse_empty(_, drive, then))
+}
+
+fn refuse_empty(size: Size, drive: DevicePath, take then: fn(Size) -> Step) -> Step {
+  if size == 0 { Step.failed("{drive} has a size of 0") } else { then(size) }
+}
+
+internal fn read_all(pass: Pass) -> Step { read_from(pass, 0) }
+
+fn read_from(pass: Pass, at: Size) -> Step {
+  if at == pass.size { return pass.then }
+
+  end = min(at + chunk_bytes, pass.size)
+  Step.read(pass.drive, at, end - at, check_chunk(_, pass, at, end))
+}
+
+fn check_chunk(reply: Reply, pass: Pass, at: Size, end: Size) -> Step {
+  reached = at + reply.bytes.size
+  if reached < end {
+    return Step.failed("{pass.drive} ends after {reached} of its {pass.size} bytes")
+  }
+
+  read_from(pass, end)
+}
