@@ -4,6 +4,8 @@ import sim
 
 pub data FakeDevice {
   contents: List<u8>,
+  mounted_at: Text? = none,
+  stuck_at: Size? = none,       // The byte at this offset silently ignores writes.
   unreadable_at: Size? = none,  // A read that includes this offset fails.
   delay: Duration = 0s,         // Each operation takes this long, in simulated time.
 }
@@ -27,7 +29,8 @@ pub shared type FakeHardware {
   pub devices: Map<DevicePath, FakeDevice> = Map(),
   pub hosts: Map<ManagementHost, FakeHost> = Map(),
 
-  // Every target that it has been asked for, whether or not that exists.
+  // Every target that it has been asked for, whether or not that exists. Asking whether a drive
+  // is mounted doesn't touch it.
   pub touched: Targets = Targets {},
 }
 
@@ -45,6 +48,24 @@ pub FakeHardware is Hardware {
     Sim.delay(found.delay.ms())
     if found.unreadable_at is some(bad) and at <= bad < at + size { return :failed("I/O error") }
     :ok(copy found.contents[min(at, found.contents.size)..].first_items(size))
+  }
+
+  fn mount_state(self, drive: DevicePath) -> Hardware.mount_state {
+    found = @devices.get(drive) else return :unknown("no such device")
+    Sim.delay(found.delay.ms())
+    if found.mounted_at is some(place) { :mounted("mounted at {place}") } else { :unmounted }
+  }
+
+  // Like a real drive, it takes the write even if it's mounted.
+  fn overwrite(edit self, drive: DevicePath, size: Size, byte: u8) -> Hardware.overwrite {
+    _ = @touched.written.push_unique(drive)
+    edit found = @devices.get(drive) else return :failed("no such device")
+    Sim.delay(found.delay.ms())
+    for at in 0..min(size, found.contents.size) {
+      if found.stuck_at != at { found.contents[at] = byte }
+    }
+
+    if size > found.contents.size { :failed("no space left on the device") } else { :done }
   }
 
   fn exchange(edit self, host: ManagementHost, request: [u8], repeats: Size) -> Hardware.exchange {

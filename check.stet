@@ -2,12 +2,14 @@
 
 part of acceptance
 
-// The server that's being checked.
-pub data Machine { name: Text }
+// The server that's being checked. A drive can be wiped only under the very path that's in
+// `wipe_list`, and not under another name for it.
+pub data Machine { name: Text, wipe_list: List<DevicePath> = [] }
 
 pub type Check {
   pub readonly name: Text,
   pub readonly reads: List<DevicePath>,
+  pub readonly wipes: DevicePath?,
   pub readonly dials: List<ManagementHost>,
   pub readonly time_limit: Duration,
   first_step: Step,
@@ -23,7 +25,19 @@ pub fn Check.new(
   take dials: List<ManagementHost> = [],
   time_limit: Duration = 10m,
 ) -> Check {
-  Check { name, reads, dials, time_limit, first_step }
+  claim result.reads == old reads and result.dials == old dials and result.wipes is none
+
+  Check { name, reads, wipes: none, dials, time_limit, first_step }
+}
+
+// This isn't public, so that `destructive.wipe` is a team's only way to get a check that writes.
+internal fn Check.wiping(
+  name: Str,
+  drive: DevicePath,
+  take first_step: Step,
+  time_limit: Duration,
+) -> Check {
+  Check { name, reads: [drive], wipes: drive, dials: [], time_limit, first_step }
 }
 
 // What a check does next. It either ends the check, or asks the runner for one thing and names the
@@ -39,6 +53,7 @@ type Action =
   | compute(fn(Machine) -> Step)
   | size(DevicePath, fn(Size) -> Step)
   | read(DevicePath, Size, Size, fn(Reply) -> Step)
+  | overwrite(DevicePath, Size, u8, Step)
   | exchange(ManagementHost, List<u8>, Size, fn(Reply) -> Step)
 
 // What a target answered, and how long it took to.
@@ -105,4 +120,8 @@ pub fn Step.exchange(
   repeats: Size = 1,
 ) -> Step {
   Step { action: :exchange(host, request, repeats, then) }
+}
+
+internal fn Step.overwrite(take drive: DevicePath, size: Size, byte: u8, take then: Step) -> Step {
+  Step { action: :overwrite(drive, size, byte, then) }
 }

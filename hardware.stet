@@ -32,6 +32,13 @@ pub port Hardware {
   read(device: DevicePath, at: Size, size: Size) within forever -> ok(List<u8>) | failed(Text)
     guarded claim if result is :ok(bytes) { bytes.size <= size }
 
+  // Whether the drive, or any part of it, is mounted or otherwise in use right now. The text in
+  // `mounted` says how. Only `unmounted` lets a wipe go ahead, so if in doubt, answer `unknown`.
+  mount_state(drive: DevicePath) within forever -> unmounted | mounted(Text) | unknown(Text)
+
+  // Sets the drive's first `size` bytes to `byte`, and waits until the drive has them.
+  overwrite(drive: DevicePath, size: Size, byte: u8) keeps within forever -> done | failed(Text)
+
   // Connects, sends `request` `repeats` times over and ends its side. It returns all that the host
   // then replies, up to when that closes the connection.
   exchange(host: ManagementHost, request: [u8], repeats: Size) within forever

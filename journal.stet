@@ -3,9 +3,11 @@
 
 part of acceptance
 
-shared port Journal = Targets { note_read, note_dial, snapshot }
+shared port Journal = Targets { note_read, note_write, note_dial, snapshot }
 
 fn Targets.note_read(edit self, device: DevicePath) { _ = @read.push_unique(device) }
+
+fn Targets.note_write(edit self, drive: DevicePath) { _ = @written.push_unique(drive) }
 
 fn Targets.note_dial(edit self, host: ManagementHost) { _ = @dialed.push_unique(host) }
 

@@ -8,7 +8,11 @@ pub data Report { machine: Text, entries: List<Entry> }
 pub data Entry { name: Text, outcome: Outcome, started: Moment, took: Duration, used: Targets }
 
 // Each target is listed once, in the order of first use, whether or not it answered.
-pub data Targets { read: List<DevicePath> = [], dialed: List<ManagementHost> = [] }
+pub data Targets {
+  read: List<DevicePath> = [],
+  written: List<DevicePath> = [],
+  dialed: List<ManagementHost> = [],
+}
 
 pub type Outcome = passed(Text) | failed(Failure) | skipped(SkipReason)
 
@@ -23,6 +27,9 @@ pub type Failure =
   | crashed(Text)        // It panicked, or ran out of memory.
 
 pub type SkipReason =
+  | not_on_wipe_list(DevicePath)
+  | mounted(DevicePath, Text)
+  | mount_unknown(DevicePath, Text)
   | not_applicable(Text)  // The check's own reason.
   | canceled              // The run was canceled before this check started.
 
@@ -47,6 +54,7 @@ Entry is Shown {
   fn text(self) -> Text {
     var text = "{@name} ({@took}): {@outcome}"
     for device in @used.read { text.add("\n  read {device}") }
+    for drive in @used.written { text.add("\n  wrote {drive}") }
     for host in @used.dialed { text.add("\n  dialed {host}") }
     text
   }
@@ -80,6 +88,9 @@ Failure is Shown {
 SkipReason is Shown {
   fn text(self) -> Text {
     match self {
+      :not_on_wipe_list(drive) => "{drive} isn't on the wipe list"
+      :mounted(drive, details) => "{drive} is in use: {details}"
+      :mount_unknown(drive, details) => "can't tell whether {drive} is mounted: {details}"
       :not_applicable(reason) => reason
       :canceled => "the run was canceled before it started"
     }

@@ -62,6 +62,10 @@ fn describe_panic() -> Text {
 }
 
 fn follow_steps(machine: Machine, check: Check) -> Outcome {
+  if check.wipes is some(drive) and reason_not_to_wipe(machine, drive) is some(reason) {
+    return :skipped(reason)
+  }
+
   var step = check.first_step
   loop {
     // This comes before the last step too, so a check that finishes late doesn't pass.
@@ -72,8 +76,24 @@ fn follow_steps(machine: Machine, check: Check) -> Outcome {
       :compute(then) => then(machine)
       :size(device, then) => then(device_size(check, device))
       :read(device, at, size, then) => then(read_device(check, device, at, size))
+      :overwrite(drive, size, byte, then) => {
+        overwrite(check, drive, size, byte)
+        then
+      }
       :exchange(host, request, repeats, then) => then(exchange(check, host, request, repeats))
     }
+  }
+}
+
+fn reason_not_to_wipe(machine: Machine, drive: DevicePath) -> SkipReason? {
+  if not machine.wipe_list.has(drive) { return :not_on_wipe_list(drive) }
+
+  match Hardware.mount_state(drive) {
+    :unmounted => none
+    :mounted(details) => :mounted(drive, details)
+    :unknown(details) => :mount_unknown(drive, details)
+    :malformed => :mount_unknown(drive, broken_answer)
+    :timed_out | :canceled => :mount_unknown(drive, "the answer didn't come in time")
   }
 }
 
@@ -101,6 +121,17 @@ fn read_device(check: Check, device: DevicePath, at: Size, size: Size) -> Reply 
     :failed(details) =>
       fail Failure.device_error(device, "can't read {size} bytes at {at}: {details}")
     :malformed => fail Failure.device_error(device, broken_answer)
+    :timed_out | :canceled => fail Interrupted {}
+  }
+}
+
+fn overwrite(check: Check, drive: DevicePath, size: Size, byte: u8) {
+  if check.wipes != drive { fail Failure.undeclared_path(drive) }
+  Journal.note_write(drive)
+  match Hardware.overwrite(drive, size, byte) {
+    :done => {}
+    :failed(details) => fail Failure.device_error(drive, "can't write: {details}")
+    :malformed => fail Failure.device_error(drive, broken_answer)
     :timed_out | :canceled => fail Interrupted {}
   }
 }

@@ -126,3 +126,17 @@ test "a host that's down, broken or silent fails the check" {
   Hardware.hosts["mgmt:7"] = FakeHost { delay: 24h }
   expect outcomes([check]) == [:failed(:timed_out(10m))]
 }
+
+// No importer can build these two checks. They show that the runner doesn't rely on that.
+test "a check can write only the drive that it declared it would wipe" {
+  Hardware.devices["/dev/sda"] = FakeDevice.drive(8)
+  Hardware.devices["/dev/sdb"] = FakeDevice.drive(8)
+  step = Step.overwrite("/dev/sda", 8, 0, Step.passed("wiped"))
+  check = each(
+    Check.new("reader", step, reads: ["/dev/sda"]),
+    Check.wiping("other", "/dev/sdb", step, 1m),
+  )
+  report = run(Machine { name: "r12-07", wipe_list: ["/dev/sda", "/dev/sdb"] }, [check])
+  expect report.entries[0].outcome == :failed(:undeclared_path("/dev/sda"))
+  expect Hardware.touched == Targets {}
+}

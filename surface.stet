@@ -5,8 +5,9 @@ import ./acceptance { DevicePath, Reply, Step }
 // Large enough to keep a drive streaming, even if the provider opens it again for each read.
 internal const chunk_bytes: Size = 4 << 20
 
-// One trip from the start of a drive to its end, and the step that follows it.
-internal data Pass { drive: DevicePath, size: Size, then: Step }
+// One trip from the start of a drive to its end, and the step that follows it. If `expected` is
+// given, every byte has to be that.
+internal data Pass { drive: DevicePath, size: Size, expected: u8? = none, then: Step }
 
 // Finds the drive's size. An empty drive fails, or else a dead one or an empty bay would pass by
 // having nothing to read.
@@ -31,6 +32,14 @@ fn check_chunk(reply: Reply, pass: Pass, at: Size, end: Size) -> Step {
   reached = at + reply.bytes.size
   if reached < end {
     return Step.failed("{pass.drive} ends after {reached} of its {pass.size} bytes")
+  }
+
+  if pass.expected is some(expected)
+      and reply.bytes.find_where(byte => byte != expected) is some(index) {
+    found = reply.bytes[index]
+    return Step.failed(
+      "byte {at + index} of {pass.drive} reads {found} after {expected} was written"
+    )
   }
 
   read_from(pass, end)
