@@ -4,5 +4,4 @@ pub module
 
 part check, hardware, journal, report, runner
 
-import runtime
 import tasks

@@ -24,7 +24,8 @@ pub type Failure =
   | host_error(ManagementHost, Text)
   | timed_out(Duration)  // It ran past this time limit.
   | canceled             // The run was canceled while this check was running.
-  | crashed(Text)        // It panicked, or ran out of memory.
+  | panicked             // The runtime logs where.
+  | out_of_memory
 
 pub type SkipReason =
   | not_on_wipe_list(DevicePath)
@@ -80,7 +81,8 @@ Failure is Shown {
       :host_error(host, details) => "{host}: {details}"
       :timed_out(limit) => "it ran past its time_limit of {limit}"
       :canceled => "the run was canceled before it finished"
-      :crashed(details) => "it crashed: {details}"
+      :panicked => "it panicked"
+      :out_of_memory => "it ran out of memory"
     }
   }
 }

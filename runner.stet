@@ -45,8 +45,8 @@ fn supervise(machine: Machine, check: Check) -> Outcome {
       tasks.StopReport(stop) => match stop.reason {
         :canceled | :cpu => :failed(interruption(check))
         :shutdown => :failed(:canceled)
-        :memory => :failed(:crashed("out of memory"))
-        :panic => :failed(:crashed(describe_panic()))
+        :memory => :failed(:out_of_memory)
+        :panic => :failed(:panicked)
       }
     }
   }
@@ -54,11 +54,6 @@ fn supervise(machine: Machine, check: Check) -> Outcome {
 
 fn interruption(check: Check) -> Failure {
   if tasks.is_canceled() { :canceled } else { :timed_out(check.time_limit) }
-}
-
-fn describe_panic() -> Text {
-  details = runtime.last_stop() else return "a panic"
-  "{details.kind} at {details.file}:{details.line} {details.message}".trim()
 }
 
 fn follow_steps(machine: Machine, check: Check) -> Outcome {

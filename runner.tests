@@ -8,7 +8,7 @@ test "a check that panics has failed, and the next one still runs" {
   sim.allow_panics(1)
   [crashed, next] =
     outcomes([Check.new("sensors", Step.compute(crash)), passing()]) else panic("two")
-  expect crashed is :failed(:crashed(details)) and details.contains("no such sensor")
+  expect crashed == :failed(:panicked)
   expect next == :passed("6 fans")
 }
 
@@ -80,7 +80,7 @@ test "a check that crashes still reports the targets that it had used" {
   sim.allow_panics(1)
   Hardware.devices["/dev/sda"] = FakeDevice.drive(8)
   entry = entry_for(Check.new("crash", Step.read("/dev/sda", 0, 1, crash_on), reads: ["/dev/sda"]))
-  expect entry.outcome is :failed(:crashed(_)) and entry.used == Targets { read: ["/dev/sda"] }
+  expect entry.outcome == :failed(:panicked) and entry.used == Targets { read: ["/dev/sda"] }
 }
 
 fn hanging(time_limit: Duration) -> Check {
