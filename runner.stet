@@ -16,6 +16,14 @@ pub fn run(machine: Machine, checks: [Check]) -> Report uses Hardware, Clock, ta
   claim result.entries.size == checks.size
   claim every i, check in checks { result.entries[i].name == check.name }
 
+  // Data is lost only where the team asked for that twice, by the wipe list and by a wipe check.
+  claim before Hardware.overwrite(drive, _, _) {
+    machine.wipe_list.has(drive) and checks.any(check => check.wipes == drive)
+  }
+
+  // So the claims on `follow_steps` cover all that happens to the hardware.
+  claim never uses Hardware except [follow_steps]
+
   var entries = List<Entry>()
   for check in checks { entries.push(run_check(machine, check)) }
   Report { machine: machine.name, entries }
@@ -57,6 +65,39 @@ fn interruption(check: Check) -> Failure {
 }
 
 fn follow_steps(machine: Machine, check: Check) -> Outcome {
+  // A drive is written only if it's on the wipe list, and this very check found it unmounted.
+  claim before Hardware.overwrite(drive, _, _) {
+    machine.wipe_list.has(drive) and last Hardware.mount_state(drive) returned :unmounted
+  }
+
+  // Otherwise the check is skipped, with its reason.
+  claim if check.wipes is some(drive) and not machine.wipe_list.has(drive) {
+    succeeds and result == :skipped(:not_on_wipe_list(drive))
+  }
+
+  claim every Hardware.mount_state(drive) returned state {
+    match state {
+      :unmounted => true
+      :mounted(details) => succeeds and result == :skipped(:mounted(drive, details))
+      else => succeeds and result is :skipped(:mount_unknown(_, _))
+    }
+  }
+
+  // A check touches only what it declared.
+  claim before Hardware.size(device) { check.reads.has(device) }
+  claim before Hardware.read(device, _, _) { check.reads.has(device) }
+  claim before Hardware.mount_state(drive) { check.wipes == drive }
+  claim before Hardware.overwrite(drive, _, _) { check.wipes == drive }
+  claim before Hardware.exchange(host, _, _) { check.dials.has(host) }
+
+  // A check can't pass if a device or a host failed it.
+  claim if succeeds {
+    (every Hardware.size(_) returned answer { answer is :ok(_) })
+      and (every Hardware.read(_, _, _) returned answer { answer is :ok(_) })
+      and (every Hardware.overwrite(_, _, _) returned answer { answer is :done })
+      and (every Hardware.exchange(_, _, _) returned answer { answer is :ok(_) })
+  }
+
   if check.wipes is some(drive) and reason_not_to_wipe(machine, drive) is some(reason) {
     return :skipped(reason)
   }
