@@ -25,6 +25,7 @@ pub data FakeHost {
   requests: List<List<u8>> = [],  // What it has been sent, without the repeats.
 }
 
+// Inside `simulate`, any of its operations may fail.
 pub shared type FakeHardware {
   pub devices: Map<DevicePath, FakeDevice> = Map(),
   pub hosts: Map<ManagementHost, FakeHost> = Map(),
@@ -39,6 +40,7 @@ pub FakeHardware is Hardware {
     _ = @touched.read.push_unique(device)
     found = @devices.get(device) else return :failed("no such device")
     Sim.delay(found.delay.ms())
+    if sim.should_fail("size") { return :failed("I/O error") }
     :ok(found.contents.size)
   }
 
@@ -46,6 +48,7 @@ pub FakeHardware is Hardware {
     _ = @touched.read.push_unique(device)
     found = @devices.get(device) else return :failed("no such device")
     Sim.delay(found.delay.ms())
+    if sim.should_fail("read") { return :failed("I/O error") }
     if found.unreadable_at is some(bad) and at <= bad < at + size { return :failed("I/O error") }
     :ok(copy found.contents[min(at, found.contents.size)..].first_items(size))
   }
@@ -53,6 +56,7 @@ pub FakeHardware is Hardware {
   fn mount_state(self, drive: DevicePath) -> Hardware.mount_state {
     found = @devices.get(drive) else return :unknown("no such device")
     Sim.delay(found.delay.ms())
+    if sim.should_fail("mount_state") { return :unknown("I/O error") }
     if found.mounted_at is some(place) { :mounted("mounted at {place}") } else { :unmounted }
   }
 
@@ -61,6 +65,7 @@ pub FakeHardware is Hardware {
     _ = @touched.written.push_unique(drive)
     edit found = @devices.get(drive) else return :failed("no such device")
     Sim.delay(found.delay.ms())
+    if sim.should_fail("overwrite") { return :failed("I/O error") }
     for at in 0..min(size, found.contents.size) {
       if found.stuck_at != at { found.contents[at] = byte }
     }
@@ -72,6 +77,7 @@ pub FakeHardware is Hardware {
     _ = @touched.dialed.push_unique(host)
     edit found = @hosts.get(host) else return :failed("connection refused")
     Sim.delay(found.delay.ms())
+    if sim.should_fail("exchange") { return :failed("connection reset") }
     found.requests.push(request)
     :ok(found.reply else copy "{request.size * repeats}\n".bytes)
   }
