@@ -1,0 +1,141 @@
+// What Linux knows about its drives, for a provider of `Hardware` to answer with.
+
+pub module
+
+import grants
+import io
+import ./acceptance { Hardware }
+
+// Handles on /sys and /proc. Its methods take the kernel's own name for a device, such as "sda" or
+// "nvme0n1", so follow any link to that first.
+pub type Kernel { pub sys: grants.Readable, pub proc: grants.Readable }
+
+// A whole drive or one of its partitions. `folder` is below /sys, and `number` is as in "8:1".
+type Volume { name: Text, folder: Text, number: Text }
+
+// One line of /proc/self/mountinfo.
+type Mount { number: Text, place: Text, kind: Text, source: Text }
+
+type CannotTell { why: Text }
+
+// The size of a drive or a partition.
+pub fn Kernel.size(self, name: Str) -> Hardware.size uses files.read {
+  // The kernel counts in units of 512 bytes, whatever the size of the drive's own sectors.
+  text = @sys.read_text("class/block/{name}/size") catch e { return :failed("{e}") }
+  if text.trim().to_int() is some(units) and Size.of(i128(units) * 512) is some(bytes) {
+    :ok(bytes)
+  } else {
+    :failed("the kernel gives no valid size for {name}")
+  }
+}
+
+// Whether a whole drive, or any of its partitions, is in use.
+pub fn Kernel.mount_state(self, name: Str) -> Hardware.mount_state uses files.read {
+  use = @find_use(name) catch problem {
+    return match problem {
+      CannotTell(doubt) => :unknown(doubt.why)
+      io.Error(error) => :unknown("{error}")
+    }
+  }
+
+  if use is some(how) { :mounted(how) } else { :unmounted }
+}
+
+fn Kernel.find_use(self, drive: Str) -> Text? {
+  mounts = @mounts()
+  for volume in @volumes(drive) {
+    use = mount_of(volume, mounts) else @unlisted_mount_of(volume) else @holder_of(volume)
+    if use is some(how) { return "{volume.name} {how}" }
+  }
+
+  if mounts.any(mount => mount.kind == "zfs") {
+    fail CannotTell { why: "ZFS is mounted, and the kernel doesn't list a pool's drives" }
+  }
+
+  none
+}
+
+fn Kernel.volumes(self, drive: Str) -> List<Volume> {
+  if not @sys.list_names("block").has(drive) {
+    fail CannotTell { why: "{drive} isn't a whole drive" }
+  }
+
+  // A partition's folder is inside its drive's, and its name starts with the drive's.
+  var volumes: List<Volume> = [@volume(drive, "block/{drive}")]
+  for name in @sys.list_names("block/{drive}") {
+    if name.starts_with(drive) { volumes.push(@volume(name, "block/{drive}/{name}")) }
+  }
+
+  volumes
+}
+
+fn Kernel.volume(self, name: Str, folder: Str) -> Volume {
+  Volume { name, folder, number: @sys.read_text("{folder}/dev").trim() }
+}
+
+fn Kernel.mounts(self) -> List<Mount> {
+  mounts = @proc.read("self/mountinfo").utf8_lossy().lines().map(line => {
+    parse_mount(line) else fail CannotTell { why: "the mount table has a line that makes no sense" }
+  })
+
+  // Something is always mounted, so this isn't the real table.
+  if mounts.is_empty() { fail CannotTell { why: "the mount table is empty" } }
+  mounts
+}
+
+// Reads a line such as "36 35 8:1 / /srv rw shared:1 - ext4 /dev/sda1 rw".
+fn parse_mount(line: Str) -> Mount? {
+  (before, after) = line.cut_text(" - ")
+  [_, _, number, _, place, ..] = before.split(' ').list() else return none
+  [kind, source, ..] = (try after).split(' ').list() else return none
+  Mount { number, place, kind, source }
+}
+
+// The number finds a mount whatever name it was made by. Btrfs and bcachefs have numbers of their
+// own, so the source counts too, where bcachefs lists its drives with colons between them.
+fn mount_of(volume: Volume, mounts: [Mount]) -> Text? {
+  found = try mounts.first_where(mount => {
+    mount.number == volume.number or mount.source.split(':').any(path => is_named(path, volume))
+  })
+
+  "is mounted at {found.place}"
+}
+
+fn is_named(path: Str, volume: Volume) -> Bool { path.ends_with("/{volume.name}") }
+
+// The mount table leaves out other containers' mounts, and all but one drive of a Btrfs.
+fn Kernel.unlisted_mount_of(self, volume: Volume) -> Text? {
+  for kind in ["ext4", "xfs", "f2fs"] {
+    if @sys.exists("fs/{kind}/{volume.name}") { return "is mounted as {kind}" }
+  }
+
+  if @sys.exists("fs/btrfs") {
+    for id in @sys.list_names("fs/btrfs") {
+      if @sys.exists("fs/btrfs/{id}/devices/{volume.name}") { return "is mounted as btrfs" }
+    }
+  }
+
+  none
+}
+
+// Finds a RAID array, a logical or encrypted volume, a loop device or swap that's built on it.
+fn Kernel.holder_of(self, volume: Volume) -> Text? {
+  if @sys.list_names("{volume.folder}/holders").first() is some(holder) {
+    return "is held by {holder}"
+  }
+
+  for device in @sys.list_names("block") {
+    file = "block/{device}/loop/backing_file"
+    if @sys.exists(file) and is_named(@sys.read(file).utf8_lossy().trim(), volume) {
+      return "is held by {device}"
+    }
+  }
+
+  // A kernel that was built without swap has no such file.
+  if @proc.exists("swaps")
+      and @proc.read("swaps").utf8_lossy().words().any(word => is_named(word, volume)) {
+    return "is swap"
+  }
+
+  none
+}

@@ -1,0 +1,93 @@
+import system { FakeDisk }
+import unix { FileControl, FileInfo }
+
+const root_mount: Str = "25 1 8:1 / / rw,relatime shared:1 - ext4 /dev/root rw\n"
+
+// The system is on sda1. Nothing uses sdb, sdb1 or sdaa.
+fn server_disk() -> FakeDisk {
+  var disk = FakeDisk.new()
+  for (folder, number) in [
+    ("sda", "8:0"),
+    ("sda/sda1", "8:1"),
+    ("sdb", "8:16"),
+    ("sdb/sdb1", "8:17"),
+    ("sdaa", "65:160"),
+  ] {
+    disk.write_file("sys/block/{folder}/dev", "{number}\n")
+    disk.folders["sys/block/{folder}/holders"] = true
+  }
+
+  disk.write_file("sys/fs/btrfs/features/raid56", "0\n")
+  disk.write_file("proc/self/mountinfo", root_mount)
+  disk.write_file("proc/swaps", "Filename\tType\tSize\tUsed\tPriority\n")
+  disk
+}
+
+with Fs, Disk, FileInfo, FileControl = server_disk()
+
+fn kernel() -> Kernel {
+  Kernel { sys: grants.readable("./sys"), proc: grants.readable("./proc") }
+}
+
+fn add_mount(line: Str) { Fs.write_file("proc/self/mountinfo", "{root_mount}{line}\n") }
+
+test "a drive is mounted if a partition is, but not if a drive with a similar name is" {
+  expect kernel().mount_state("sda") == :mounted("sda1 is mounted at /")
+  expect kernel().mount_state("sdaa") == :unmounted
+  add_mount("30 25 8:161 / /a rw - ext4 /dev/sdba1 rw\n31 25 0:5 / /b rw - tmpfs  rw")
+  expect kernel().mount_state("sdb") == :unmounted
+}
+
+test "a mount is found by its number or its source" {
+  add_mount(
+    each(
+      "30 25 8:17 / /srv rw - ext4 /dev/disk/by-label/data rw",
+      "30 25 0:44 /@ /srv rw shared:2 master:1 - btrfs /dev/sdb1 rw",
+      "30 25 0:44 / /srv rw - bcachefs /dev/sdb1:/dev/sdc1 rw",
+    )
+  )
+
+  expect kernel().mount_state("sdb") == :mounted("sdb1 is mounted at /srv")
+}
+
+test "a use that isn't in the mount table is found" {
+  (file, contents, how) = each(
+    ("sys/fs/xfs/sdb/stats", "", "sdb is mounted as xfs"),
+    ("sys/fs/btrfs/1f0c/devices/sdb1", "", "sdb1 is mounted as btrfs"),
+    ("sys/block/sdb/holders/md0", "", "sdb is held by md0"),
+    ("sys/block/sdb/sdb1/holders/dm-0", "", "sdb1 is held by dm-0"),
+    ("sys/block/loop0/loop/backing_file", "/dev/sdb\n", "sdb is held by loop0"),
+    ("proc/swaps", "Filename Type\n/dev/sdb1   partition\t8388604\t0\t-2\n", "sdb1 is swap"),
+  )
+
+  Fs.write_file(file, contents)
+  expect kernel().mount_state("sdb") == :mounted(how)
+  expect kernel().mount_state("sdaa") == :unmounted
+}
+
+test "only a whole drive can be found unmounted" {
+  name = each("sdb1", "sdb/sdb1", "sdz", ".", "")
+  expect kernel().mount_state(name) == :unknown("{name} isn't a whole drive")
+}
+
+test "a mount table that's empty, cut off or has ZFS leaves it unknown" {
+  Fs.write_file(
+    "proc/self/mountinfo",
+    each("", "25 1 8:1 / / rw", "25 1 0:30 / / rw - zfs tank rw"),
+  )
+  expect kernel().mount_state("sdb") is :unknown(_)
+}
+
+test "a file that can't be read leaves it unknown" {
+  Fs.denied.push(
+    each("proc/self/mountinfo", "proc/swaps", "sys/block/sdb/sdb1/dev", "sys/block/sdb/holders")
+  )
+  expect kernel().mount_state("sdb") is :unknown(_)
+}
+
+test "a size is in units of 512 bytes" {
+  Fs.write_file("sys/class/block/sdb/size", "39063650304\n")
+  expect kernel().size("sdb") == :ok(20_000_588_955_648)
+  Fs.write_file("sys/class/block/sdb/size", each("", "-1", "9223372036854775807"))
+  expect kernel().size("sdb") is :failed(_) and kernel().size("sdz") is :failed(_)
+}
