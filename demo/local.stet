@@ -1,0 +1,97 @@
+// Provides `Hardware` for the Linux machine that this program runs on. It's in the program because
+// a package isn't allowed to open a device. Copy it into yours.
+
+import acceptance { DevicePath, Hardware, ManagementHost }
+import file_details
+import grants
+import io
+import net
+import settings
+import tasks
+import ../linux
+
+const write_bytes = 4 << 20
+
+// `root` is the folder that has dev, sys and proc in it. On a real server, that's /.
+pub type LocalHardware { root: Path, kernel: linux.Kernel, hosts: List<settings.Peer> }
+
+pub fn LocalHardware.new(take root: Path, take hosts: List<settings.Peer>) -> LocalHardware {
+  kernel = linux.Kernel { sys: grants.readable("{root}/sys"), proc: grants.readable("{root}/proc") }
+  LocalHardware { root, kernel, hosts }
+}
+
+// The name by which checks declare this host.
+pub fn name_of(peer: settings.Peer) -> ManagementHost {
+  ManagementHost("{peer.host}:{peer.port.number()}")
+}
+
+// Each operation opens its device afresh. Linux forgets what it has cached of a drive once nobody
+// has it open, so what a wipe reads back comes from the drive.
+pub LocalHardware is Hardware {
+  fn size(self, device: DevicePath) -> Hardware.size {
+    @kernel.size(@kernel_name(device) catch e { return :failed("{e}") })
+  }
+
+  fn read(self, device: DevicePath, at: Size, size: Size) -> Hardware.read {
+    var bytes = List.filled(size, u8(0))
+    count = io.open(@path(device)).read_at(at, edit bytes) catch e { return :failed("{e}") }
+    bytes.truncate(count)
+    :ok(bytes)
+  }
+
+  fn mount_state(self, drive: DevicePath) -> Hardware.mount_state {
+    @kernel.mount_state(@kernel_name(drive) catch e { return :unknown("{e}") })
+  }
+
+  fn overwrite(self, drive: DevicePath, size: Size, byte: u8) -> Hardware.overwrite {
+    block = List.filled(write_bytes, byte)
+    {
+      file = io.open_to_write(@path(drive), create: false)
+      for at in 0..size by write_bytes {
+        if not tasks.yield_now() { return :canceled }
+        file.write_at(at, block.first_items(size - at))
+      }
+
+      file.sync()
+    } catch e {
+      return if tasks.is_canceled() { :canceled } else { :failed("{e}") }
+    }
+
+    :done
+  }
+
+  fn exchange(self, host: ManagementHost, request: [u8], repeats: Size) -> Hardware.exchange {
+    peer = @hosts.first_where(each => name_of(each) == host) else return :failed("no such host")
+    :ok(talk_to(peer, request, repeats) catch e {
+      return if tasks.is_canceled() { :canceled } else { :failed("{e}") }
+    })
+  }
+}
+
+fn LocalHardware.path(self, device: DevicePath) -> Path {
+  @root.inside(Str(device)[1..]) else panic("a device path is absolute, and has no detours")
+}
+
+// A drive can have many names in /dev, so this goes by its number. An image file has no number, and
+// stands in for the drive that it's named after.
+fn LocalHardware.kernel_name(self, device: DevicePath) -> Text {
+  path = @path(device)
+  found = file_details.metadata(path, true) else fail io.error(path, :missing)
+  link = match found.kind {
+    :block_device => @path(DevicePath("/sys/dev/block/{found.major}:{found.minor}"))
+    :file => path
+    else => fail io.error(path, :unsupported)
+  }
+
+  io.real_path(link).split('/').last() else panic("a split has at least one part")
+}
+
+fn talk_to(peer: settings.Peer, request: [u8], repeats: Size) -> List<u8> {
+  connection = net.connect(peer.host, peer.port)
+  for _ in 0..repeats { connection.add(request) }
+  Net.shutdown(connection)
+
+  var reply = List<u8>()
+  while connection.next() is some(piece) { reply.extend(piece) }
+  reply
+}

@@ -1,0 +1,70 @@
+// A lab's acceptance run for the server that it's started on. It prints the report, and exits with
+// 0 only if every check passed.
+
+import acceptance { Check, DevicePath, Hardware, Machine, Step }
+import cli
+import settings
+import sockets
+import ../destructive
+import ../standard
+import ./local
+
+// Runs acceptance checks on this server.
+data Options is cli.Cli {
+  name: Text,  // the server's name, for the report
+  root: cli.File,  // the folder that has dev, sys and proc, which is / on a real server
+  memory: standard.Mebibytes?,  // test this many MiB of memory
+  bios: List<Text>,  // accept this BIOS version
+  link: List<DevicePath>,  // check this link's speed, as in /sys/class/net/eth0/speed
+  host: List<settings.Peer>,  // time an upload to this management host
+  scan: List<DevicePath>,  // read all of this drive
+  wipe: List<DevicePath>,  // destroy all of this drive's data, if it's on the wipe list
+  wipe_list: List<DevicePath>,  // put this drive on the wipe list
+}
+
+const min_link_speed = 10_000  // in Mbit/s
+
+// A check of the lab's own.
+fn link_speed(speed_file: DevicePath) -> Check {
+  Check.new("link speed", Step.read_text(speed_file, judge_speed), reads: [speed_file])
+}
+
+fn judge_speed(text: Str) -> Step {
+  speed = text.to_int() else return Step.failed("{text} isn't a speed")
+  if speed >= min_link_speed {
+    Step.passed("{speed} Mbit/s")
+  } else {
+    Step.failed("only {speed} Mbit/s")
+  }
+}
+
+fn chosen_checks(options: Options) -> List<Check> {
+  var checks = List<Check>()
+  if options.memory is some(mebibytes) { checks.push(standard.memory(mebibytes)) }
+  if not options.bios.is_empty() {
+    checks.push(standard.firmware("/sys/class/dmi/id/bios_version", options.bios))
+  }
+
+  for file in options.link { checks.push(link_speed(file)) }
+  for peer in options.host {
+    checks.push(
+      standard.throughput(local.name_of(peer), mebibytes: 256, min_megabits_per_second: 100)
+    )
+  }
+
+  for drive in options.scan { checks.push(standard.surface_scan(drive)) }
+  for drive in options.wipe { checks.push(destructive.wipe(drive)) }
+  checks
+}
+
+fn main() -> u8 {
+  options = cli.read<Options>("demo") catch e { return cli.report(e) }
+  machine = Machine { name: options.name, wipe_list: options.wipe_list }
+  with Hardware = local.LocalHardware.new(options.root.path(), options.host) {
+    // Ctrl-C cancels the run, which still returns its report.
+    checks = chosen_checks(options)
+    (report, _) = sockets.until_signal([:int, :term], 5s, () => acceptance.run(machine, checks))
+    Console.print("{report}")
+    if report.all_passed() { 0 } else { 1 }
+  }
+}
