@@ -34,7 +34,7 @@ pub LocalHardware is Hardware {
 
   fn read(self, device: DevicePath, at: Size, size: Size) -> Hardware.read {
     var bytes = List.filled(size, u8(0))
-    count = io.open(@path(device)).read_at(at, edit bytes) catch e { return :failed("{e}") }
+    count = io.open(@path(Str(device))).read_at(at, edit bytes) catch e { return :failed("{e}") }
     bytes.truncate(count)
     :ok(bytes)
   }
@@ -46,7 +46,7 @@ pub LocalHardware is Hardware {
   fn overwrite(self, drive: DevicePath, size: Size, byte: u8) -> Hardware.overwrite {
     block = List.filled(write_bytes, byte)
     {
-      file = io.open_to_write(@path(drive), create: false)
+      file = io.open_to_write(@path_in_dev(Str(drive)), create: false)
       for at in 0..size by write_bytes {
         if not tasks.yield_now() { return :canceled }
         file.write_at(at, block.first_items(size - at))
@@ -68,17 +68,35 @@ pub LocalHardware is Hardware {
   }
 }
 
-fn LocalHardware.path(self, device: DevicePath) -> Path {
-  @root.inside(Str(device)[1..]) else panic("a device path is absolute, and has no detours")
+// Nothing outside these three folders is read, so the program's limits need list no others.
+fn LocalHardware.path(self, device: Str) -> Path {
+  if device.starts_with("/sys/") { return below("{@root}/sys", "/sys/", device) }
+  if device.starts_with("/proc/") { return below("{@root}/proc", "/proc/", device) }
+  @path_in_dev(device)
+}
+
+fn LocalHardware.path_in_dev(self, device: Str) -> Path { below("{@root}/dev", "/dev/", device) }
+
+data OutOfReach {}
+
+OutOfReach is Shown {
+  fn text(self) -> Text {
+    "this program only reads /dev, /sys and /proc, and only writes /dev"
+  }
+}
+
+fn below(folder: Path, prefix: Str, device: Str) -> Path {
+  rest = device.strip_prefix(prefix) else fail OutOfReach {}
+  folder.inside(rest) else panic("a device path has no detours")
 }
 
 // A drive can have many names in /dev, so this goes by its number. An image file has no number, and
 // stands in for the drive that it's named after.
 fn LocalHardware.kernel_name(self, device: DevicePath) -> Text {
-  path = @path(device)
+  path = @path_in_dev(Str(device))
   found = file_details.metadata(path, true) else fail io.error(path, :missing)
   link = match found.kind {
-    :block_device => @path(DevicePath("/sys/dev/block/{found.major}:{found.minor}"))
+    :block_device => @path("/sys/dev/block/{found.major}:{found.minor}")
     :file => path
     else => fail io.error(path, :unsupported)
   }

@@ -25,3 +25,12 @@ test "a block device is known by its number, whatever it's called" {
   FileInfo.stat.answer_next(:ok(unix.Metadata { ..file, kind: :char_device, major: 8, minor: 0 }))
   expect hardware.mount_state("/dev/sdb") is :unknown(_)
 }
+
+test "nothing is read outside dev, sys and proc, or written outside dev" {
+  Fs.write_file("server/etc/passwd", "root")
+  Fs.write_file("server/proc/version", "Linux")
+  hardware = LocalHardware.new("server", [])
+  expect hardware.read("/etc/passwd", 0, 9) == :failed("{OutOfReach {}}")
+  expect hardware.overwrite("/proc/version", 1, 0) == :failed("{OutOfReach {}}")
+  expect hardware.read("/proc/version", 0, 9) == :ok(copy "Linux".bytes)
+}
