@@ -1,3 +1,108 @@
 # acceptance
 
-A package of acceptance checks for new servers. SPEC.md says what it has to do.
+Acceptance checks for new servers, as a Stet package. Each check declares the device paths and management hosts that it touches, and can't reach any other. `run` carries out the checks that you choose, and returns a report with each one's result, timing and targets.
+
+## Adding it
+
+    stet add PATH/TO/THIS/FOLDER lab/acceptance
+
+Then put this below its entry in your package.stet. `files.read` is only for the `linux` module, which reads /sys and /proc.
+
+      may use Clock, files.read, tasks
+
+The package opens no device and no connection itself. Your program does, by providing the port `Hardware`. For the Linux machine that it runs on, copy [demo/local.stet](demo/local.stet), and change its two imports of this package to `lab/acceptance` and `lab/acceptance/linux`. It needs these in your program's `limits` block, with your own management hosts:
+
+      may read /dev, /sys, /proc
+      may edit /dev
+      may connect to mgmt.lab.example:5201
+
+## Running checks
+
+```stet
+import lab/acceptance { Check, DevicePath, Hardware, Machine, Step }
+import lab/acceptance/standard
+import ./local
+
+const speed_file: DevicePath = "/sys/class/net/eth0/speed"
+
+fn link_speed() -> Check {
+  Check.new("link speed", Step.read_text(speed_file, judge_speed), reads: [speed_file])
+}
+
+fn judge_speed(speed: Str) -> Step {
+  if speed == "25000" { Step.passed("25 Gbit/s") } else { Step.failed("{speed} Mbit/s") }
+}
+
+fn main() -> u8 {
+  checks = [standard.memory(1024), standard.surface_scan("/dev/sda"), link_speed()]
+  with Hardware = local.LocalHardware.new("/", []) {
+    report = acceptance.run(Machine { name: "r12-07" }, checks)
+    Console.print("{report}")
+    if report.all_passed() { 0 } else { 1 }
+  }
+}
+```
+
+Each of `report.entries` has a `name`, an `outcome` (`:passed`, `:failed` or `:skipped`, with its finding or reason), when it `started`, how long it `took`, and the targets that it `used`.
+
+| Ready-made check | It passes if | Time limit |
+|-|-|-|
+| `standard.memory(mebibytes)` | That much of this process's memory reads back two patterns | 4 h |
+| `standard.surface_scan(drive)` | Every byte can be read | 72 h |
+| `standard.throughput(host, mebibytes, min_megabits_per_second)` | The upload is that fast, and the host replies with its size in bytes, as `wc -c` would | 10 min |
+| `standard.firmware(version_file, accepted)` | The file holds one of those versions | 10 min |
+| `destructive.wipe(drive)` | The drive reads back all ones, and then all zeros | 14 days |
+
+To change a limit, pass `time_limit`. For a check of your own, it starts at 10 minutes.
+
+## Writing a check
+
+A check is a chain of steps. `Step.passed`, `Step.failed` and `Step.skipped` end it. `Step.read_text`, `Step.read`, `Step.size`, `Step.exchange` and `Step.compute` each ask for one thing, and name the function that turns the answer into the next step. To carry values along, store them with the function, as in `judge(_, expected)`.
+
+Those functions can't use any port, so a step that opens a file or a socket by itself doesn't compile. A step that asks for a path that isn't in the check's `reads`, or a host that isn't in its `dials`, is refused, and the check fails.
+
+To test a check, use the package's fake hardware. [acceptance.fakes](acceptance.fakes) has drives that are mounted, slow or bad, and hosts that record what they're sent.
+
+```stet
+import lab/acceptance { FakeDevice }
+
+test "a slow link fails" with acceptance {
+  Hardware.devices[speed_file] = FakeDevice.file("1000\n")
+  report = acceptance.run(Machine { name: "fake" }, [link_speed()])
+  expect report.entries[0].outcome == :failed(:rejected("1000 Mbit/s"))
+}
+```
+
+## Wiping a drive
+
+The wipe is the only check that writes. To opt in, import `lab/acceptance/destructive`, add `destructive.wipe("/dev/sdb")` to the checks, and list the drive in `Machine { name: "r12-07", wipe_list: ["/dev/sdb"] }`. It's skipped, with its reason, if the drive isn't on that list, is mounted when the check starts, or can't be shown not to be. Names such as sdb can change at boot, so prefer those in /dev/disk/by-id.
+
+To ban it, put this in your program's `limits` block. A program that calls it then doesn't build.
+
+      nobody may use lab/acceptance/destructive.wipe
+
+## The demo
+
+[demo/main.stet](demo/main.stet) checks the server that it runs on. `--help` lists its checks.
+
+    stet build demo/main.stet -o tmp/demo
+    tmp/demo --name r12-07 --root / --memory 256
+
+## What's proved
+
+These are about the calls that `run` makes to `Hardware`, for any checks and any answers.
+
+- A drive is written only if it's on the wipe list, a wipe of it was among the checks, and that same check has asked and been told that the drive isn't mounted.
+- A wipe's steps end as skipped, with the reason, if the drive isn't on the list or the answer was anything but "unmounted".
+- A check reads, writes and dials only what it declared, and `Check.new` never makes one that may write.
+- The report has one entry for each check, in order.
+- A check's steps don't reach a verdict once a read, a write or an exchange has failed.
+
+## What's only tested
+
+- That each entry has its check's outcome, timing and used targets, and that `run` still returns when a check panics, hangs, runs out of memory or is canceled.
+- That an allowed wipe does run, and what each ready-made check finds.
+- Finding out whether a drive is mounted. `linux.Kernel` counts partitions, swap, RAID, volume groups and loop devices, and answers "unknown" while any ZFS is mounted. It can't see a program that has the raw drive open.
+- The demo's provider, on image files and loopback sockets. It hasn't read or written a real drive.
+
+No report is returned if the whole process dies, or if the provider is stuck in a system call that never returns. So for a memory test near the machine's size, set STET_MEMORY, which fails the check before Linux kills the process.
