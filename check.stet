@@ -125,3 +125,5 @@ pub fn Step.exchange(
 internal fn Step.overwrite(take drive: DevicePath, size: Size, byte: u8, take then: Step) -> Step {
   Step { action: :overwrite(drive, size, byte, then) }
 }
+
+internal spec fn Step.is_pass(self) -> Bool { @action is :finish(:passed(_)) }

@@ -74,6 +74,11 @@ pub fn throughput(
 }
 
 fn judge_upload(reply: Reply, sent: Size, min_megabits_per_second: u32) -> Step {
+  // It passes just if the host counted what was sent, no more and no less, and soon enough.
+  claim result.is_pass()
+    == (reply.bytes.trim().to_int() == sent
+      and sent * 8 >= min_megabits_per_second * max(reply.took.micros(), 1))
+
   received = reply.bytes.trim().to_int()
     else return Step.failed("the host didn't reply with a count of bytes")
 

@@ -68,6 +68,21 @@ test "an upload that the host didn't count in full fails, however fast it was" {
     == :failed(:rejected("the host didn't reply with a count of bytes"))
 }
 
+test "a host that counts more than was sent fails" {
+  count = each(1048577, 2097152)
+  Hardware.hosts["mgmt:5201"] = FakeHost { reply: copy "{count}\n".bytes }
+  expect outcome_of(throughput("mgmt:5201", 1, 0))
+    == :failed(:rejected("the host received {count} of 1048576 bytes"))
+}
+
+test "the upload is irregular, so a link that compresses gains nothing" {
+  Hardware.hosts["mgmt:5201"] = FakeHost {}
+  expect outcome_of(throughput("mgmt:5201", 3, 0)) is :passed(_)
+  sent = Hardware.exchange.calls[0].args
+  expect sent.request.size == mebibyte and sent.repeats == 3
+  expect Set.of(sent.request.chunks(4096).map(page => page.le64(0) else 0)).size == 256
+}
+
 test "firmware has to be exactly an accepted version" {
   Hardware.devices["/sys/bios"] = FakeDevice.file("2.4.1\n")
   expect outcome_of(firmware("/sys/bios", ["2.4.0", "2.4.1"])) == :passed("version 2.4.1")
