@@ -18,11 +18,18 @@ pub fn memory(mebibytes: Mebibytes, time_limit: Duration = 4h) -> Check {
 }
 
 fn test_memory(_machine: Machine, mebibytes: Mebibytes) -> Step {
+  try_patterns(mebibytes, _ => {})
+}
+
+// `disturb` is called between each write and its read, so that a test can stand in for bad memory.
+// To a proof, memory always reads back what was written.
+fn try_patterns(mebibytes: Mebibytes, disturb: fn(edit [u64])) -> Step {
   var words = List.filled(mebibytes * mebibyte / 8, u64(0))
 
   // The second round inverts the first, so that every bit has held both a 0 and a 1.
   for mask in [0, ~u64(0)] {
     write_pattern(edit words, mask)
+    disturb(edit words)
     if find_wrong_word(words, mask) is some(index) {
       return Step.failed("the word at byte {index * 8} of {mebibytes} MiB read back wrong")
     }
@@ -40,6 +47,8 @@ fn write_pattern(edit words: [u64], mask: u64) {
 }
 
 fn find_wrong_word(words: [u64], mask: u64) -> Size? {
+  claim (result is none) == every index, word in words { word == pattern(index, mask) }
+
   for index, word in words {
     if word != pattern(index, mask) { return index }
   }

@@ -23,6 +23,32 @@ test "a flipped bit, or two addresses that share a cell, is found" {
   expect find_wrong_word(words, mask) == 0
 }
 
+const last_word = 2 * mebibyte / 8 - 1
+
+fn wrong_at(index: Size) -> Step {
+  Step.failed("the word at byte {index * 8} of 2 MiB read back wrong")
+}
+
+// Whatever the pattern has there, one of these two bits agrees with it until it's inverted.
+test "a stuck bit fails the memory check, whatever it's stuck at" {
+  index = each(0, last_word)
+  bit = u64(1) << each(0, 63)
+  stuck = each(u64(0), bit)
+  expect try_patterns(2, words => words[index] = (words[index] & ~bit) | stuck) == wrong_at(index)
+}
+
+test "a dead address line fails the memory check" {
+  line = 1 << each(0, 8, 17)
+  expect try_patterns(2, words => words[0] = words[line]) == wrong_at(0)
+}
+
+test "the memory check tries all the memory that it was asked to, twice" {
+  var sizes = List<Size>()
+  expect try_patterns(2, words => sizes.push(words.size * 8))
+    == Step.passed("2 MiB read back right")
+  expect sizes == [2 << 20, 2 << 20]
+}
+
 const chunk = surface.chunk_bytes
 
 test "a scan reads each byte once" {
