@@ -31,6 +31,14 @@ pub fn Kernel.size(self, name: Str) -> Hardware.size uses files.read {
 
 // Whether a whole drive, or any of its partitions, is in use.
 pub fn Kernel.mount_state(self, name: Str) -> Hardware.mount_state uses files.read {
+  // A drive is never called idle on the strength of a file that couldn't be read.
+  claim if result is :unmounted {
+    grants.Readable.read never failed
+      and grants.Readable.read_text never failed
+      and grants.Readable.list_names never failed
+      and grants.Readable.exists never failed
+  }
+
   use = @find_use(name) catch problem {
     return match problem {
       CannotTell(doubt) => :unknown(doubt.why)

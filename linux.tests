@@ -52,6 +52,9 @@ test "a mount is found by its number or its source" {
 
 test "a use that isn't in the mount table is found" {
   (file, contents, how) = each(
+    ("sys/fs/ext4/sdb/errors_count", "", "sdb is mounted as ext4"),
+    ("sys/fs/ext4/sdb1/errors_count", "", "sdb1 is mounted as ext4"),
+    ("sys/fs/f2fs/sdb1/features", "", "sdb1 is mounted as f2fs"),
     ("sys/fs/xfs/sdb/stats", "", "sdb is mounted as xfs"),
     ("sys/fs/btrfs/1f0c/devices/sdb1", "", "sdb1 is mounted as btrfs"),
     ("sys/block/sdb/holders/md0", "", "sdb is held by md0"),
@@ -63,6 +66,23 @@ test "a use that isn't in the mount table is found" {
   Fs.write_file(file, contents)
   expect kernel().mount_state("sdb") == :mounted(how)
   expect kernel().mount_state("sdaa") == :unmounted
+}
+
+test "a use is found on the last partition, and on a drive whose partitions are p1 and so on" {
+  for (folder, number) in [
+    ("nvme0n1", "259:0"),
+    ("nvme0n1/nvme0n1p1", "259:1"),
+    ("nvme0n1/nvme0n1p2", "259:2"),
+    ("nvme0n1/nvme0n1p3", "259:3"),
+  ] {
+    Fs.write_file("sys/block/{folder}/dev", "{number}\n")
+    Fs.folders["sys/block/{folder}/holders"] = true
+  }
+
+  expect kernel().mount_state("nvme0n1") == :unmounted
+  part = each(1, 2, 3)
+  add_mount("30 25 259:{part} / /srv ro - vfat /dev/disk/by-label/data ro")
+  expect kernel().mount_state("nvme0n1") == :mounted("nvme0n1p{part} is mounted at /srv")
 }
 
 test "only a whole drive can be found unmounted" {
@@ -78,9 +98,28 @@ test "a mount table that's empty, cut off or has ZFS leaves it unknown" {
   expect kernel().mount_state("sdb") is :unknown(_)
 }
 
+test "one line that makes no sense leaves it unknown, even among lines that do" {
+  add_mount(
+    each("30 25 8:17 / /srv rw", "30 25 8:17 - ext4 /dev/sdb1 rw", "30 25 8:17 / /srv rw - ext4")
+  )
+  expect kernel().mount_state("sdb") == :unknown("the mount table has a line that makes no sense")
+}
+
 test "a file that can't be read leaves it unknown" {
+  Fs.write_file("sys/block/loop0/loop/backing_file", "/srv/image\n")
+  Fs.write_file("sys/fs/ext4/sda1/errors_count", "0\n")
+  expect kernel().mount_state("sdb") == :unmounted
   Fs.denied.push(
-    each("proc/self/mountinfo", "proc/swaps", "sys/block/sdb/sdb1/dev", "sys/block/sdb/holders")
+    each(
+      "proc/self/mountinfo",
+      "proc/swaps",
+      "sys/block/sdb/sdb1/dev",
+      "sys/block/sdb/holders",
+      "sys/block",
+      "sys/block/loop0/loop/backing_file",
+      "sys/fs/ext4",
+      "sys/fs/btrfs",
+    )
   )
   expect kernel().mount_state("sdb") is :unknown(_)
 }
