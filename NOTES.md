@@ -1,7 +1,7 @@
 # Notes
 
 ## Open questions
-- **What counts as mounted?** The spec says only "not mounted". A drive also counts as mounted here if one of its partitions is, if it's swap, or if it's part of a RAID array, a volume group or the like, since wiping it would do the same harm. If that can't be found out, the wipe is skipped.
+- **What counts as mounted?** The spec says only "not mounted". A drive also counts as mounted here if one of its partitions is, if it's swap, if it holds a mounted file system's journal, or if it's part of a RAID array, a volume group or the like, since wiping it would do the same harm. If that can't be found out, the wipe is skipped.
 - **May a team write destructive checks of its own?** The spec names only the wipe, so that's the only check that can write.
 
 ## Rules that must always hold

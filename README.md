@@ -102,7 +102,7 @@ These are about the calls that `run` makes to `Hardware`, for any checks and any
 
 - That each entry has its check's outcome, timing and used targets, and that `run` still returns when a check panics, hangs, runs out of memory or is canceled.
 - That an allowed wipe does run, and what each ready-made check finds.
-- Finding out whether a drive is mounted. `linux.Kernel` counts partitions, swap, RAID, volume groups and loop devices, and answers "unknown" while any ZFS is mounted. It can't see a program that has the raw drive open.
+- Finding out whether a drive is mounted. `linux.Kernel` counts partitions, swap, RAID, volume groups, loop devices and other drives' journals, and answers "unknown" while there's any ZFS pool. It can't see a program that has the raw drive open.
 - The demo's provider, on image files and loopback sockets. It hasn't read or written a real drive.
 
 No report is returned if the whole process dies, or if the provider is stuck in a system call that never returns. So for a memory test near the machine's size, set STET_MEMORY, which fails the check before Linux kills the process.

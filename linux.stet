@@ -14,7 +14,7 @@ pub type Kernel { pub sys: grants.Readable, pub proc: grants.Readable }
 type Volume { name: Text, folder: Text, number: Text }
 
 // One line of /proc/self/mountinfo.
-type Mount { number: Text, place: Text, kind: Text, source: Text }
+type Mount { number: Text, place: Text, kind: Text, source: Text, options: Text }
 
 type CannotTell { why: Text }
 
@@ -35,6 +35,7 @@ pub fn Kernel.mount_state(self, name: Str) -> Hardware.mount_state uses files.re
   claim if result is :unmounted {
     grants.Readable.read never failed
       and grants.Readable.read_text never failed
+      and grants.Readable.list never failed
       and grants.Readable.list_names never failed
       and grants.Readable.exists never failed
   }
@@ -56,11 +57,18 @@ fn Kernel.find_use(self, drive: Str) -> Text? {
     if use is some(how) { return "{volume.name} {how}" }
   }
 
-  if mounts.any(mount => mount.kind == "zfs") {
-    fail CannotTell { why: "ZFS is mounted, and the kernel doesn't list a pool's drives" }
+  if mounts.any(mount => mount.kind == "zfs") or @has_zfs_pool() {
+    fail CannotTell { why: "ZFS is in use, and the kernel doesn't list a pool's drives" }
   }
 
   none
+}
+
+// A pool uses its drives even while none of its datasets is mounted, as when it only has volumes.
+fn Kernel.has_zfs_pool(self) -> Bool {
+  // Each pool has a folder here. The module's own figures are plain files.
+  folder = "spl/kstat/zfs"
+  @proc.exists(folder) and @proc.list(folder).any(entry => entry.stat.kind is :folder)
 }
 
 fn Kernel.volumes(self, drive: Str) -> List<Volume> {
@@ -95,15 +103,18 @@ fn Kernel.mounts(self) -> List<Mount> {
 fn parse_mount(line: Str) -> Mount? {
   (before, after) = line.cut_text(" - ")
   [_, _, number, _, place, ..] = before.split(' ').list() else return none
-  [kind, source, ..] = (try after).split(' ').list() else return none
-  Mount { number, place, kind, source }
+  [kind, source, options, ..] = (try after).split(' ').list() else return none
+  Mount { number, place, kind, source, options }
 }
 
 // The number finds a mount whatever name it was made by. Btrfs and bcachefs have numbers of their
 // own, so the source counts too, where bcachefs lists its drives with colons between them.
+// XFS may also keep its log or its real-time data on another drive, which it names in an option.
 fn mount_of(volume: Volume, mounts: [Mount]) -> Text? {
   found = try mounts.first_where(mount => {
-    mount.number == volume.number or mount.source.split(':').any(path => is_named(path, volume))
+    mount.number == volume.number
+      or mount.source.split(':').any(path => is_named(path, volume))
+      or (mount.kind == "xfs" and mount.options.split(',').any(option => is_named(option, volume)))
   })
 
   "is mounted at {found.place}"
@@ -116,6 +127,9 @@ fn Kernel.unlisted_mount_of(self, volume: Volume) -> Text? {
   for kind in ["ext4", "xfs", "f2fs"] {
     if @sys.exists("fs/{kind}/{volume.name}") { return "is mounted as {kind}" }
   }
+
+  // An ext4 journal that has a drive to itself goes by that drive's name.
+  if @proc.exists("fs/jbd2/{volume.name}") { return "is a mounted file system's journal" }
 
   if @sys.exists("fs/btrfs") {
     for id in @sys.list_names("fs/btrfs") {

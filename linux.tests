@@ -68,6 +68,28 @@ test "a use that isn't in the mount table is found" {
   expect kernel().mount_state("sdaa") == :unmounted
 }
 
+test "a drive that holds another drive's journal or log is in use" {
+  Fs.write_file("proc/fs/jbd2/sda1-8/info", "")  // This journal is inside its file system.
+  add_mount("30 25 8:32 / /srv rw - xfs /dev/sdc rw,logdev=/dev/sdb10,noquota")
+  expect kernel().mount_state("sdb") == :unmounted
+
+  if each(true, false) {
+    Fs.write_file("proc/fs/jbd2/sdb1/info", "")
+    expect kernel().mount_state("sdb") == :mounted("sdb1 is a mounted file system's journal")
+  } else {
+    option = each("logdev", "rtdev")
+    add_mount("30 25 8:32 / /srv rw - xfs /dev/sdc rw,{option}=/dev/sdb1,noquota")
+    expect kernel().mount_state("sdb") == :mounted("sdb1 is mounted at /srv")
+  }
+}
+
+test "a ZFS pool leaves it unknown, even if none of its datasets is mounted" {
+  Fs.write_file("proc/spl/kstat/zfs/arcstats", "")  // The module is loaded, with no pool.
+  expect kernel().mount_state("sdb") == :unmounted
+  Fs.write_file("proc/spl/kstat/zfs/tank/state", "ONLINE\n")
+  expect kernel().mount_state("sdb") is :unknown(_)
+}
+
 test "a use is found on the last partition, and on a drive whose partitions are p1 and so on" {
   for (folder, number) in [
     ("nvme0n1", "259:0"),
@@ -100,7 +122,12 @@ test "a mount table that's empty, cut off or has ZFS leaves it unknown" {
 
 test "one line that makes no sense leaves it unknown, even among lines that do" {
   add_mount(
-    each("30 25 8:17 / /srv rw", "30 25 8:17 - ext4 /dev/sdb1 rw", "30 25 8:17 / /srv rw - ext4")
+    each(
+      "30 25 8:17 / /srv rw",
+      "30 25 8:17 - ext4 /dev/sdb1 rw",
+      "30 25 8:17 / /srv rw - ext4",
+      "30 25 8:17 / /srv rw - ext4 /dev/sdb1",
+    )
   )
   expect kernel().mount_state("sdb") == :unknown("the mount table has a line that makes no sense")
 }
