@@ -44,10 +44,23 @@ pub LocalHardware is Hardware {
   }
 
   fn overwrite(self, drive: DevicePath, size: Size, byte: u8) -> Hardware.overwrite {
+    claim before io.File.write_at(_, at, data) { at + data.size <= size }
+
+    // It's done only once every byte has been written, and then synced.
+    claim if result is :done {
+      every offset in 0..size { was_written(offset, byte) }
+    }
+
+    claim if result is :done {
+      after io.File.write_at(_, _, _) returned _ { io.File.sync returned _ }
+    }
+
     block = List.filled(write_bytes, byte)
     {
       file = io.open_to_write(@path_in_dev(Str(drive)), create: false)
       for at in 0..size by write_bytes {
+        invariant every offset in 0..min(at, size) { was_written(offset, byte) }
+
         if not tasks.yield_now() { return :canceled }
         file.write_at(at, block.first_items(size - at))
       }
@@ -66,6 +79,10 @@ pub LocalHardware is Hardware {
       return if tasks.is_canceled() { :canceled } else { :failed("{e}") }
     })
   }
+}
+
+spec fn was_written(offset: Int, byte: u8) -> Bool {
+  any io.File.write_at(_, at, data) returned _ { data.get(offset - at) == byte }
 }
 
 // Nothing outside these three folders is read, so the program's limits need list no others.

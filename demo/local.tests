@@ -34,3 +34,40 @@ test "nothing is read outside dev, sys and proc, or written outside dev" {
   expect hardware.overwrite("/proc/version", 1, 0) == :failed("{OutOfReach {}}")
   expect hardware.read("/proc/version", 0, 9) == :ok(copy "Linux".bytes)
 }
+
+fn add_drive(size: Size) { Fs.write_file("server/dev/sdb", List.filled(size, u8(0x5a))) }
+
+fn count_on_drive(byte: u8) -> Size { io.read("server/dev/sdb").count(each => each == byte) }
+
+test "a write that's done outlasts a power cut, and stops at its size" {
+  size = each(1, write_bytes + 1)
+  add_drive(size + 1)
+  expect LocalHardware.new("server", []).overwrite("/dev/sdb", size, 0xff) == :done
+  Disk.restart(0)  // All that wasn't synced is lost.
+  expect count_on_drive(0xff) == size and count_on_drive(0x5a) == 1
+}
+
+test "a write isn't done if the drive refuses it or its sync, or isn't there" {
+  hardware = LocalHardware.new("server", [])
+  add_drive(8)
+  expect hardware.overwrite("/dev/sdc", 8, 0) is :failed(_) and not Fs.files.has("server/dev/sdc")
+  if each(true, false) {
+    Fs.failing_syncs = 1
+  } else {
+    Disk.write_at.answer_next(:failed(:read_only))
+  }
+
+  expect hardware.overwrite("/dev/sdb", 8, 0) is :failed(_)
+}
+
+test "a cancel stops a write before its next block" {
+  add_drive(3 * write_bytes)
+  hardware = LocalHardware.new("server", [])
+  answer = tasks.cancel_when(
+    () => hardware.overwrite("/dev/sdb", 3 * write_bytes, 0),
+    () => {
+      while Disk.write_at.calls.is_empty() and tasks.sleep(0s) is :woke {}
+    },
+  )
+  expect answer == :canceled and Disk.write_at.calls.size == 1
+}
