@@ -2,6 +2,6 @@
 
 pub module
 
-part check, hardware, journal, report, runner
+part check, hardware, journal, report, rules, runner
 
 import tasks

@@ -37,6 +37,8 @@ pub type SkipReason =
 // Whether there were checks, and they all passed. A skipped check has shown nothing about the
 // machine, so it doesn't count as a pass.
 pub fn Report.all_passed(self) -> Bool {
+  claim result == (@entries.size > 0 and every entry in @entries { entry.outcome is :passed(_) })
+
   not @entries.is_empty() and @entries.all(entry => entry.outcome is :passed(_))
 }
 

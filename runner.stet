@@ -16,6 +16,26 @@ pub fn run(machine: Machine, checks: [Check]) -> Report uses Hardware, Clock, ta
   claim result.entries.size == checks.size
   claim every i, check in checks { result.entries[i].name == check.name }
 
+  // So the claims on `run_check` hold of each entry, and of the calls that its own check made.
+  claim run_check.calls.size == checks.size
+  claim every i, call in run_check.calls { call.result == result.entries[i] }
+
+  // A wipe that isn't allowed is reported as skipped, with its reason.
+  claim every i, check in checks {
+    if check.wipes is some(drive) {
+      respects_wipe_rule(result.entries[i].outcome, machine, drive)
+    }
+  }
+
+  claim every Hardware.mount_state(drive) returned state {
+    any i, check in checks {
+      check.wipes == drive and respects_mount_state(result.entries[i].outcome, drive, state)
+    }
+  }
+
+  // A device or a host that fails is never lost from the report.
+  claim has_hardware_answered() or result.entries.any(entry => entry.outcome is :failed(_))
+
   // Data is lost only where the team asked for that twice, by the wipe list and by a wipe check.
   claim before Hardware.overwrite(drive, _, _) {
     machine.wipe_list.has(drive) and checks.any(check => check.wipes == drive)
@@ -30,6 +50,14 @@ pub fn run(machine: Machine, checks: [Check]) -> Report uses Hardware, Clock, ta
 }
 
 fn run_check(machine: Machine, check: Check) -> Entry {
+  claim if check.wipes is some(drive) { respects_wipe_rule(result.outcome, machine, drive) }
+  claim every Hardware.mount_state(drive) returned state {
+    check.wipes == drive and respects_mount_state(result.outcome, drive, state)
+  }
+
+  claim has_hardware_answered() or result.outcome is :failed(_)
+  claim is_cut_short(result.outcome) or blames_failed_target(result.outcome)
+
   started = Clock.now()
   start = Clock.monotonic()
   with Journal = Targets {} {
@@ -91,12 +119,8 @@ fn follow_steps(machine: Machine, check: Check) -> Outcome {
   claim before Hardware.exchange(host, _, _) { check.dials.has(host) }
 
   // A check can't pass if a device or a host failed it.
-  claim if succeeds {
-    (every Hardware.size(_) returned answer { answer is :ok(_) })
-      and (every Hardware.read(_, _, _) returned answer { answer is :ok(_) })
-      and (every Hardware.overwrite(_, _, _) returned answer { answer is :done })
-      and (every Hardware.exchange(_, _, _) returned answer { answer is :ok(_) })
-  }
+  claim if succeeds { has_hardware_answered() }
+  claim if fails Failure(failure) { blames_failed_target(:failed(failure)) }
 
   if check.wipes is some(drive) and reason_not_to_wipe(machine, drive) is some(reason) {
     return :skipped(reason)
