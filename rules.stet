@@ -56,3 +56,31 @@ spec fn blames_failed_target(outcome: Outcome) -> Bool {
 spec fn blames(outcome: Outcome, device: DevicePath) -> Bool {
   outcome is :failed(:device_error(named, _)) and named == device
 }
+
+spec fn lists_all_asked(used: Targets) -> Bool {
+  (every device: DevicePath { used.read.has(device) or not was_asked_to_read(device) })
+    and (every drive: DevicePath {
+      used.written.has(drive) or Hardware.overwrite(drive) never called
+    })
+    and (every host: ManagementHost {
+      used.dialed.has(host) or Hardware.exchange(host) never called
+    })
+}
+
+spec fn were_all_asked(used: Targets) -> Bool {
+  (every device: DevicePath { was_asked_to_read(device) or not used.read.has(device) })
+    and (every drive: DevicePath {
+      Hardware.overwrite(drive) called or not used.written.has(drive)
+    })
+    and (every host: ManagementHost { Hardware.exchange(host) called or not used.dialed.has(host) })
+}
+
+spec fn was_asked_to_read(device: DevicePath) -> Bool {
+  Hardware.size(device) called or Hardware.read(device) called
+}
+
+spec fn are_declared(used: Targets, check: Check) -> Bool {
+  (every device: DevicePath { check.reads.has(device) or not used.read.has(device) })
+    and (every drive: DevicePath { check.wipes == drive or not used.written.has(drive) })
+    and (every host: ManagementHost { check.dials.has(host) or not used.dialed.has(host) })
+}

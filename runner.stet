@@ -45,7 +45,10 @@ pub fn run(machine: Machine, checks: [Check]) -> Report uses Hardware, Clock, ta
   claim never uses Hardware except [follow_steps]
 
   var entries = List<Entry>()
-  for check in checks { entries.push(run_check(machine, check)) }
+  for check in checks {
+    with Journal = Targets {} { entries.push(run_check(machine, check)) }
+  }
+
   Report { machine: machine.name, entries }
 }
 
@@ -58,17 +61,25 @@ fn run_check(machine: Machine, check: Check) -> Entry {
   claim has_hardware_answered() or result.outcome is :failed(_)
   claim is_cut_short(result.outcome) or blames_failed_target(result.outcome)
 
+  // The entry lists just the targets that the hardware was asked for.
+  claim if has_journal_kept_notes() { lists_all_asked(result.used) }
+  claim if has_journal_kept_notes() { are_declared(result.used, check) }
+  claim if has_journal_kept_notes() { is_cut_short(result.outcome) or were_all_asked(result.used) }
+  claim before Journal.snapshot() { supervise returned _ }
+
   started = Clock.now()
   start = Clock.monotonic()
-  with Journal = Targets {} {
-    outcome = supervise(machine, check)
-    took = Clock.monotonic() - start
-    Entry { name: check.name, outcome, started, took, used: Journal.snapshot() }
-  }
+  outcome = supervise(machine, check)
+  took = Clock.monotonic() - start
+  Entry { name: check.name, outcome, started, took, used: Journal.snapshot() }
 }
 
 // Runs the check in a task of its own, so that it has an outcome whatever its code does.
 fn supervise(machine: Machine, check: Check) -> Outcome {
+  claim is_all_noted()
+  claim are_notes_declared(check)
+  claim is_cut_short(result) or were_notes_followed()
+
   if tasks.is_canceled() { return :skipped(:canceled) }
 
   limits = tasks.Limits { stop_after_cancel: grace_period }
@@ -117,6 +128,16 @@ fn follow_steps(machine: Machine, check: Check) -> Outcome {
   claim before Hardware.mount_state(drive) { check.wipes == drive }
   claim before Hardware.overwrite(drive, _, _) { check.wipes == drive }
   claim before Hardware.exchange(host, _, _) { check.dials.has(host) }
+
+  // The journal is told of each target before it's touched, and of no other.
+  claim before Hardware.size(device) { Journal.note_read(device) called }
+  claim before Hardware.read(device, _, _) { Journal.note_read(device) called }
+  claim before Hardware.overwrite(drive, _, _) { Journal.note_write(drive) called }
+  claim before Hardware.exchange(host, _, _) { Journal.note_dial(host) called }
+  claim before Journal.note_read(device) { check.reads.has(device) }
+  claim before Journal.note_write(drive) { check.wipes == drive }
+  claim before Journal.note_dial(host) { check.dials.has(host) }
+  claim were_notes_followed()
 
   // A check can't pass if a device or a host failed it.
   claim if succeeds { has_hardware_answered() }
