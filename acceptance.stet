@@ -2,6 +2,6 @@
 
 pub module
 
-part check, hardware, journal, report, rules, runner
+part check, hardware, history, journal, report, rules, runner
 
 import tasks

@@ -33,6 +33,11 @@ pub fn run(machine: Machine, checks: [Check]) -> Report uses Hardware, Clock, ta
     }
   }
 
+  // No check passes without taking all of its steps.
+  claim every i, check in checks {
+    if result.entries[i].outcome is :passed(_) { has_earned_pass(check) }
+  }
+
   // A device or a host that fails is never lost from the report.
   claim has_hardware_answered() or result.entries.any(entry => entry.outcome is :failed(_))
 
@@ -60,6 +65,7 @@ fn run_check(machine: Machine, check: Check) -> Entry {
 
   claim has_hardware_answered() or result.outcome is :failed(_)
   claim is_cut_short(result.outcome) or blames_failed_target(result.outcome)
+  claim if result.outcome is :passed(_) { has_earned_pass(check) }
 
   // The entry lists just the targets that the hardware was asked for.
   claim if has_journal_kept_notes() { lists_all_asked(result.used) }
@@ -76,6 +82,7 @@ fn run_check(machine: Machine, check: Check) -> Entry {
 
 // Runs the check in a task of its own, so that it has an outcome whatever its code does.
 fn supervise(machine: Machine, check: Check) -> Outcome {
+  claim if result is :passed(_) { has_earned_pass(check) }
   claim is_all_noted()
   claim are_notes_declared(check)
   claim is_cut_short(result) or were_notes_followed()
@@ -142,27 +149,52 @@ fn follow_steps(machine: Machine, check: Check) -> Outcome {
   // A check can't pass if a device or a host failed it.
   claim if succeeds { has_hardware_answered() }
   claim if fails Failure(failure) { blames_failed_target(:failed(failure)) }
+  claim if succeeds and result is :passed(_) { has_earned_pass(check) }
 
   if check.wipes is some(drive) and reason_not_to_wipe(machine, drive) is some(reason) {
     return :skipped(reason)
   }
 
   var step = check.first_step
+  spec var answers: List<Answer> = []
   loop {
+    invariant every answer in answers { was_given(answer) }
+    invariant check.first_step.after_all(answers) is some(reached) and identical(reached, step)
+
     // This comes before the last step too, so a check that finishes late doesn't pass.
     if not tasks.yield_now() { fail Interrupted {} }
 
+    spec var answer: Answer = :computed(machine)
     step = match step.action {
-      :finish(outcome) => return outcome
+      :finish(outcome) => {
+        prove if outcome is :passed(_) { check.passes_on(History { answers }.answers) }
+        return outcome
+      }
       :compute(then) => then(machine)
-      :size(device, then) => then(device_size(check, device))
-      :read(device, at, size, then) => then(read_device(check, device, at, size))
+      :size(device, then) => {
+        size = device_size(check, device)
+        spec answer = :size(device, size)
+        then(size)
+      }
+      :read(device, at, size, then) => {
+        reply = read_device(check, device, at, size)
+        spec answer = :read(device, at, reply)
+        then(reply)
+      }
       :overwrite(drive, size, byte, then) => {
         overwrite(check, drive, size, byte)
+        spec answer = :overwritten(drive, size, byte)
         then
       }
-      :exchange(host, request, repeats, then) => then(exchange(check, host, request, repeats))
+      :exchange(host, request, repeats, then) => {
+        reply = exchange(check, host, request, repeats)
+        spec answer = :exchanged(host, reply)
+        then(reply)
+      }
     }
+
+    proof one_more_answer(check.first_step, answers, answer)
+    spec answers += [answer]
   }
 }
 
