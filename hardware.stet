@@ -4,8 +4,9 @@ part of acceptance
 
 // An absolute path on the machine, such as "/dev/sda" or "/sys/class/dmi/id/bios_version". It
 // stands for that one file, and not for anything below it. It has no empty, "." or ".." part, so
-// that a declaration can't seem to name one device and lead to another.
-pub type DevicePath = distinct Text where is_device_path(it)
+// that a declaration can't seem to name one device and lead to another. Linux can't open a
+// path of 4,096 bytes or more.
+pub type DevicePath = distinct Text where it.size < 4096 and is_device_path(it)
 
 fn is_device_path(text: Str) -> Bool {
   text.starts_with("/")

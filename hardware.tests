@@ -10,3 +10,8 @@ test "a device path is absolute, and has no detours" {
     expect DevicePath.of(text) is none
   }
 }
+
+test "a device path is no longer than Linux allows" {
+  expect DevicePath.of("/" + "a".repeat(4094)) is not none
+  expect DevicePath.of("/" + "a".repeat(4095)) is none
+}

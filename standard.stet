@@ -2,8 +2,10 @@
 
 pub module
 
+part proofs/standard
+
 import random
-import ./acceptance { Check, DevicePath, Machine, ManagementHost, Reply, Step }
+import ./acceptance { Answer, Check, DevicePath, History, Machine, ManagementHost, Reply, Step }
 import ./surface
 
 const mebibyte = 1 << 20
@@ -58,13 +60,30 @@ fn find_wrong_word(words: [u64], mask: u64) -> Size? {
 
 // Reads every byte of a drive, and fails at the first part that can't be read.
 pub fn surface_scan(drive: DevicePath, time_limit: Duration = 72h) -> Check {
-  step = surface.measure(drive, scan(_, drive))
-  Check.new("scan {drive}", step, reads: [drive], time_limit: time_limit)
+  claim every history: History {
+    if result.passes_on(history.answers) { is_whole_scan(history.answers, drive) }
+  } by {
+    scan_is_whole(drive, history.answers)
+  }
+
+  Check.new("scan {drive}", scan_steps(drive), reads: [drive], time_limit: time_limit)
 }
 
-fn scan(size: Size, drive: DevicePath) -> Step {
-  surface.read_all(surface.Pass { drive, size, then: Step.passed("{size} bytes read") })
+// The drive gave a size that isn't 0, and then every byte up to that was read.
+internal spec fn is_whole_scan(answers: [Answer], drive: DevicePath) -> Bool {
+  answers.first() is some(:size(measured, size))
+    and measured == drive
+    and size > 0
+    and surface.covers(answers, drive, 0, size, none)
 }
+
+fn scan_steps(drive: DevicePath) -> Step { surface.measure(drive, scan(_, drive)) }
+
+fn scan(size: Size, drive: DevicePath) -> Step {
+  surface.read_all(surface.Pass { drive, size, then: scanned(size) })
+}
+
+fn scanned(size: Size) -> Step { Step.passed("{size} bytes read") }
 
 // Times an upload to a host. That has to read it to its end and reply with the number of bytes, as
 // `wc -c` does, so that data which was dropped or is still in a buffer doesn't count as sent.

@@ -1,6 +1,8 @@
 // Steps that go over the whole of a drive.
 
-import ./acceptance { DevicePath, Reply, Step }
+part proofs/surface
+
+import ./acceptance { Answer, DevicePath, Reply, Step }
 
 // Large enough to keep a drive streaming, even if the provider opens it again for each read.
 internal const chunk_bytes: Size = 4 << 20
@@ -22,13 +24,15 @@ fn refuse_empty(size: Size, drive: DevicePath, take then: fn(Size) -> Step) -> S
 internal fn read_all(pass: Pass) -> Step { read_from(pass, 0) }
 
 fn read_from(pass: Pass, at: Size) -> Step {
-  if at == pass.size { return pass.then }
+  if at >= pass.size { return pass.then }
 
   end = min(at + chunk_bytes, pass.size)
   Step.read(pass.drive, at, end - at, check_chunk(_, pass, at, end))
 }
 
 fn check_chunk(reply: Reply, pass: Pass, at: Size, end: Size) -> Step {
+  claim never panics
+
   reached = at + reply.bytes.size
   if reached < end {
     return Step.failed("{pass.drive} ends after {reached} of its {pass.size} bytes")
@@ -43,4 +47,24 @@ fn check_chunk(reply: Reply, pass: Pass, at: Size, end: Size) -> Step {
   }
 
   read_from(pass, end)
+}
+
+// Each of the drive's bytes in `start..end` was read, and was `expected` if that's given.
+internal spec fn covers(
+  answers: [Answer],
+  drive: DevicePath,
+  start: Int,
+  end: Int,
+  expected: u8?,
+) -> Bool {
+  every offset in start..end {
+    any answer in answers { has_byte(answer, drive, offset, expected) }
+  }
+}
+
+internal spec fn has_byte(answer: Answer, drive: DevicePath, offset: Int, expected: u8?) -> Bool {
+  answer is :read(device, at, reply)
+    and device == drive
+    and at <= offset < at + reply.bytes.size
+    and (expected is none or expected == reply.bytes[offset - at])
 }
