@@ -23,7 +23,7 @@ spec fn has_earned_pass(check: Check) -> Bool {
   }
 }
 
-spec fn was_given(answer: Answer) -> Bool {
+internal spec fn was_given(answer: Answer) -> Bool {
   match answer {
     :computed(_) => true
     :size(device, size) => Hardware.size(device) returned :ok(size)

@@ -1,8 +1,10 @@
 // What a pass in the report means, in terms of the calls that `run` made to the hardware. Nothing
 // calls these functions. They're here to carry claims that span the runner and a check.
 
-import ./acceptance { DevicePath, Hardware, Machine }
+import ./acceptance { Answer, DevicePath, Hardware, History, Machine }
+import ./destructive
 import ./standard
+import ./surface
 
 // A scan passes only once every byte of the drive has been read.
 pub fn scan_passes(machine: Machine, drive: DevicePath, time_limit: Duration) -> Bool {
@@ -15,6 +17,47 @@ pub fn scan_passes(machine: Machine, drive: DevicePath, time_limit: Duration) ->
   acceptance.run(machine, [standard.surface_scan(drive, time_limit)]).all_passed()
 }
 
+// A wipe passes only once every byte of the drive has been written and read back, as ones and as
+// zeros.
+pub fn wipe_passes(machine: Machine, drive: DevicePath, time_limit: Duration) -> Bool {
+  claim if result {
+    machine.wipe_list.has(drive) and Hardware.mount_state(drive) returned :unmounted
+  }
+
+  claim if result {
+    any Hardware.size(measured) returned :ok(size) {
+      measured == drive
+        and size > 0
+        and was_filled(drive, size, 0xff)
+        and was_filled(drive, size, 0)
+    }
+  }
+
+  prove every history: History {
+    if destructive.is_whole_wipe(history.answers, drive) {
+      has_round(history.answers, drive, 0xff) and has_round(history.answers, drive, 0)
+    }
+  } by {
+    rounds_are_in_wipe(history.answers, drive)
+  }
+
+  report = acceptance.run(machine, [destructive.wipe(drive, time_limit)])
+  prove every history: History, byte: u8 {
+    if has_round(history.answers, drive, byte)
+        and history.answers.first() is some(:size(_, size))
+        and (every answer in history.answers { acceptance.was_given(answer) }) {
+      was_filled(drive, size, byte)
+    }
+  }
+
+  report.all_passed()
+}
+
+spec fn was_filled(drive: DevicePath, size: Size, byte: u8) -> Bool {
+  Hardware.overwrite(drive, size, byte) returned :done
+    and every offset in 0..size { was_read(drive, offset, byte) }
+}
+
 // A read gave the drive's byte at this offset, and it was `expected` if that's given.
 spec fn was_read(drive: DevicePath, offset: Int, expected: u8?) -> Bool {
   any Hardware.read(device, at, _) returned :ok(bytes) {
@@ -22,4 +65,17 @@ spec fn was_read(drive: DevicePath, offset: Int, expected: u8?) -> Bool {
       and at <= offset < at + bytes.size
       and (expected is none or expected == bytes[offset - at])
   }
+}
+
+// Like a round of `destructive.is_whole_wipe`, but in any order, as the recorded calls are.
+spec fn has_round(answers: [Answer], drive: DevicePath, byte: u8) -> Bool {
+  answers.first() is some(:size(_, size))
+    and answers.has(:overwritten(drive, size, byte))
+    and surface.covers(answers, drive, 0, size, byte)
+}
+
+proof fn rounds_are_in_wipe(answers: [Answer], drive: DevicePath) {
+  require destructive.is_whole_wipe(answers, drive)
+  claim has_round(answers, drive, 0xff)
+  claim has_round(answers, drive, 0)
 }
