@@ -7,6 +7,9 @@ part proofs/destructive
 import ./acceptance { Answer, Check, DevicePath, History, Step }
 import ./surface
 
+// So a team that hasn't called `wipe` has no check that can write.
+claim never uses Check.wiping except [wipe]
+
 // Fills a drive with ones and then with zeros, and reads all of it back each time. It's skipped
 // unless the drive is on the machine's wipe list, and isn't mounted when the check starts.
 pub restricted fn wipe(drive: DevicePath, time_limit: Duration = 336h) -> Check {
