@@ -35,6 +35,19 @@ test "nothing is read outside dev, sys and proc, or written outside dev" {
   expect hardware.read("/proc/version", 0, 9) == :ok(copy "Linux".bytes)
 }
 
+test "a read starts at its offset, and is short only at the end" {
+  Fs.write_file("server/dev/sdb", "abcdef")
+  hardware = LocalHardware.new("server", [])
+  expect hardware.read("/dev/sdb", 2, 3) == :ok(copy "cde".bytes)
+  expect hardware.read("/dev/sdb", 4, 3) == :ok(copy "ef".bytes)
+}
+
+test "a drive that isn't there has no size or bytes, and isn't unmounted" {
+  hardware = LocalHardware.new("server", [])
+  expect hardware.size("/dev/sdb") is :failed(_) and hardware.read("/dev/sdb", 0, 1) is :failed(_)
+  expect hardware.mount_state("/dev/sdb") is :unknown(_)
+}
+
 fn add_drive(size: Size) { Fs.write_file("server/dev/sdb", List.filled(size, u8(0x5a))) }
 
 fn count_on_drive(byte: u8) -> Size { io.read("server/dev/sdb").count(each => each == byte) }

@@ -7,6 +7,7 @@ import socket
 import subprocess
 import tempfile
 import threading
+import time
 from pathlib import Path
 
 DRIVE_BYTES = (9 << 20) + 512  # Not a whole number of chunks.
@@ -46,7 +47,11 @@ def count_bytes(listener):
         count = 0
         while piece := connection.recv(1 << 20):
             count += len(piece)
-        connection.sendall(f"{count}\n".encode())
+        # A reply may come in pieces.
+        reply = f"{count}\n".encode()
+        connection.sendall(reply[:1])
+        time.sleep(0.1)
+        connection.sendall(reply[1:])
 
 
 def start(demo, root, arguments):
@@ -75,6 +80,21 @@ def sound_server_passes(demo, root):
         f"scan /dev/sda: passed: {DRIVE_BYTES} bytes read",
         "  read /dev/sda",
     ])
+
+
+def each_upload_goes_to_its_own_host(demo, root):
+    listener, up = listen()
+    threading.Thread(target=count_bytes, args=[listener], daemon=True).start()
+    with socket.socket() as refusing:  # It holds the port, but doesn't listen.
+        refusing.bind(("127.0.0.1", 0))
+        down = f"127.0.0.1:{refusing.getsockname()[1]}"
+        expect(start(demo, root, f"--host {down} --host {up}"), 1, [
+            "r12-07: 1 passed, 1 failed, 0 skipped",
+            f"throughput {down}: failed: {down}: connection refused",
+            f"  dialed {down}",
+            f"throughput {up}: passed: N Mbit/s",
+            f"  dialed {up}",
+        ])
 
 
 def interrupted_run_reports_every_check(demo, root):
@@ -114,5 +134,6 @@ with tempfile.TemporaryDirectory() as folder:
     subprocess.run(["stet", "build", "demo/main.stet", "-o", demo], check=True)
     make_server(root)
     sound_server_passes(demo, root)
+    each_upload_goes_to_its_own_host(demo, root)
     interrupted_run_reports_every_check(demo, root)
     only_the_listed_idle_drive_is_wiped(demo, root)
