@@ -44,6 +44,7 @@ test "a mount is found by its number or its source" {
       "30 25 8:17 / /srv rw - ext4 /dev/disk/by-label/data rw",
       "30 25 0:44 /@ /srv rw shared:2 master:1 - btrfs /dev/sdb1 rw",
       "30 25 0:44 / /srv rw - bcachefs /dev/sdb1:/dev/sdc1 rw",
+      "30 25 0:44 / /srv rw - bcachefs /dev/sdc1:/dev/sdb1 rw",
     )
   )
 
@@ -66,6 +67,27 @@ test "a use that isn't in the mount table is found" {
   Fs.write_file(file, contents)
   expect kernel().mount_state("sdb") == :mounted(how)
   expect kernel().mount_state("sdaa") == :unmounted
+}
+
+test "a drive is found in any one of several Btrfs file systems, loop devices or swaps" {
+  for other in ["sdc", "sdd", "sde"] {
+    Fs.write_file("sys/fs/btrfs/id-{other}/devices/{other}", "")
+    Fs.write_file("sys/block/loop-{other}/loop/backing_file", "/dev/{other}\n")
+  }
+
+  other = each("sdc", "sdd", "sde")
+  (file, contents, how) = each(
+    ("sys/fs/btrfs/id-{other}/devices/sdb", "", "sdb is mounted as btrfs"),
+    ("sys/block/loop-{other}/loop/backing_file", "/dev/sdb\n", "sdb is held by loop-{other}"),
+    (
+      "proc/swaps",
+      "Filename\n/dev/sdc partition\n/dev/sdb partition\n/dev/sdd partition\n",
+      "sdb is swap",
+    ),
+  )
+
+  Fs.write_file(file, contents)
+  expect kernel().mount_state("sdb") == :mounted(how)
 }
 
 test "a drive that holds another drive's journal or log is in use" {
