@@ -69,3 +69,7 @@ test "a write that fails or hangs fails the wipe, and the drive is reported as w
   expect entry.outcome is :failed(_) and entry.used.written == ["/dev/sdb"]
   expect Hardware.overwrite.calls.size == 1
 }
+
+test "a wipe has 14 days, unless it's given another time limit" {
+  expect wipe("/dev/sdb").time_limit == 24h * 14 and wipe("/dev/sdb", 7s).time_limit == 7s
+}

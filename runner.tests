@@ -46,6 +46,20 @@ test "an entry has the check's timing, and just the targets that it used" {
   expect "{entries[0]}" == "twice (4s): passed: a\n  read /dev/sda"
 }
 
+fn time_reply(reply: Reply) -> Step { Step.passed("{reply.took}") }
+fn count_wipe_list(machine: Machine) -> Step { Step.passed("{machine.wipe_list.size} to wipe") }
+
+test "a step is told how long its read took, and what the machine is" {
+  sim.set_max_delay(0ms)
+  Hardware.devices["/dev/sda"] = FakeDevice { ..FakeDevice.drive(1), delay: 2s }
+  checks = [
+    Check.new("latency", Step.read("/dev/sda", 0, 1, time_reply), reads: ["/dev/sda"]),
+    Check.new("list", Step.compute(count_wipe_list)),
+  ]
+  report = run(Machine { name: "r12-07", wipe_list: ["/dev/sdb"] }, checks)
+  expect report.entries.map(entry => entry.outcome) == [:passed("2s"), :passed("1 to wipe")]
+}
+
 test "a path that wasn't declared is refused before it's touched" {
   Hardware.devices["/dev/sda"] = FakeDevice.drive(8)
   Hardware.devices["/dev/sda1"] = FakeDevice.drive(8)

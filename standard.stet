@@ -135,6 +135,8 @@ pub fn firmware(
 }
 
 fn judge_version(version: Str, accepted: [Text]) -> Step {
+  claim result.is_pass() == any each in accepted { each == version }
+
   if accepted.has(version) {
     Step.passed("version {version}")
   } else {

@@ -115,3 +115,27 @@ test "firmware has to be exactly an accepted version" {
   expect outcome_of(firmware("/sys/bios", ["2.4", "2.4.10"]))
     == :failed(:rejected("version 2.4.1 isn't one of: 2.4, 2.4.10"))
 }
+
+test "each check declares just its own target, and has the time limit that README.md gives" {
+  checks = [
+    memory(1),
+    surface_scan("/dev/sda"),
+    throughput("mgmt:1", 1, 0),
+    firmware("/sys/bios", []),
+  ]
+  expect checks.map(check => check.reads.map(path => "{path}").join(" "))
+    == ["", "/dev/sda", "", "/sys/bios"]
+  expect checks.map(check => check.dials.map(host => "{host}").join(" ")) == ["", "", "mgmt:1", ""]
+  expect checks.all(check => check.wipes is none)
+  expect checks.map(check => check.time_limit) == [4h, 72h, 10m, 10m]
+}
+
+test "each check's time limit can be changed" {
+  checks = [
+    memory(1, 7s),
+    surface_scan("/dev/sda", 7s),
+    throughput("mgmt:1", 1, 0, 7s),
+    firmware("/sys/bios", [], 7s),
+  ]
+  expect checks.all(check => check.time_limit == 7s)
+}
