@@ -37,7 +37,10 @@ internal spec fn was_given(answer: Answer) -> Bool {
   }
 }
 
-internal spec fn Check.passes_on(self, answers: [Answer]) -> Bool { @first_step.passes_on(answers) }
+internal spec fn Check.passes_on(self, answers: [Answer]) -> Bool {
+  opaque  // The runner's other proofs are slower if they look inside.
+  @first_step.passes_on(answers)
+}
 
 internal spec fn Step.passes_on(self, answers: [Answer]) -> Bool {
   @after_all(answers) is some(last) and last.is_pass()

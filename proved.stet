@@ -3,6 +3,7 @@
 
 import ./acceptance { Answer, DevicePath, Hardware, History, Machine }
 import ./destructive
+import ./linux  // So that the claim on who may make a wiping check covers every pub module.
 import ./standard
 import ./surface
 
