@@ -73,7 +73,6 @@ proof fn one_more_answer(first: Step, answers: [Answer], answer: Answer) {
   }
 
   if answers.size > 0 and first.after(answers[0]) is some(next) {
-    prove (answers + [answer])[1..] == answers[1..] + [answer]
     one_more_answer(next, answers[1..], answer)
   }
 }

@@ -38,8 +38,6 @@ pub fn wipe_passes(machine: Machine, drive: DevicePath, time_limit: Duration) ->
     if destructive.is_whole_wipe(history.answers, drive) {
       has_round(history.answers, drive, 0xff) and has_round(history.answers, drive, 0)
     }
-  } by {
-    rounds_are_in_wipe(history.answers, drive)
   }
 
   report = acceptance.run(machine, [destructive.wipe(drive, time_limit)])
@@ -73,10 +71,4 @@ spec fn has_round(answers: [Answer], drive: DevicePath, byte: u8) -> Bool {
   answers.first() is some(:size(_, size))
     and answers.has(:overwritten(drive, size, byte))
     and surface.covers(answers, drive, 0, size, byte)
-}
-
-proof fn rounds_are_in_wipe(answers: [Answer], drive: DevicePath) {
-  require destructive.is_whole_wipe(answers, drive)
-  claim has_round(answers, drive, 0xff)
-  claim has_round(answers, drive, 0)
 }

@@ -82,10 +82,10 @@ fn run_check(machine: Machine, check: Check) -> Entry {
 
 // Runs the check in a task of its own, so that it has an outcome whatever its code does.
 fn supervise(machine: Machine, check: Check) -> Outcome {
-  claim if result is :passed(_) { has_earned_pass(check) }
-  claim is_all_noted()
-  claim are_notes_declared(check)
   claim is_cut_short(result) or were_notes_followed()
+  claim are_notes_declared(check)
+  claim is_all_noted()
+  claim if result is :passed(_) { has_earned_pass(check) }
 
   if tasks.is_canceled() { return :skipped(:canceled) }
 

@@ -59,8 +59,6 @@ pub LocalHardware is Hardware {
     {
       file = io.open_to_write(@path_in_dev(Str(drive)), create: false)
       for at in 0..size by write_bytes {
-        invariant every offset in 0..min(at, size) { was_written(offset, byte) }
-
         if not tasks.yield_now() { return :canceled }
         file.write_at(at, block.first_items(size - at))
       }

@@ -10,10 +10,7 @@ proof fn round_is_whole(drive: DevicePath, size: Size, byte: u8, then: Step, ans
     and is_round(answers[..end], drive, size, byte)
     and then.passes_on(answers[end..])
 
-  prove answers.size > 0
   surface.all_is_read(surface.Pass { drive, size, expected: byte, then }, answers[1..])
-  prove answers[..end][1..] == answers[1..][..end - 1]
-  prove answers[end..] == answers[1..][end - 1..]
 }
 
 proof fn wipe_is_whole(drive: DevicePath, answers: [Answer]) {
@@ -24,9 +21,6 @@ proof fn wipe_is_whole(drive: DevicePath, answers: [Answer]) {
     done = wiped(size)
     middle = 2 + surface.chunk_count(size)
     round_is_whole(drive, size, 0xff, fill_and_verify(drive, size, 0, done), answers[1..])
-    prove answers[1..][middle - 1..] == answers[middle..]
     round_is_whole(drive, size, 0, done, answers[middle..])
-    prove is_round(answers[1..middle], drive, size, 0xff)
-    prove is_round(answers[middle..], drive, size, 0)
   }
 }
