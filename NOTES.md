@@ -11,7 +11,7 @@
 4. No check touches a path or a host that it didn't declare.
 5. Every chosen check is in the report once, as passed, failed or skipped, even if it crashes, hangs or is canceled.
 6. The report lists exactly the paths and hosts that each check used.
-7. A check that didn't finish its work never passes.
+7. A check that didn't finish its work never passes. For a scan or a wipe, that's every byte of the drive.
 
 ## Other rules
 - A path or a host matches a declaration, or the wipe list, only if it's spelled the same. Declaring a folder doesn't declare what's in it.
@@ -20,4 +20,5 @@
 - If the run is canceled, the check that's running has failed, and those after it are skipped. A wipe that's still asking about mounts is skipped too.
 - `all_passed` is false if any check was skipped, or if there were none.
 - A scan or a wipe stops at its first bad spot, and fails on a drive whose size is 0.
+- The throughput check fails if the host counts more bytes than were sent, as well as fewer.
 - On Linux, only a whole drive can be wiped. The wipe of a partition is skipped.

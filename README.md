@@ -90,19 +90,39 @@ To ban it, put this in your program's `limits` block. A program that calls it th
 
 ## What's proved
 
-These are about the calls that `run` makes to `Hardware`, for any checks and any answers.
+These are about the calls that `run` makes to `Hardware` and the report that it returns, for any checks and any answers. A check is *cut short* if its entry says that it was canceled, ran out of time or memory, or panicked.
 
-- A drive is written only if it's on the wipe list, a wipe of it was among the checks, and that same check has asked and been told that the drive isn't mounted.
-- A wipe's steps end as skipped, with the reason, if the drive isn't on the list or the answer was anything but "unmounted".
-- A check reads, writes and dials only what it declared, and `Check.new` never makes one that may write.
-- The report has one entry for each check, in order.
-- A check's steps don't reach a verdict once a read, a write or an exchange has failed.
+- A drive is written only if it's on the wipe list, a wipe of it was among the checks, and that same check has asked and been told that the drive isn't mounted. No check but `destructive.wipe` may write.
+- If the drive isn't on the list, or the answer was anything but "unmounted", the wipe's entry is skipped, with the reason, unless it was cut short.
+- A check reads, writes and dials only what it declared.
+- The report has one entry for each check, in order, and `all_passed` is true just if there's an entry and all of them passed.
+- If a read, a write or an exchange fails, so does that check's entry. It names the target, unless it was cut short.
+- An entry passes only if its check's own steps lead to a pass, on answers that the hardware gave.
+- A scan passes only if the drive gave a size that isn't 0, and every byte up to that size was read.
+- A wipe passes only if every byte up to that size was set to ones and read back as ones, and then the same with zeros. [proved.stet](proved.stet) ties this and the scan's rule to the calls that were made. The order is proved of the wipe's steps, and that the runner makes its calls in that order is only tested.
+- An entry lists every target that its check asked the hardware for, and none that it didn't declare. Unless it was cut short, it lists no other. This proof takes it as given that the shared journal returns what was noted in it, which is only tested.
+
+These are about single functions, and the code that feeds them is only tested.
+
+- The throughput verdict is a pass just if the host's count equals the size that it's compared with, and the rate reaches the minimum. The firmware verdict is a pass just if the version is an accepted one.
+- The memory check's comparison finds a wrong word if there is one.
+- `linux.Kernel` never answers "unmounted" once a file or a folder couldn't be read.
+- The demo's provider says that a write is done only after it has written every byte and then synced, and it writes nothing past the size.
+
+The proofs stop at `Hardware`. They take the provider's word for a drive's size, its bytes and whether it's mounted. They don't say that any check ever passes.
+
+## What's checked at run time
+
+- That a `DevicePath` is absolute, has no detours and is under 4,096 bytes, and that a `ManagementHost` isn't empty.
+- That the provider doesn't answer a read with more bytes than were asked for.
 
 ## What's only tested
 
-- That each entry has its check's outcome, timing and used targets, and that `run` still returns when a check panics, hangs, runs out of memory or is canceled.
-- That an allowed wipe does run, and what each ready-made check finds.
-- Finding out whether a drive is mounted. `linux.Kernel` counts partitions, swap, RAID, volume groups, loop devices and other drives' journals, and answers "unknown" while there's any ZFS pool. It can't see a program that has the raw drive open.
-- The demo's provider, on image files and loopback sockets. It hasn't read or written a real drive.
+- That sound hardware passes, that an allowed wipe does run, and that a check's own finding reaches its entry.
+- Each entry's timing, the order of its targets, and the report's text.
+- That `run` still returns when a check panics, hangs, runs out of memory or is canceled, that it says which, and that nothing else cuts a check short.
+- That the memory check fails on a stuck bit or a dead address line. The tests plant those, since to a proof memory always reads back right.
+- Finding out whether a drive is mounted, on made-up /sys and /proc trees. `linux.Kernel` counts partitions, swap, RAID, volume groups, loop devices and other drives' journals, and answers "unknown" while there's any ZFS pool. It can't see a program that has the raw drive open, a second path to the same drive, or an XFS log that was mounted by another name. In another container, it sees only mounts of ext4, XFS, F2FS and Btrfs.
+- The rest of the demo's provider, including that a cancel stops a write, on a fake disk, image files and loopback sockets. It hasn't read or written a real drive.
 
 No report is returned if the whole process dies, or if the provider is stuck in a system call that never returns. So for a memory test near the machine's size, set STET_MEMORY, which fails the check before Linux kills the process.
