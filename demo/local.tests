@@ -1,7 +1,9 @@
 // test/demo.py runs the provider on image files. This covers what only a real device reaches.
 
+import acceptance { Machine }
 import system { FakeDisk }
 import unix { FileControl, FileInfo }
+import ../standard
 
 with Fs, Disk, FileInfo, FileControl = FakeDisk.new()
 
@@ -83,4 +85,21 @@ test "a cancel stops a write before its next block" {
     },
   )
   expect answer == :canceled and Disk.write_at.calls.size == 1
+}
+
+test "a cancel while a scan waits for the size or a read doesn't blame the drive" {
+  add_drive(512)
+  Fs.write_file("server/sys/class/block/sdb/size", "1\n")
+  calls = each(1, 2)
+  with Hardware = LocalHardware.new("server", []) {
+    report = tasks.cancel_when(
+      () => acceptance.run(Machine { name: "r12-07" }, [standard.surface_scan("/dev/sdb")]),
+      () => {
+        while Hardware.size.calls.size + Hardware.read.calls.size < calls
+          and tasks.sleep(0s) is :woke {}
+      },
+    )
+
+    expect report.entries[0].outcome == :failed(:canceled)
+  }
 }
