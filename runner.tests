@@ -154,3 +154,40 @@ test "a check can write only the drive that it declared it would wipe" {
   expect report.entries[0].outcome == :failed(:undeclared_path("/dev/sda"))
   expect Hardware.touched == Targets {}
 }
+
+// Like a provider that's built on io or net, which fail in their own words when they're stopped.
+type Stalling {}
+
+fn stall() -> Text {
+  _ = tasks.sleep(24h)
+  "it was stopped"
+}
+
+Stalling is Hardware {
+  fn size(self, _device: DevicePath) -> Hardware.size { :failed(stall()) }
+  fn read(self, _device: DevicePath, _at: Size, _size: Size) -> Hardware.read { :failed(stall()) }
+  fn mount_state(self, _drive: DevicePath) -> Hardware.mount_state { :unmounted }
+
+  fn overwrite(self, _drive: DevicePath, _size: Size, _byte: u8) -> Hardware.overwrite {
+    :failed(stall())
+  }
+
+  fn exchange(self, _host: ManagementHost, _request: [u8], _repeats: Size) -> Hardware.exchange {
+    :failed(stall())
+  }
+}
+
+test "a cancel or the time limit is never blamed on a target" with Hardware = Stalling {} {
+  sda: DevicePath = "/dev/sda"
+  check = each(
+    Check.new("size", Step.size(sda, measure), reads: [sda]),
+    Check.new("read", Step.read(sda, 0, 1, quote), reads: [sda]),
+    Check.wiping("write", sda, Step.overwrite(sda, 1, 0, Step.passed("wiped")), 10m),
+    ping(["mgmt:7"]),
+  )
+
+  (cancel_after, failure) = each((1m, Failure.canceled), (1h, Failure.timed_out(10m)))
+  machine = Machine { name: "r12-07", wipe_list: [sda] }
+  report = tasks.limit_waits(cancel_after, () => run(machine, [check]))
+  expect report.entries[0].outcome == :failed(failure)
+}
