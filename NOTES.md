@@ -18,6 +18,7 @@
 - Asking whether a drive is mounted isn't listed among a check's targets. A target that was tried and didn't answer is.
 - Checks run one at a time, and a failed one doesn't stop the rest. Two may have the same name.
 - If the run is canceled, the check that's running has failed, and those after it are skipped. A wipe that's still asking about mounts is skipped too.
+- An error that comes after a cancel or the time limit is reported as that, and isn't blamed on the device or the host.
 - `all_passed` is false if any check was skipped, or if there were none.
 - A scan or a wipe stops at its first bad spot, and fails on a drive whose size is 0.
 - The throughput check fails if the host counts more bytes than were sent, as well as fewer.

@@ -213,7 +213,8 @@ fn device_size(check: Check, device: DevicePath) -> Size {
   admit_read(check, device)
   match Hardware.size(device) {
     :ok(size) => size
-    :failed(details) => fail Failure.device_error(device, "can't find its size: {details}")
+    :failed(details) =>
+      fail_unless_interrupted(:device_error(device, "can't find its size: {details}"))
     :malformed => fail Failure.device_error(device, broken_answer)
     :timed_out | :canceled => fail Interrupted {}
   }
@@ -225,7 +226,7 @@ fn read_device(check: Check, device: DevicePath, at: Size, size: Size) -> Reply 
   match take Hardware.read(device, at, size) {
     :ok(bytes) => Reply { bytes, took: Clock.monotonic() - start }
     :failed(details) =>
-      fail Failure.device_error(device, "can't read {size} bytes at {at}: {details}")
+      fail_unless_interrupted(:device_error(device, "can't read {size} bytes at {at}: {details}"))
     :malformed => fail Failure.device_error(device, broken_answer)
     :timed_out | :canceled => fail Interrupted {}
   }
@@ -236,7 +237,7 @@ fn overwrite(check: Check, drive: DevicePath, size: Size, byte: u8) {
   Journal.note_write(drive)
   match Hardware.overwrite(drive, size, byte) {
     :done => {}
-    :failed(details) => fail Failure.device_error(drive, "can't write: {details}")
+    :failed(details) => fail_unless_interrupted(:device_error(drive, "can't write: {details}"))
     :malformed => fail Failure.device_error(drive, broken_answer)
     :timed_out | :canceled => fail Interrupted {}
   }
@@ -248,8 +249,14 @@ fn exchange(check: Check, host: ManagementHost, request: [u8], repeats: Size) ->
   start = Clock.monotonic()
   match take Hardware.exchange(host, request, repeats) {
     :ok(bytes) => Reply { bytes, took: Clock.monotonic() - start }
-    :failed(details) => fail Failure.host_error(host, details)
+    :failed(details) => fail_unless_interrupted(:host_error(host, details))
     :malformed => fail Failure.host_error(host, broken_answer)
     :timed_out | :canceled => fail Interrupted {}
   }
+}
+
+// A provider's own calls fail when they're interrupted, and that says nothing about the target.
+fn fail_unless_interrupted(take failure: Failure) -> never {
+  if tasks.is_canceled() { fail Interrupted {} }
+  fail failure
 }
