@@ -1,0 +1,102 @@
+#!/usr/bin/env python3
+"""Sets a program up as README.md says, and runs it on this machine's own /dev, /sys and /proc.
+
+Its drives are loop devices on temporary files. Those need root, and are left out without it.
+"""
+
+import contextlib
+import os
+import re
+import shutil
+import subprocess
+import tempfile
+from pathlib import Path
+
+PACKAGE = Path.cwd()
+DRIVE_BYTES = (9 << 20) + 4096  # Not a whole number of chunks.
+
+LIMITS = """  may use Clock, files.read, tasks
+
+limits main.stet
+  may read /dev, /sys, /proc
+  may edit /dev
+  may connect to mgmt.lab.example:5201
+"""
+
+PROGRAM = """
+import lab/acceptance { Check, DevicePath, Hardware, Machine, Reply, Step }
+import lab/acceptance/destructive
+import lab/acceptance/standard
+import ./local
+
+fn count(reply: Reply) -> Step { Step.passed("{reply.bytes.size} bytes") }
+
+fn main() {
+  [verb, argument] = Env.args() else panic("it takes a verb and a path")
+  path = DevicePath("{argument}")
+  check = match "{verb}" {
+    "scan" => standard.surface_scan(path)
+    "wipe" => destructive.wipe(path)
+    else => Check.new("read", Step.read(path, 0, 4, count), reads: [path])
+  }
+
+  with Hardware = local.LocalHardware.new("/", []) {
+    report = acceptance.run(Machine { name: "r12-07", wipe_list: [path] }, [check])
+    Console.print("{report.entries[0].outcome}")
+  }
+}
+"""
+
+
+def build(app):
+    (app / "package.stet").write_text((PACKAGE / "package.stet").read_text())
+    subprocess.run(["stet", "add", PACKAGE, "lab/acceptance"], cwd=app, check=True)
+    with open(app / "package.stet", "a") as entries:
+        entries.write(LIMITS)
+    provider = (PACKAGE / "demo/local.stet").read_text()
+    provider = provider.replace("import acceptance", "import lab/acceptance")
+    (app / "local.stet").write_text(provider.replace("../linux", "lab/acceptance/linux"))
+    (app / "main.stet").write_text(PROGRAM)
+    subprocess.run(["stet", "build", "main.stet", "-o", "main"], cwd=app, check=True)
+
+
+def expect(app, verb, path, pattern):
+    outcome = subprocess.run([app / "main", verb, path], timeout=60, check=True, text=True,
+                             stdout=subprocess.PIPE).stdout.strip()
+    assert re.fullmatch(pattern, outcome), outcome
+
+
+def has_loop_devices():
+    return shutil.which("losetup") and os.access("/dev/loop-control", os.W_OK)
+
+
+@contextlib.contextmanager
+def loop_device(app):
+    """Gives the path of a drive that's full of old data, and the file that it's kept in."""
+    with tempfile.NamedTemporaryFile(dir=app) as file:
+        image = Path(file.name)
+        image.write_bytes(b"Z" * DRIVE_BYTES)
+        drive = subprocess.check_output(["losetup", "--find", "--show", image], text=True).strip()
+        with open(drive, "rb"):
+            # Linux puts this off until the drive is closed, so it's freed however the script ends.
+            subprocess.run(["losetup", "--detach", drive], check=True)
+            yield drive, image
+
+
+def a_character_device_can_be_read(app):
+    expect(app, "read", "/dev/zero", "passed: 4 bytes")
+
+
+def a_drive_can_be_scanned(app):
+    with loop_device(app) as (drive, _):
+        expect(app, "scan", drive, f"passed: {DRIVE_BYTES} bytes read")
+
+
+with tempfile.TemporaryDirectory() as folder:
+    app = Path(folder)
+    build(app)
+    a_character_device_can_be_read(app)
+    if has_loop_devices():
+        a_drive_can_be_scanned(app)
+    else:
+        print("No drive was tested, since this user can't make a loop device.")
