@@ -87,7 +87,12 @@ spec fn was_written(offset: Int, byte: u8) -> Bool {
 fn LocalHardware.path(self, device: Str) -> Path {
   if device.starts_with("/sys/") { return below("{@root}/sys", "/sys/", device) }
   if device.starts_with("/proc/") { return below("{@root}/proc", "/proc/", device) }
-  @path_in_dev(device)
+
+  // Stet opens a device only by a path that may follow any link. So first make sure that this one's
+  // links stay in /dev, or else `real_path` fails.
+  path = @path_in_dev(device)
+  _ = io.real_path(path)
+  path.any_links()
 }
 
 fn LocalHardware.path_in_dev(self, device: Str) -> Path { below("{@root}/dev", "/dev/", device) }

@@ -37,6 +37,18 @@ test "nothing is read outside dev, sys and proc, or written outside dev" {
   expect hardware.read("/proc/version", 0, 9) == :ok(copy "Linux".bytes)
 }
 
+test "a link is followed only while it stays in dev" {
+  Fs.write_file("server/etc/passwd", "root")
+  Fs.write_file("server/dev/sdb", "data")
+  server = io.Folder.open_to_edit("server")
+  file_details.make_symlink_below(server, "dev/inside", "sdb")
+  file_details.make_symlink_below(server, "dev/outside", "../etc/passwd")
+  hardware = LocalHardware.new("server", [])
+  expect hardware.read("/dev/inside", 0, 9) == :ok(copy "data".bytes)
+  expect hardware.read("/dev/outside", 0, 9) is :failed(_)
+  expect hardware.overwrite("/dev/outside", 1, 0) is :failed(_)
+}
+
 test "a read starts at its offset, and is short only at the end" {
   Fs.write_file("server/dev/sdb", "abcdef")
   hardware = LocalHardware.new("server", [])
