@@ -56,6 +56,12 @@ test "a read starts at its offset, and is short only at the end" {
   expect hardware.read("/dev/sdb", 4, 3) == :ok(copy "ef".bytes)
 }
 
+test "a short file can be read by asking for far more than it has" {
+  Fs.write_file("server/proc/version", "Linux")
+  expect LocalHardware.new("server", []).read("/proc/version", 0, 1 << 40)
+    == :ok(copy "Linux".bytes)
+}
+
 test "a drive that isn't there has no size or bytes, and isn't unmounted" {
   hardware = LocalHardware.new("server", [])
   expect hardware.size("/dev/sdb") is :failed(_) and hardware.read("/dev/sdb", 0, 1) is :failed(_)
