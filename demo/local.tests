@@ -1,6 +1,7 @@
 // test/demo.py runs the provider on image files. This covers what only a real device reaches.
 
 import acceptance { Machine }
+import random
 import system { FakeDisk }
 import unix { FileControl, FileInfo }
 import ../standard
@@ -60,6 +61,16 @@ test "a short file can be read by asking for far more than it has" {
   Fs.write_file("server/proc/version", "Linux")
   expect LocalHardware.new("server", []).read("/proc/version", 0, 1 << 40)
     == :ok(copy "Linux".bytes)
+}
+
+test "a read gives just the bytes that are there, for any offset and size" {
+  var rng = random.new(1)
+  contents = rng.bytes(each(0, 5, write_bytes, write_bytes + 5))
+  Fs.write_file("server/dev/sdb", contents)
+  at: Size = each(0, 3, 1 << 56)
+  size: Size = each(0, 1, write_bytes, write_bytes + 1, 1 << 56)
+  expect LocalHardware.new("server", []).read("/dev/sdb", at, size)
+    == :ok(copy contents[min(at, contents.size)..].first_items(size))
 }
 
 test "a drive that isn't there has no size or bytes, and isn't unmounted" {
