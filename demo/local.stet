@@ -10,7 +10,7 @@ import settings
 import tasks
 import ../linux
 
-const write_bytes = 4 << 20
+const block_bytes = 4 << 20
 
 // `root` is the folder that has dev, sys and proc in it. On a real server, that's /.
 pub type LocalHardware { root: Path, kernel: linux.Kernel, hosts: List<settings.Peer> }
@@ -33,10 +33,7 @@ pub LocalHardware is Hardware {
   }
 
   fn read(self, device: DevicePath, at: Size, size: Size) -> Hardware.read {
-    var bytes = List.filled(size, u8(0))
-    count = io.open(@path(Str(device))).read_at(at, edit bytes) catch e { return :failed("{e}") }
-    bytes.truncate(count)
-    :ok(bytes)
+    :ok(read_up_to(io.open(@path(Str(device))), at, size) catch e { return :failed("{e}") })
   }
 
   fn mount_state(self, drive: DevicePath) -> Hardware.mount_state {
@@ -55,10 +52,10 @@ pub LocalHardware is Hardware {
       after io.File.write_at(_, _, _) returned _ { io.File.sync returned _ }
     }
 
-    block = List.filled(write_bytes, byte)
+    block = List.filled(block_bytes, byte)
     {
       file = io.open_to_write(@path_in_dev(Str(drive)), create: false)
-      for at in 0..size by write_bytes {
+      for at in 0..size by block_bytes {
         if not tasks.yield_now() { return :canceled }
         file.write_at(at, block.first_items(size - at))
       }
@@ -122,6 +119,21 @@ fn LocalHardware.kernel_name(self, device: DevicePath) -> Text {
   }
 
   io.real_path(link).split('/').last() else panic("a split has at least one part")
+}
+
+// A device or a file in /proc doesn't say how long it is, so room is made a block at a time.
+fn read_up_to(file: io.File, at: Size, size: Size) -> List<u8> {
+  var bytes = List<u8>()
+  for start in 0..size by block_bytes {
+    bytes.grow_by(min(size - start, block_bytes), 0)
+    end = start + file.read_at(at + start, edit bytes[start..])
+    if end < bytes.size {
+      bytes.truncate(end)
+      break
+    }
+  }
+
+  bytes
 }
 
 fn talk_to(peer: settings.Peer, request: [u8], repeats: Size) -> List<u8> {

@@ -65,10 +65,10 @@ test "a short file can be read by asking for far more than it has" {
 
 test "a read gives just the bytes that are there, for any offset and size" {
   var rng = random.new(1)
-  contents = rng.bytes(each(0, 5, write_bytes, write_bytes + 5))
+  contents = rng.bytes(each(0, 5, block_bytes, block_bytes + 5))
   Fs.write_file("server/dev/sdb", contents)
   at: Size = each(0, 3, 1 << 56)
-  size: Size = each(0, 1, write_bytes, write_bytes + 1, 1 << 56)
+  size: Size = each(0, 1, block_bytes, block_bytes + 1, 1 << 56)
   expect LocalHardware.new("server", []).read("/dev/sdb", at, size)
     == :ok(copy contents[min(at, contents.size)..].first_items(size))
 }
@@ -84,7 +84,7 @@ fn add_drive(size: Size) { Fs.write_file("server/dev/sdb", List.filled(size, u8(
 fn count_on_drive(byte: u8) -> Size { io.read("server/dev/sdb").count(each => each == byte) }
 
 test "a write that's done outlasts a power cut, and stops at its size" {
-  size = each(1, write_bytes + 1)
+  size = each(1, block_bytes + 1)
   add_drive(size + 1)
   expect LocalHardware.new("server", []).overwrite("/dev/sdb", size, 0xff) == :done
   Disk.restart(0)  // All that wasn't synced is lost.
@@ -105,10 +105,10 @@ test "a write isn't done if the drive refuses it or its sync, or isn't there" {
 }
 
 test "a cancel stops a write before its next block" {
-  add_drive(3 * write_bytes)
+  add_drive(3 * block_bytes)
   hardware = LocalHardware.new("server", [])
   answer = tasks.cancel_when(
-    () => hardware.overwrite("/dev/sdb", 3 * write_bytes, 0),
+    () => hardware.overwrite("/dev/sdb", 3 * block_bytes, 0),
     () => {
       while Disk.write_at.calls.is_empty() and tasks.sleep(0s) is :woke {}
     },
