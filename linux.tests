@@ -105,6 +105,26 @@ test "a drive that holds another drive's journal or log is in use" {
   }
 }
 
+// Linux has a drive's worldwide id in one place for SCSI, SAS and SATA, and in another for NVMe.
+type Bus = scsi | nvme
+
+fn identify(drive: Str, bus: Bus, id: Str, sectors: Int = 1000) {
+  Fs.write_file("sys/block/{drive}/size", "{sectors}\n")
+  match bus {
+    :scsi => {
+      Fs.write_file("sys/block/{drive}/device/vpd_pg83", "")
+      Fs.write_file("sys/block/{drive}/device/wwid", "{id}\n")
+    }
+    :nvme => Fs.write_file("sys/block/{drive}/wwid", "{id}\n")
+  }
+}
+
+test "a drive is mounted if it's mounted through its other port" {
+  identify("sda", :scsi, "naa.5000c500a1b2c3d4")
+  identify("sdb", :scsi, "naa.5000c500a1b2c3d4")
+  expect kernel().mount_state("sdb") == :mounted("sda1 is mounted at /")
+}
+
 test "a ZFS pool leaves it unknown, even if none of its datasets is mounted" {
   Fs.write_file("proc/spl/kstat/zfs/arcstats", "")  // The module is loaded, with no pool.
   expect kernel().mount_state("sdb") == :unmounted
