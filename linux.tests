@@ -125,6 +125,45 @@ test "a drive is mounted if it's mounted through its other port" {
   expect kernel().mount_state("sdb") == :mounted("sda1 is mounted at /")
 }
 
+test "any use of a drive is found from each path to it, and from no other drive" {
+  bus = each(Bus.all)
+  identify("sda", bus, "naa.1")
+  identify("sdb", bus, "naa.2")
+  identify("sdaa", bus, "naa.2")
+  expect kernel().mount_state("sdb") == :unmounted and kernel().mount_state("sdaa") == :unmounted
+
+  (file, contents) = each(
+    ("proc/self/mountinfo", "30 25 8:17 / /srv rw - vfat /dev/sdb1 rw\n"),
+    ("sys/fs/xfs/sdb/stats", ""),
+    ("sys/block/sdb/sdb1/holders/dm-0", ""),
+    ("proc/swaps", "/dev/sdb1 partition\n"),
+  )
+
+  Fs.write_file(file, contents)
+  expect kernel().mount_state("sdb") is :mounted(_)
+  expect kernel().mount_state("sdaa") == kernel().mount_state("sdb")
+}
+
+test "an id that can't be read leaves it unknown, unless the drives' sizes differ" {
+  sectors = each(1000, 8)
+  identify("sda", :scsi, "naa.1", sectors)
+  identify("sdb", :scsi, "naa.2")
+  Fs.denied.push("sys/block/{each("sda", "sdb")}/device/wwid")
+  state = kernel().mount_state("sdb")
+  expect if sectors == 1000 { state is :unknown(_) } else { state == :unmounted }
+}
+
+test "a drive with no id, or one of NVMe's hidden paths, doesn't stop a wipe" {
+  identify("sdb", :nvme, "eui.1")
+  identify("nvme0c0n1", :nvme, "eui.1")  // It has no `dev`.
+
+  // Without vpd_pg83, this file is there but can't be read.
+  Fs.write_file("sys/block/sda/size", "1000\n")
+  Fs.write_file("sys/block/sda/device/wwid", "")
+  Fs.denied.push("sys/block/sda/device/wwid")
+  expect kernel().mount_state("sdb") == :unmounted
+}
+
 test "a ZFS pool leaves it unknown, even if none of its datasets is mounted" {
   Fs.write_file("proc/spl/kstat/zfs/arcstats", "")  // The module is loaded, with no pool.
   expect kernel().mount_state("sdb") == :unmounted
