@@ -23,3 +23,4 @@
 - A scan or a wipe stops at its first bad spot, and fails on a drive whose size is 0.
 - The throughput check fails if the host counts more bytes than were sent, as well as fewer.
 - On Linux, only a whole drive can be wiped. The wipe of a partition is skipped.
+- On Linux, two drives with the same size and worldwide id count as one, so if either is in use, both are.

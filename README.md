@@ -122,7 +122,7 @@ The proofs stop at `Hardware`. They take the provider's word for a drive's size,
 - Each entry's timing, the order of its targets, and the report's text.
 - That `run` still returns when a check panics, hangs, runs out of memory or is canceled, that it says which, and that nothing else cuts a check short.
 - That the memory check fails on a stuck bit or a dead address line. The tests plant those, since to a proof memory always reads back right.
-- Finding out whether a drive is mounted, on made-up /sys and /proc trees. `linux.Kernel` counts partitions, swap, RAID, volume groups, loop devices and other drives' journals, and answers "unknown" while there's any ZFS pool. It can't see a program that has the raw drive open, a second path to the same drive, or an XFS log that was mounted by another name. In another container, it sees only mounts of ext4, XFS, F2FS and Btrfs.
+- Finding out whether a drive is mounted, on made-up /sys and /proc trees. `linux.Kernel` counts partitions, swap, RAID, volume groups, loop devices, other drives' journals and a second path to the same drive, and answers "unknown" while there's any ZFS pool. It can't see a program that has the raw drive open, a second path to a drive that has no worldwide id, or an XFS log that was mounted by another name. In another container, it sees only mounts of ext4, XFS, F2FS and Btrfs.
 - The rest of the demo's provider, including that a cancel stops a write, on a fake disk, image files and loopback sockets. It hasn't read or written a real drive.
 
 No report is returned if the whole process dies, or if the provider is stuck in a system call that never returns. So for a memory test near the machine's size, set STET_MEMORY, which fails the check before Linux kills the process.

@@ -29,7 +29,7 @@ pub fn Kernel.size(self, name: Str) -> Hardware.size uses files.read {
   }
 }
 
-// Whether a whole drive, or any of its partitions, is in use.
+// Whether a whole drive, or any of its partitions, is in use under any of its names.
 pub fn Kernel.mount_state(self, name: Str) -> Hardware.mount_state uses files.read {
   // A drive is never called idle on the strength of a file that couldn't be read.
   claim if result is :unmounted {
@@ -52,7 +52,7 @@ pub fn Kernel.mount_state(self, name: Str) -> Hardware.mount_state uses files.re
 
 fn Kernel.find_use(self, drive: Str) -> Text? {
   mounts = @mounts()
-  for volume in @volumes(drive) {
+  for volume in @names_of(drive).flat_map(name => @volumes(name)) {
     use = mount_of(volume, mounts) else @unlisted_mount_of(volume) else @holder_of(volume)
     if use is some(how) { return "{volume.name} {how}" }
   }
@@ -71,11 +71,33 @@ fn Kernel.has_zfs_pool(self) -> Bool {
   @proc.exists(folder) and @proc.list(folder).any(entry => entry.stat.kind is :folder)
 }
 
-fn Kernel.volumes(self, drive: Str) -> List<Volume> {
-  if not @sys.list_names("block").has(drive) {
-    fail CannotTell { why: "{drive} isn't a whole drive" }
-  }
+// A drive that's reached by two ports has a name for each.
+fn Kernel.names_of(self, drive: Str) -> List<Text> {
+  drives = @sys.list_names("block")
+  if not drives.has(drive) { fail CannotTell { why: "{drive} isn't a whole drive" } }
 
+  drives.filter(other => other == drive or @is_same_drive(drive, other))
+}
+
+fn Kernel.is_same_drive(self, drive: Str, other: Str) -> Bool {
+  id_file = @id_file(drive) else return false
+  other_id_file = @id_file(other) else return false
+
+  // NVMe's hidden paths have no `dev`, and can't be used. The sizes come before the ids, so that a
+  // USB stick whose id can't be read doesn't stop every wipe.
+  @sys.exists("block/{other}/dev")
+    and @sys.read("block/{drive}/size") == @sys.read("block/{other}/size")
+    and @sys.read(id_file) == @sys.read(other_id_file)
+}
+
+// The file that has the drive's worldwide id. A SCSI drive's is there even if it has no id.
+fn Kernel.id_file(self, drive: Str) -> Text? {
+  if @sys.exists("block/{drive}/wwid") { return "block/{drive}/wwid" }
+  if @sys.exists("block/{drive}/device/vpd_pg83") { return "block/{drive}/device/wwid" }
+  none
+}
+
+fn Kernel.volumes(self, drive: Str) -> List<Volume> {
   // A partition's folder is inside its drive's, and its name starts with the drive's.
   var volumes: List<Volume> = [@volume(drive, "block/{drive}")]
   for name in @sys.list_names("block/{drive}") {
