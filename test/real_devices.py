@@ -92,11 +92,18 @@ def a_drive_can_be_scanned(app):
         expect(app, "scan", drive, f"passed: {DRIVE_BYTES} bytes read")
 
 
+def a_drive_can_be_wiped(app):
+    with loop_device(app) as (drive, image):
+        expect(app, "wipe", drive, f"passed: {DRIVE_BYTES} bytes wiped and read back")
+        assert image.read_bytes() == bytes(DRIVE_BYTES)
+
+
 with tempfile.TemporaryDirectory() as folder:
     app = Path(folder)
     build(app)
     a_character_device_can_be_read(app)
     if has_loop_devices():
         a_drive_can_be_scanned(app)
+        a_drive_can_be_wiped(app)
     else:
         print("No drive was tested, since this user can't make a loop device.")
