@@ -71,12 +71,13 @@ def has_loop_devices():
 
 
 @contextlib.contextmanager
-def loop_device(app):
+def loop_device(app, size=DRIVE_BYTES, sector_bytes=512):
     """Gives the path of a drive that's full of old data, and the file that it's kept in."""
     with tempfile.NamedTemporaryFile(dir=app) as file:
         image = Path(file.name)
-        image.write_bytes(b"Z" * DRIVE_BYTES)
-        drive = subprocess.check_output(["losetup", "--find", "--show", image], text=True).strip()
+        image.write_bytes(b"Z" * size)
+        attach = ["losetup", "--find", "--show", f"--sector-size={sector_bytes}", image]
+        drive = subprocess.check_output(attach, text=True).strip()
         with open(drive, "rb"):
             # Linux puts this off until the drive is closed, so it's freed however the script ends.
             subprocess.run(["losetup", "--detach", drive], check=True)
@@ -98,6 +99,24 @@ def a_drive_can_be_wiped(app):
         assert image.read_bytes() == bytes(DRIVE_BYTES)
 
 
+def bytes_moved(drive):
+    """What has been read from the drive itself and written to it, by the kernel's count."""
+    counts = Path("/sys/block", Path(drive).name, "stat").read_text().split()
+    return int(counts[2]) * 512, int(counts[6]) * 512
+
+
+def both_rounds_of_a_wipe_reach_the_drive(app):
+    """This script has the drive open, as a monitor might, so Linux keeps what it has cached."""
+    for sector_bytes in [512, 4096]:
+        for size in [sector_bytes, 4 << 20, (4 << 20) + sector_bytes]:
+            with loop_device(app, size, sector_bytes) as (drive, image):
+                read_before, written_before = bytes_moved(drive)
+                expect(app, "wipe", drive, f"passed: {size} bytes wiped and read back")
+                read, written = bytes_moved(drive)
+                assert read - read_before >= 2 * size and written - written_before == 2 * size
+                assert image.read_bytes() == bytes(size)
+
+
 with tempfile.TemporaryDirectory() as folder:
     app = Path(folder)
     build(app)
@@ -105,5 +124,6 @@ with tempfile.TemporaryDirectory() as folder:
     if has_loop_devices():
         a_drive_can_be_scanned(app)
         a_drive_can_be_wiped(app)
+        both_rounds_of_a_wipe_reach_the_drive(app)
     else:
         print("No drive was tested, since this user can't make a loop device.")
