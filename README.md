@@ -10,11 +10,15 @@ Then put this below its entry in your package.stet. `files.read` is only for the
 
       may use Clock, files.read, tasks
 
-The package opens no device and no connection itself. Your program does, by providing the port `Hardware`. For the Linux machine that it runs on, copy [demo/local.stet](demo/local.stet), and change its two imports of this package to `lab/acceptance` and `lab/acceptance/linux`. It needs these in your program's `limits` block, with your own management hosts:
+The package opens no device and no connection itself. Your program does, by providing the port `Hardware`. For the Linux machine that it runs on, copy [local.stet](demo/local.stet), [drives.stet](demo/drives.stet) and [drives.c](demo/drives.c) from demo/. In local.stet, change the two imports of this package to `lab/acceptance` and `lab/acceptance/linux`. Then add this to your package.stet, with your own management hosts:
 
+    foreign drives trusted
+
+    limits main.stet
       may read /dev, /sys, /proc
-      may edit /dev
       may connect to mgmt.lab.example:5201
+
+drives.c does the writing, since Stet can't write to a block device. So you need `cc` to build, and have to ship the folder NAME.foreign along with the program. Your limits don't apply to that C code, so to rule out writes, ban the wipe as shown below.
 
 ## Running checks
 
@@ -107,7 +111,7 @@ These are about single functions, and the code that feeds them is only tested.
 - The throughput verdict is a pass just if the host's count equals the size that it's compared with, and the rate reaches the minimum. The firmware verdict is a pass just if the version is an accepted one.
 - The memory check's comparison finds a wrong word if there is one.
 - `linux.Kernel` never answers "unmounted" once a file or a folder couldn't be read.
-- The demo's provider says that a write is done only after it has written every byte and then synced, and it writes nothing past the size.
+- The demo's provider says that a write is done only after drives.c has said that it wrote every byte and then synced, and it asks for nothing past the size.
 
 The proofs stop at `Hardware`. They take the provider's word for a drive's size, its bytes and whether it's mounted. They don't say that any check ever passes.
 
@@ -123,6 +127,6 @@ The proofs stop at `Hardware`. They take the provider's word for a drive's size,
 - That `run` still returns when a check panics, hangs, runs out of memory or is canceled, that it says which, and that nothing else cuts a check short.
 - That the memory check fails on a stuck bit or a dead address line. The tests plant those, since to a proof memory always reads back right.
 - Finding out whether a drive is mounted, on made-up /sys and /proc trees. `linux.Kernel` counts partitions, swap, RAID, volume groups, loop devices, other drives' journals and a second path to the same drive, and answers "unknown" while there's any ZFS pool. It can't see a program that has the raw drive open, a second path to a drive that has no worldwide id, or an XFS log that was mounted by another name. In another container, it sees only mounts of ext4, XFS, F2FS and Btrfs.
-- The rest of the demo's provider, including that a cancel stops a write, on a fake disk, image files and loopback sockets. It hasn't read or written a real drive.
+- The rest of the demo's provider, including drives.c, which drive it opens, and that a cancel stops a write. It's tested on a fake disk, image files and loopback sockets, and as root on loop devices. It hasn't read or written a physical drive.
 
 No report is returned if the whole process dies, or if the provider is stuck in a system call that never returns. So for a memory test near the machine's size, set STET_MEMORY, which fails the check before Linux kills the process.

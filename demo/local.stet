@@ -1,5 +1,5 @@
 // Provides `Hardware` for the Linux machine that this program runs on. It's in the program because
-// a package isn't allowed to open a device. Copy it into yours.
+// a package isn't allowed to open a device. Copy it into yours, with drives.stet and drives.c.
 
 import acceptance { DevicePath, Hardware, ManagementHost }
 import file_details
@@ -9,6 +9,7 @@ import net
 import settings
 import tasks
 import ../linux
+import ./drives { Drive, Drives }
 
 const block_bytes = 4 << 20
 
@@ -25,8 +26,6 @@ pub fn name_of(peer: settings.Peer) -> ManagementHost {
   ManagementHost("{peer.host}:{peer.port.number()}")
 }
 
-// Each operation opens its device afresh. Linux forgets what it has cached of a drive once nobody
-// has it open, so what a wipe reads back comes from the drive.
 pub LocalHardware is Hardware {
   fn size(self, device: DevicePath) -> Hardware.size {
     @kernel.size(@kernel_name(device) catch e { return :failed("{e}") })
@@ -41,7 +40,7 @@ pub LocalHardware is Hardware {
   }
 
   fn overwrite(self, drive: DevicePath, size: Size, byte: u8) -> Hardware.overwrite {
-    claim before io.File.write_at(_, at, data) { at + data.size <= size }
+    claim before Drives.fill(_, at, count, _) { at + count <= size }
 
     // It's done only once every byte has been written, and then synced.
     claim if result is :done {
@@ -49,23 +48,33 @@ pub LocalHardware is Hardware {
     }
 
     claim if result is :done {
-      after io.File.write_at(_, _, _) returned _ { io.File.sync returned _ }
+      after Drives.fill(_, _, _, _) returned _ { Drives.sync returned :ok(_) }
     }
 
-    block = List.filled(block_bytes, byte)
-    {
-      file = io.open_to_write(@path_in_dev(Str(drive)), create: false)
-      for at in 0..size by block_bytes {
-        if not tasks.yield_now() { return :canceled }
-        file.write_at(at, block.first_items(size - at))
+    path = io.real_path(@path_in_dev(Str(drive))) catch e { return :failed("{e}") }
+    file = match take Drive.open(path) {
+      :ok(opened) => opened
+      :failed(e) => return :failed(e.message)
+      :malformed => return :malformed
+      :timed_out | :canceled => return :canceled
+    }
+
+    for at in 0..size by block_bytes {
+      if not tasks.yield_now() { return :canceled }
+      match file.fill(at, min(size - at, block_bytes), byte) {
+        :ok(_) => {}
+        :failed(e) => return :failed(e.message)
+        :malformed => return :malformed
+        :timed_out | :canceled => return :canceled
       }
-
-      file.sync()
-    } catch e {
-      return if tasks.is_canceled() { :canceled } else { :failed("{e}") }
     }
 
-    :done
+    match file.sync() {
+      :ok(_) => :done
+      :failed(e) => :failed(e.message)
+      :malformed => :malformed
+      :timed_out | :canceled => :canceled
+    }
   }
 
   fn exchange(self, host: ManagementHost, request: [u8], repeats: Size) -> Hardware.exchange {
@@ -77,7 +86,9 @@ pub LocalHardware is Hardware {
 }
 
 spec fn was_written(offset: Int, byte: u8) -> Bool {
-  any io.File.write_at(_, at, data) returned _ { data.get(offset - at) == byte }
+  any Drives.fill(_, at, count, written) returned :ok(_) {
+    at <= offset < at + count and written == byte
+  }
 }
 
 // Nothing outside these three folders is read, so the program's limits need list no others.

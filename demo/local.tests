@@ -5,8 +5,10 @@ import random
 import system { FakeDisk }
 import unix { FileControl, FileInfo }
 import ../standard
+import ./drives { FakeDrives }
 
-with Fs, Disk, FileInfo, FileControl = FakeDisk.new()
+with Fs, Disk, FileInfo, FileControl = FakeDisk.new(),
+  Drives = FakeDrives { image: "server/dev/sdb" }
 
 // A container can be given the host's sda under the name /dev/sdb.
 test "a block device is known by its number, whatever it's called" {
@@ -47,7 +49,7 @@ test "a link is followed only while it stays in dev" {
   hardware = LocalHardware.new("server", [])
   expect hardware.read("/dev/inside", 0, 9) == :ok(copy "data".bytes)
   expect hardware.read("/dev/outside", 0, 9) is :failed(_)
-  expect hardware.overwrite("/dev/outside", 1, 0) is :failed(_)
+  expect hardware.overwrite("/dev/outside", 1, 0) is :failed(_) and Drives.open.calls.is_empty()
 }
 
 test "a read starts at its offset, and is short only at the end" {

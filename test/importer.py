@@ -110,7 +110,7 @@ def a_step_cannot_go_round_the_runner(app):
 
 with tempfile.TemporaryDirectory() as folder:
     app = Path(folder)
-    (app / "package.stet").write_text((PACKAGE / "package.stet").read_text())
+    (app / "package.stet").write_text((PACKAGE / "package.stet").read_text().splitlines(True)[0])
     subprocess.run(["stet", "add", PACKAGE, "lab/acceptance"], cwd=app, check=True)
     with open(app / "package.stet", "a") as entries:
         entries.write("  may use Clock, tasks\n")

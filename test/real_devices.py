@@ -15,11 +15,12 @@ from pathlib import Path
 PACKAGE = Path.cwd()
 DRIVE_BYTES = (9 << 20) + 4096  # Not a whole number of chunks.
 
-LIMITS = """  may use Clock, files.read, tasks
+ENTRIES = """  may use Clock, files.read, tasks
+
+foreign drives trusted
 
 limits main.stet
   may read /dev, /sys, /proc
-  may edit /dev
   may connect to mgmt.lab.example:5201
 """
 
@@ -49,13 +50,15 @@ fn main() {
 
 
 def build(app):
-    (app / "package.stet").write_text((PACKAGE / "package.stet").read_text())
+    (app / "package.stet").write_text((PACKAGE / "package.stet").read_text().splitlines(True)[0])
     subprocess.run(["stet", "add", PACKAGE, "lab/acceptance"], cwd=app, check=True)
     with open(app / "package.stet", "a") as entries:
-        entries.write(LIMITS)
+        entries.write(ENTRIES)
     provider = (PACKAGE / "demo/local.stet").read_text()
     provider = provider.replace("import acceptance", "import lab/acceptance")
     (app / "local.stet").write_text(provider.replace("../linux", "lab/acceptance/linux"))
+    for name in ["drives.stet", "drives.c"]:
+        shutil.copy(PACKAGE / "demo" / name, app)
     (app / "main.stet").write_text(PROGRAM)
     subprocess.run(["stet", "build", "main.stet", "-o", "main"], cwd=app, check=True)
 
@@ -71,12 +74,12 @@ def has_loop_devices():
 
 
 @contextlib.contextmanager
-def loop_device(app, size=DRIVE_BYTES, sector_bytes=512):
+def loop_device(app, size=DRIVE_BYTES, options=()):
     """Gives the path of a drive that's full of old data, and the file that it's kept in."""
     with tempfile.NamedTemporaryFile(dir=app) as file:
         image = Path(file.name)
         image.write_bytes(b"Z" * size)
-        attach = ["losetup", "--find", "--show", f"--sector-size={sector_bytes}", image]
+        attach = ["losetup", "--find", "--show", *options, image]
         drive = subprocess.check_output(attach, text=True).strip()
         with open(drive, "rb"):
             # Linux puts this off until the drive is closed, so it's freed however the script ends.
@@ -99,6 +102,11 @@ def a_drive_can_be_wiped(app):
         assert image.read_bytes() == bytes(DRIVE_BYTES)
 
 
+def a_drive_that_refuses_writes_fails(app):
+    with loop_device(app, options=["--read-only"]) as (drive, _):
+        expect(app, "wipe", drive, f"failed: {drive}: can't write: .+")
+
+
 def bytes_moved(drive):
     """What has been read from the drive itself and written to it, by the kernel's count."""
     counts = Path("/sys/block", Path(drive).name, "stat").read_text().split()
@@ -109,7 +117,7 @@ def both_rounds_of_a_wipe_reach_the_drive(app):
     """This script has the drive open, as a monitor might, so Linux keeps what it has cached."""
     for sector_bytes in [512, 4096]:
         for size in [sector_bytes, 4 << 20, (4 << 20) + sector_bytes]:
-            with loop_device(app, size, sector_bytes) as (drive, image):
+            with loop_device(app, size, [f"--sector-size={sector_bytes}"]) as (drive, image):
                 read_before, written_before = bytes_moved(drive)
                 expect(app, "wipe", drive, f"passed: {size} bytes wiped and read back")
                 read, written = bytes_moved(drive)
@@ -124,6 +132,7 @@ with tempfile.TemporaryDirectory() as folder:
     if has_loop_devices():
         a_drive_can_be_scanned(app)
         a_drive_can_be_wiped(app)
+        a_drive_that_refuses_writes_fails(app)
         both_rounds_of_a_wipe_reach_the_drive(app)
     else:
         print("No drive was tested, since this user can't make a loop device.")

@@ -1,0 +1,33 @@
+// Stands in for drives.c, with one drive that's a file on the test's fake disk.
+
+import io
+
+pub data FakeDrives { image: Path }
+
+pub FakeDrives is Drives {
+  fn open(self, path: Str) -> Drives.open {
+    image = io.real_path(@image) catch e { return :failed(as_library_error(e)) }
+    if path != image {
+      return :failed(glue.LibraryError { message: "no such drive" })
+    }
+
+    :ok(Drive { number: 1 })
+  }
+
+  fn fill(self, _drive: Drive, at: Size, size: Size, byte: u8) -> Drives.fill {
+    io.open_to_write(@image, create: false).write_at(at, List.filled(size, byte)) catch e {
+      return :failed(as_library_error(e))
+    }
+
+    :ok(())
+  }
+
+  fn sync(self, _drive: Drive) -> Drives.sync {
+    io.open_to_write(@image, create: false).sync() catch e { return :failed(as_library_error(e)) }
+    :ok(())
+  }
+}
+
+fn as_library_error(error: io.Error) -> glue.LibraryError {
+  glue.LibraryError { message: "{error}" }
+}
