@@ -107,6 +107,17 @@ def a_drive_that_refuses_writes_fails(app):
         expect(app, "wipe", drive, f"failed: {drive}: can't write: .+")
 
 
+def hold(device):
+    """Takes a device just as a mount does, but leaves no trace in /sys or the mount table."""
+    return os.fdopen(os.open(device, os.O_RDONLY | os.O_EXCL), "rb")
+
+
+def a_drive_that_is_mounted_out_of_sight_is_skipped(app):
+    with loop_device(app) as (drive, image), hold(drive):
+        expect(app, "wipe", drive, f"skipped: {drive} is in use: .+")
+        assert image.read_bytes() == b"Z" * DRIVE_BYTES
+
+
 def bytes_moved(drive):
     """What has been read from the drive itself and written to it, by the kernel's count."""
     counts = Path("/sys/block", Path(drive).name, "stat").read_text().split()
@@ -133,6 +144,7 @@ with tempfile.TemporaryDirectory() as folder:
         a_drive_can_be_scanned(app)
         a_drive_can_be_wiped(app)
         a_drive_that_refuses_writes_fails(app)
+        a_drive_that_is_mounted_out_of_sight_is_skipped(app)
         both_rounds_of_a_wipe_reach_the_drive(app)
     else:
         print("No drive was tested, since this user can't make a loop device.")
