@@ -42,6 +42,11 @@ fn main() {
   }
 
   with Hardware = local.LocalHardware.new("/", []) {
+    if verb == "write" {
+      Console.print(if Hardware.overwrite(path, 4096, 0) is :done { "done" } else { "refused" })
+      return
+    }
+
     report = acceptance.run(Machine { name: "r12-07", wipe_list: [path] }, [check])
     Console.print("{report.entries[0].outcome}")
   }
@@ -118,6 +123,21 @@ def a_drive_that_is_mounted_out_of_sight_is_skipped(app):
         assert image.read_bytes() == b"Z" * DRIVE_BYTES
 
 
+def a_drive_is_written_only_while_nobody_holds_any_of_it(app):
+    """The write is also tried by itself, as if the mount had come after the check started."""
+    for part in ["", "p1"]:
+        with loop_device(app, options=["--partscan"]) as (drive, image):
+            subprocess.run(["addpart", drive, "1", "2048", "2048"], check=True)
+            if not os.path.exists(drive + part):
+                print("No partition was tested, since this /dev doesn't get new devices.")
+                continue
+            with hold(drive + part):
+                expect(app, "write", drive, "refused")
+                expect(app, "wipe", drive, f"skipped: {drive} is in use: .+")
+            assert image.read_bytes() == b"Z" * DRIVE_BYTES
+            expect(app, "write", drive, "done")
+
+
 def bytes_moved(drive):
     """What has been read from the drive itself and written to it, by the kernel's count."""
     counts = Path("/sys/block", Path(drive).name, "stat").read_text().split()
@@ -145,6 +165,7 @@ with tempfile.TemporaryDirectory() as folder:
         a_drive_can_be_wiped(app)
         a_drive_that_refuses_writes_fails(app)
         a_drive_that_is_mounted_out_of_sight_is_skipped(app)
+        a_drive_is_written_only_while_nobody_holds_any_of_it(app)
         both_rounds_of_a_wipe_reach_the_drive(app)
     else:
         print("No drive was tested, since this user can't make a loop device.")
