@@ -24,3 +24,4 @@
 - The throughput check fails if the host counts more bytes than were sent, as well as fewer.
 - On Linux, only a whole drive can be wiped. The wipe of a partition is skipped.
 - On Linux, two drives with the same size and worldwide id count as one, so if either is in use, both are.
+- With the demo's provider, a drive can't be mounted while it's being written. If it's mounted between a wipe's two rounds, the wipe fails and writes no more.

@@ -111,6 +111,7 @@ These are about single functions, and the code that feeds them is only tested.
 - The throughput verdict is a pass just if the host's count equals the size that it's compared with, and the rate reaches the minimum. The firmware verdict is a pass just if the version is an accepted one.
 - The memory check's comparison finds a wrong word if there is one.
 - `linux.Kernel` never answers "unmounted" once a file or a folder couldn't be read.
+- The demo's provider answers "unmounted" only if `linux.Kernel` did, and drives.c found that nobody holds the drive.
 - The demo's provider says that a write is done only after drives.c has said that it wrote every byte and then synced, and it asks for nothing past the size.
 
 The proofs stop at `Hardware`. They take the provider's word for a drive's size, its bytes and whether it's mounted. They don't say that any check ever passes.
@@ -126,7 +127,7 @@ The proofs stop at `Hardware`. They take the provider's word for a drive's size,
 - Each entry's timing, the order of its targets, and the report's text.
 - That `run` still returns when a check panics, hangs, runs out of memory or is canceled, that it says which, and that nothing else cuts a check short.
 - That the memory check fails on a stuck bit or a dead address line. The tests plant those, since to a proof memory always reads back right.
-- Finding out whether a drive is mounted, on made-up /sys and /proc trees. `linux.Kernel` counts partitions, swap, RAID, volume groups, loop devices, other drives' journals and a second path to the same drive, and answers "unknown" while there's any ZFS pool. It can't see a program that has the raw drive open, a second path to a drive that has no worldwide id, or an XFS log that was mounted by another name. In another container, it sees only mounts of ext4, XFS, F2FS and Btrfs.
+- Finding out whether a drive is mounted. `linux.Kernel` counts partitions, swap, RAID, volume groups, loop devices, other drives' journals and a second path to the same drive, and answers "unknown" while there's any ZFS pool. That's tested on made-up /sys and /proc trees. It misses some mounts, such as FAT in another container, so a provider mustn't rely on it alone. The demo's also opens the drive exclusively, which Linux refuses for any mount. Neither sees a program that merely has the raw drive open, or a second path to a drive that has no worldwide id. Through a second path, only the uses that `linux.Kernel` counts are seen.
 - The rest of the demo's provider, including drives.c, which drive it opens, and that a cancel stops a write. It's tested on a fake disk, image files and loopback sockets, and as root on loop devices. It hasn't read or written a physical drive.
 
 No report is returned if the whole process dies, or if the provider is stuck in a system call that never returns. So for a memory test near the machine's size, set STET_MEMORY, which fails the check before Linux kills the process.

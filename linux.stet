@@ -29,7 +29,8 @@ pub fn Kernel.size(self, name: Str) -> Hardware.size uses files.read {
   }
 }
 
-// Whether a whole drive, or any of its partitions, is in use under any of its names.
+// Whether a whole drive, or any of its partitions, is in use under any of its names. Some mounts
+// don't show in /sys or /proc, so also open the drive exclusively, as demo/local.stet does.
 pub fn Kernel.mount_state(self, name: Str) -> Hardware.mount_state uses files.read {
   // A drive is never called idle on the strength of a file that couldn't be read.
   claim if result is :unmounted {

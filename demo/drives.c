@@ -10,13 +10,21 @@
 
 struct Drive { int fd; };
 
+// Without O_CREAT, O_EXCL takes a block device as a mount does, and fails if someone else has.
+static StetOutcome drives_is_held(Text path, StetOutcome ok(bool result)) {
+  int fd = open(path.data, O_RDONLY | O_EXCL | O_CLOEXEC);
+  if (fd < 0) return errno == EBUSY ? ok(true) : stet_fail("%m");
+  close(fd);
+  return ok(false);
+}
+
 static StetOutcome drives_Drive_open(Text path, StetOutcome ok(Drive *result)) {
   struct stat found;
   if (stat(path.data, &found) != 0) return stet_fail("%m");
 
   // O_DIRECT leaves nothing in Linux's cache, so what's read back comes from the drive. The file
   // system that an image is on may not have it.
-  int fd = open(path.data, O_WRONLY | O_CLOEXEC | (S_ISBLK(found.st_mode) ? O_DIRECT : 0));
+  int fd = open(path.data, O_WRONLY | O_EXCL | O_CLOEXEC | (S_ISBLK(found.st_mode) ? O_DIRECT : 0));
   if (fd < 0) return stet_fail("%m");
 
   Drive *drive = malloc(sizeof *drive);

@@ -5,6 +5,8 @@ import io
 pub data FakeDrives { image: Path }
 
 pub FakeDrives is Drives {
+  fn is_held(self, _path: Str) -> Drives.is_held { :ok(false) }
+
   fn open(self, path: Str) -> Drives.open {
     image = io.real_path(@image) catch e { return :failed(as_library_error(e)) }
     if path != image {

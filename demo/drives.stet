@@ -1,12 +1,19 @@
-// Writes to drives. drives.c answers the port, because Stet can't open a block device to write it.
+// Writes to drives, and asks Linux whether one is in use. drives.c answers the port, because Stet
+// can't open a block device to write it, or open one exclusively.
 
 import glue
 
-// A drive that's open to write. It's closed when it's dropped.
+// A drive that's open to write. Linux lets nobody mount it until this is dropped.
 pub foreign type Drive
 
 pub port Drives {
-  // The program's limits don't reach into C, so the caller has to check where `path` leads.
+  // Whether Linux has given the drive or a partition of it to anyone, as it does for a mount of any
+  // kind, in any container.
+  is_held(path: Str) readonly within forever -> ok(Bool) | failed(glue.LibraryError)
+    require not path.has(0)
+
+  // Fails if the drive is held. The program's limits don't reach into C, so the caller has to check
+  // where `path` leads.
   Drive.open(path: Str) within forever -> ok(Drive) | failed(glue.LibraryError)
     require not path.has(0)
 

@@ -36,7 +36,21 @@ pub LocalHardware is Hardware {
   }
 
   fn mount_state(self, drive: DevicePath) -> Hardware.mount_state {
-    @kernel.mount_state(@kernel_name(drive) catch e { return :unknown("{e}") })
+    claim if result is :unmounted {
+      linux.Kernel.mount_state returned :unmounted and Drives.is_held returned :ok(false)
+    }
+
+    // /sys and /proc can say how a drive is used, and know its other paths, but miss some uses.
+    listed = @kernel.mount_state(@kernel_name(drive) catch e { return :unknown("{e}") })
+    if listed is not :unmounted { return listed }
+
+    match Drives.is_held(@real_path(drive) catch e { return :unknown("{e}") }) {
+      :ok(false) => :unmounted
+      :ok(true) => :mounted("something holds it, such as a mount in another container")
+      :failed(e) => :unknown(e.message)
+      :malformed => :malformed
+      :timed_out | :canceled => :canceled
+    }
   }
 
   fn overwrite(self, drive: DevicePath, size: Size, byte: u8) -> Hardware.overwrite {
@@ -51,8 +65,7 @@ pub LocalHardware is Hardware {
       after Drives.fill(_, _, _, _) returned _ { Drives.sync returned :ok(_) }
     }
 
-    path = io.real_path(@path_in_dev(Str(drive))) catch e { return :failed("{e}") }
-    file = match take Drive.open(path) {
+    file = match take Drive.open(@real_path(drive) catch e { return :failed("{e}") }) {
       :ok(opened) => opened
       :failed(e) => return :failed(e.message)
       :malformed => return :malformed
@@ -104,6 +117,11 @@ fn LocalHardware.path(self, device: Str) -> Path {
 }
 
 fn LocalHardware.path_in_dev(self, device: Str) -> Path { below("{@root}/dev", "/dev/", device) }
+
+// Where a drive's links lead, for drives.c. It fails if they leave /dev.
+fn LocalHardware.real_path(self, drive: DevicePath) -> Text {
+  io.real_path(@path_in_dev(Str(drive)))
+}
 
 data OutOfReach {}
 

@@ -1,6 +1,7 @@
 // test/demo.py runs the provider on image files. This covers what only a real device reaches.
 
 import acceptance { Machine }
+import glue
 import random
 import system { FakeDisk }
 import unix { FileControl, FileInfo }
@@ -79,6 +80,19 @@ test "a drive that isn't there has no size or bytes, and isn't unmounted" {
   hardware = LocalHardware.new("server", [])
   expect hardware.size("/dev/sdb") is :failed(_) and hardware.read("/dev/sdb", 0, 1) is :failed(_)
   expect hardware.mount_state("/dev/sdb") is :unknown(_)
+}
+
+test "a drive that /sys shows as idle is unmounted only if Linux says that nobody holds it" {
+  add_drive(1)
+  Fs.write_file("server/sys/block/sdb/dev", "8:16\n")
+  Fs.write_file("server/proc/self/mountinfo", "25 1 8:1 / / rw - ext4 /dev/root rw\n")
+  io.make_folders("server/sys/block/sdb/holders")
+  hardware = LocalHardware.new("server", [])
+  expect hardware.mount_state("/dev/sdb") == :unmounted
+  Drives.is_held.answer_next(:ok(true))
+  expect hardware.mount_state("/dev/sdb") is :mounted(_)
+  Drives.is_held.answer_next(:failed(glue.LibraryError { message: "Permission denied" }))
+  expect hardware.mount_state("/dev/sdb") == :unknown("Permission denied")
 }
 
 fn add_drive(size: Size) { Fs.write_file("server/dev/sdb", List.filled(size, u8(0x5a))) }
