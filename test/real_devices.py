@@ -144,6 +144,16 @@ def bytes_moved(drive):
     return int(counts[2]) * 512, int(counts[6]) * 512
 
 
+def a_second_scan_reaches_the_drive(app):
+    """This script has the drive open, as a mount would, so Linux keeps what it has cached."""
+    with loop_device(app) as (drive, _):
+        for _ in range(2):
+            read_before = bytes_moved(drive)[0]
+            expect(app, "scan", drive, f"passed: {DRIVE_BYTES} bytes read")
+            read = bytes_moved(drive)[0] - read_before
+            assert read >= DRIVE_BYTES, read
+
+
 def both_rounds_of_a_wipe_reach_the_drive(app):
     """This script has the drive open, as a monitor might, so Linux keeps what it has cached."""
     for sector_bytes in [512, 4096]:
@@ -166,6 +176,7 @@ with tempfile.TemporaryDirectory() as folder:
         a_drive_that_refuses_writes_fails(app)
         a_drive_that_is_mounted_out_of_sight_is_skipped(app)
         a_drive_is_written_only_while_nobody_holds_any_of_it(app)
+        a_second_scan_reaches_the_drive(app)
         both_rounds_of_a_wipe_reach_the_drive(app)
     else:
         print("No drive was tested, since this user can't make a loop device.")
