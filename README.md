@@ -18,7 +18,7 @@ The package opens no device and no connection itself. Your program does, by prov
       may read /dev, /sys, /proc
       may connect to mgmt.lab.example:5201
 
-drives.c does the writing, since Stet can't write to a block device. So you need `cc` to build, and have to ship the folder NAME.foreign along with the program. Your limits don't apply to that C code, so to rule out writes, ban the wipe as shown below.
+drives.c reads and writes the drives, since Stet can't write to a block device, or read one past Linux's cache. So you need `cc` to build, and have to ship the folder NAME.foreign along with the program. Your limits don't apply to that C code, so to rule out writes, ban the wipe as shown below.
 
 ## Running checks
 

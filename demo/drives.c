@@ -2,8 +2,10 @@
 
 #include <errno.h>
 #include <fcntl.h>
+#include <linux/fs.h>
 #include <stdlib.h>
 #include <string.h>
+#include <sys/ioctl.h>
 #include <sys/stat.h>
 #include <unistd.h>
 #include "stet.h"
@@ -18,12 +20,45 @@ static StetOutcome drives_is_held(Text path, StetOutcome ok(bool result)) {
   return ok(false);
 }
 
+// O_DIRECT reads only whole sectors, so this reads those that the bytes are in.
+static StetOutcome read_sectors(int fd, int64_t at, MutableBytes into,
+                                StetOutcome ok(int64_t result)) {
+  int sector;
+  if (ioctl(fd, BLKSSZGET, &sector) != 0) return stet_fail("%m");
+  int64_t skipped = at % sector, end = skipped + into.size;
+  int64_t size = (end + sector - 1) / sector * sector;
+  uint8_t *block;
+  if (posix_memalign((void **)&block, sector, size) != 0) return stet_fail("out of memory");
+
+  // A short read may be a bad spot and not the end, which the next one tells.
+  int64_t filled = 0, count = 1;
+  while (filled < size && count > 0) {
+    count = pread(fd, block + filled, size - filled, at - skipped + filled);
+    if (count > 0) filled += count;
+  }
+
+  int64_t wanted = filled <= skipped ? 0 : (filled < end ? filled : end) - skipped;
+  memcpy(into.data, block + skipped, wanted);
+  StetOutcome outcome = count < 0 ? stet_fail("%m") : ok(wanted);
+  free(block);
+  return outcome;
+}
+
+static StetOutcome drives_read(Text path, int64_t at, MutableBytes into,
+                               StetOutcome ok(int64_t result)) {
+  int fd = open(path.data, O_RDONLY | O_DIRECT | O_CLOEXEC);
+  if (fd < 0) return stet_fail("%m");
+  StetOutcome outcome = read_sectors(fd, at, into, ok);
+  close(fd);
+  return outcome;
+}
+
 static StetOutcome drives_Drive_open(Text path, StetOutcome ok(Drive *result)) {
   struct stat found;
   if (stat(path.data, &found) != 0) return stet_fail("%m");
 
-  // O_DIRECT leaves nothing in Linux's cache, so what's read back comes from the drive. The file
-  // system that an image is on may not have it.
+  // O_DIRECT leaves no backlog in Linux's cache for a cancel to wait on. The file system that an
+  // image is on may not have it.
   int fd = open(path.data, O_WRONLY | O_EXCL | O_CLOEXEC | (S_ISBLK(found.st_mode) ? O_DIRECT : 0));
   if (fd < 0) return stet_fail("%m");
 

@@ -1,5 +1,4 @@
-// Writes to drives, and asks Linux whether one is in use. drives.c answers the port, because Stet
-// can't open a block device to write it, or open one exclusively.
+// What Stet can't do with a block device by itself. drives.c answers the port.
 
 import glue
 
@@ -11,6 +10,13 @@ pub port Drives {
   // kind, in any container.
   is_held(path: Str) readonly within forever -> ok(Bool) | failed(glue.LibraryError)
     require not path.has(0)
+
+  // Reads from a block device itself, and not from Linux's cache. It returns how many bytes it
+  // read, which is fewer than `into` holds only if the drive ends first.
+  read(path: Str, at: Size, edit into: [u8]) readonly within forever
+    -> ok(Size) | failed(glue.LibraryError)
+    require not path.has(0)
+    guarded claim if result is :ok(count) { count <= into.size }
 
   // Fails if the drive is held. The program's limits don't reach into C, so the caller has to check
   // where `path` leads.

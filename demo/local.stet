@@ -32,7 +32,7 @@ pub LocalHardware is Hardware {
   }
 
   fn read(self, device: DevicePath, at: Size, size: Size) -> Hardware.read {
-    :ok(read_up_to(io.open(@path(Str(device))), at, size) catch e { return :failed("{e}") })
+    :ok(@read_up_to(device, at, size) catch e { return :failed("{e}") })
   }
 
   fn mount_state(self, drive: DevicePath) -> Hardware.mount_state {
@@ -151,18 +151,38 @@ fn LocalHardware.kernel_name(self, device: DevicePath) -> Text {
 }
 
 // A device or a file in /proc doesn't say how long it is, so room is made a block at a time.
-fn read_up_to(file: io.File, at: Size, size: Size) -> List<u8> {
+fn LocalHardware.read_up_to(self, device: DevicePath, at: Size, size: Size) -> List<u8> {
+  claim if succeeds { result.size <= size }
+
+  file = io.open(@path(Str(device)))
+  is_drive = file_details.metadata_of(file).kind is :block_device
   var bytes = List<u8>()
   for start in 0..size by block_bytes {
+    invariant bytes.size == min(start, size)
+
     bytes.grow_by(min(size - start, block_bytes), 0)
-    end = start + file.read_at(at + start, edit bytes[start..])
-    if end < bytes.size {
-      bytes.truncate(end)
+    count = if is_drive {
+      read_drive(@real_path(device), at + start, edit bytes[start..])
+    } else {
+      file.read_at(at + start, edit bytes[start..])
+    }
+
+    if start + count < bytes.size {
+      bytes.truncate(start + count)
       break
     }
   }
 
   bytes
+}
+
+// Stet's own read could be answered from Linux's cache, and so pass a drive that has since died.
+fn read_drive(path: Str, at: Size, edit into: [u8]) -> Size {
+  match Drives.read(path, at, edit into) {
+    :ok(count) => count
+    :failed(e) => fail e
+    :malformed | :timed_out | :canceled => fail NoAnswer {}
+  }
 }
 
 fn talk_to(peer: settings.Peer, request: [u8], repeats: Size) -> List<u8> {

@@ -5,7 +5,9 @@ Its drives are loop devices on temporary files. Those need root, and are left ou
 """
 
 import contextlib
+import hashlib
 import os
+import random
 import re
 import shutil
 import subprocess
@@ -25,20 +27,26 @@ limits main.stet
 """
 
 PROGRAM = """
+import codec
+import sha256
 import lab/acceptance { Check, DevicePath, Hardware, Machine, Reply, Step }
 import lab/acceptance/destructive
 import lab/acceptance/standard
 import ./local
 
-fn count(reply: Reply) -> Step { Step.passed("{reply.bytes.size} bytes") }
+fn digest(reply: Reply) -> Step { Step.passed(codec.hex(sha256.sha256(reply.bytes))) }
+fn number(word: Str) -> Size { Size(word.to_int() else panic("a number")) }
 
 fn main() {
   [verb, argument] = Env.args() else panic("it takes a verb and a path")
   path = DevicePath("{argument}")
-  check = match "{verb}" {
-    "scan" => standard.surface_scan(path)
-    "wipe" => destructive.wipe(path)
-    else => Check.new("read", Step.read(path, 0, 4, count), reads: [path])
+  order = "{verb}"
+  check = match order.words().list() {
+    ["scan"] => standard.surface_scan(path)
+    ["wipe" | "write"] => destructive.wipe(path)
+    ["read", at, size] =>
+      Check.new("read", Step.read(path, number(at), number(size), digest), reads: [path])
+    else => panic("no such verb")
   }
 
   with Hardware = local.LocalHardware.new("/", []) {
@@ -93,12 +101,24 @@ def loop_device(app, size=DRIVE_BYTES, options=()):
 
 
 def a_character_device_can_be_read(app):
-    expect(app, "read", "/dev/zero", "passed: 4 bytes")
+    expect(app, "read 0 4", "/dev/zero", f"passed: {hashlib.sha256(bytes(4)).hexdigest()}")
 
 
 def a_drive_can_be_scanned(app):
     with loop_device(app) as (drive, _):
         expect(app, "scan", drive, f"passed: {DRIVE_BYTES} bytes read")
+
+
+def any_part_of_a_drive_can_be_read(app):
+    for sector_bytes in [512, 4096]:
+        with loop_device(app, options=[f"--sector-size={sector_bytes}"]) as (drive, image):
+            contents = random.Random(1).randbytes(DRIVE_BYTES)
+            with open(image, "r+b") as file:
+                file.write(contents)
+            for at in [0, 1, 4095, DRIVE_BYTES - 1, DRIVE_BYTES, DRIVE_BYTES + 1, 1 << 56]:
+                for size in [0, 2, 4096, (4 << 20) + 1, 1 << 56]:
+                    digest = hashlib.sha256(contents[at:at + size]).hexdigest()
+                    expect(app, f"read {at} {size}", drive, f"passed: {digest}")
 
 
 def a_drive_can_be_wiped(app):
@@ -172,6 +192,7 @@ with tempfile.TemporaryDirectory() as folder:
     a_character_device_can_be_read(app)
     if has_loop_devices():
         a_drive_can_be_scanned(app)
+        any_part_of_a_drive_can_be_read(app)
         a_drive_can_be_wiped(app)
         a_drive_that_refuses_writes_fails(app)
         a_drive_that_is_mounted_out_of_sight_is_skipped(app)
