@@ -61,7 +61,7 @@ To change a limit, pass `time_limit`. For a check of your own, it starts at 10 m
 
 ## Writing a check
 
-A check is a chain of steps. `Step.passed`, `Step.failed` and `Step.skipped` end it. `Step.read_text`, `Step.read`, `Step.size`, `Step.exchange` and `Step.compute` each ask for one thing, and name the function that turns the answer into the next step. To carry values along, store them with the function, as in `judge(_, expected)`.
+A check is a chain of steps. `Step.passed`, `Step.failed` and `Step.skipped` end it. `Step.read_text`, `Step.read`, `Step.size`, `Step.exchange` and `Step.compute` each ask for one thing, and name the function that turns the answer into the next step. To carry values along, store them with the function, as in `judge(_, expected)`. For thousands of steps, have each one make the next, since a chain that's built ahead of time is copied at every step.
 
 Those functions can't use any port, so a step that opens a file or a socket by itself doesn't compile. A step that asks for a path that isn't in the check's `reads`, or a host that isn't in its `dials`, is refused, and the check fails.
 
