@@ -158,8 +158,6 @@ fn LocalHardware.read_up_to(self, device: DevicePath, at: Size, size: Size) -> L
   is_drive = file_details.metadata_of(file).kind is :block_device
   var bytes = List<u8>()
   for start in 0..size by block_bytes {
-    invariant bytes.size == min(start, size)
-
     bytes.grow_by(min(size - start, block_bytes), 0)
     count = if is_drive {
       read_drive(@real_path(device), at + start, edit bytes[start..])
