@@ -151,14 +151,21 @@ fn LocalHardware.kernel_name(self, device: DevicePath) -> Text {
 }
 
 // A device or a file in /proc doesn't say how long it is, so room is made a block at a time.
-fn LocalHardware.read_up_to(self, device: DevicePath, at: Size, size: Size) -> List<u8> {
+fn LocalHardware.read_up_to(
+  self,
+  device: DevicePath,
+  at: Size,
+  size: Size,
+  block: u32 = block_bytes,
+) -> List<u8> {
+  require block > 0
   claim if succeeds { result.size <= size }
 
   file = io.open(@path(Str(device)))
   is_drive = file_details.metadata_of(file).kind is :block_device
   var bytes = List<u8>()
-  for start in 0..size by block_bytes {
-    bytes.grow_by(min(size - start, block_bytes), 0)
+  for start in 0..size by Int(block) {
+    bytes.grow_by(min(size - start, block), 0)
     count = if is_drive {
       read_drive(@real_path(device), at + start, edit bytes[start..])
     } else {

@@ -2,7 +2,6 @@
 
 import acceptance { Machine }
 import glue
-import random
 import system { FakeDisk }
 import unix { FileControl, FileInfo }
 import ../standard
@@ -67,13 +66,12 @@ test "a short file can be read by asking for far more than it has" {
 }
 
 test "a read gives just the bytes that are there, for any offset and size" {
-  var rng = random.new(1)
-  contents = rng.bytes(each(0, 5, block_bytes, block_bytes + 5))
+  contents = each("", "abc", "abcd", "abcdefghi").bytes
   Fs.write_file("server/dev/sdb", contents)
   at: Size = each(0, 3, 1 << 56)
-  size: Size = each(0, 1, block_bytes, block_bytes + 1, 1 << 56)
-  expect LocalHardware.new("server", []).read("/dev/sdb", at, size)
-    == :ok(copy contents[min(at, contents.size)..].first_items(size))
+  size: Size = each(0, 1, 4, 5, 1 << 56)
+  expect LocalHardware.new("server", []).read_up_to("/dev/sdb", at, size, block: 4)
+    == contents[min(at, contents.size)..].first_items(size)
 }
 
 test "a drive that isn't there has no size or bytes, and isn't unmounted" {
