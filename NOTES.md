@@ -1,11 +1,7 @@
 # Notes
 
 ## Open questions
-- **What counts as mounted?** The spec says only "not mounted". A drive also counts as mounted here if one of its partitions is, if it's swap, if it holds a mounted file system's journal, or if it's part of a RAID array, a volume group or the like, since wiping it would do the same harm. If that can't be found out, the wipe is skipped.
-- **May a team write destructive checks of its own?** The spec names only the wipe, so that's the only check that can write.
-- **Is trusted C acceptable in the provider?** Stet can't write to a block device, so demo/drives.c does, outside the program's limits. The package itself has no C. The alternative is to run `dd`, which is also outside those limits, and can't have Linux refuse a mounted drive.
-- **Should a wipe be skipped if a program has the raw drive open?** A virtual machine or a database may use a drive that way without taking it exclusively. That isn't a mount, so today the drive is wiped. The alternative is to search every process's open files, which would also stop for a monitor such as smartd.
-- **Should the printed report escape what a device or a host said?** Today a finding is printed as it is, so one with a line break can look like another entry. The totals and `report.entries` aren't affected.
+None.
 
 ## Rules that must always hold
 1. No drive is written unless it's on the machine's wipe list.
@@ -17,6 +13,10 @@
 7. A check that didn't finish its work never passes. For a scan or a wipe, that's every byte of the drive.
 
 ## Other rules
+- A drive also counts as mounted if one of its partitions is, if it's swap, if it holds a mounted file system's journal, or if it's part of a RAID array, a volume group or the like.
+- A drive that a program merely has open isn't mounted, and is wiped.
+- The wipe is the only check that writes. A team can't make another.
+- A provider may use trusted C. The package itself has none.
 - A path or a host matches a declaration, or the wipe list, only if it's spelled the same. Declaring a folder doesn't declare what's in it.
 - Asking whether a drive is mounted isn't listed among a check's targets. A target that was tried and didn't answer is.
 - Checks run one at a time, and a failed one doesn't stop the rest. Two may have the same name.

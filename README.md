@@ -81,7 +81,9 @@ test "a slow link fails" with acceptance {
 
 The wipe is the only check that writes. To opt in, import `lab/acceptance/destructive`, add `destructive.wipe("/dev/sdb")` to the checks, and list the drive in `Machine { name: "r12-07", wipe_list: ["/dev/sdb"] }`. It's skipped, with its reason, if the drive isn't on that list, is mounted when the check starts, or can't be shown not to be. Names such as sdb can change at boot, so prefer those in /dev/disk/by-id.
 
-To ban it, put this in your program's `limits` block. A program that calls it then doesn't build.
+**A drive that a program merely has open isn't mounted, and is still wiped.** A virtual machine or a database may use a raw drive that way, so stop those before you list their drives.
+
+To ban the wipe, put this in your program's `limits` block. A program that calls it then doesn't build.
 
       nobody may use lab/acceptance/destructive.wipe
 
