@@ -1,7 +1,6 @@
 #!/usr/bin/env python3
 """Runs the built demo on a made-up server, whose drives are image files, and on real sockets."""
 
-import re
 import signal
 import socket
 import subprocess
@@ -10,30 +9,7 @@ import threading
 import time
 from pathlib import Path
 
-DRIVE_BYTES = (9 << 20) + 512  # Not a whole number of chunks.
-OLD_DATA = b"Z" * DRIVE_BYTES
-
-
-def make_server(root):
-    """sda1 is mounted, and sdb and sdc are idle. Each drive has a second name in by-id."""
-    files = {
-        "proc/self/mountinfo": "25 1 8:1 / / rw - ext4 /dev/root rw\n",
-        "sys/class/dmi/id/bios_version": "2.4.1\n",
-        "sys/class/net/eth0/speed": "1000\n",
-        "sys/block/sda/sda1/dev": "8:1\n",
-    }
-    (root / "dev/disk/by-id").mkdir(parents=True)
-    (root / "sys/block/sda/sda1/holders").mkdir(parents=True)
-    for index, name in enumerate(["sda", "sdb", "sdc"]):
-        (root / "dev" / name).write_bytes(OLD_DATA)
-        (root / f"dev/disk/by-id/ata-{index}").symlink_to(f"../../{name}")
-        (root / f"sys/block/{name}/holders").mkdir(parents=True)
-        files[f"sys/block/{name}/dev"] = f"8:{16 * index}\n"
-        files[f"sys/block/{name}/size"] = f"{DRIVE_BYTES // 512}\n"
-    for name, text in files.items():
-        (root / name).parent.mkdir(parents=True, exist_ok=True)
-        (root / name).write_text(text)
-    (root / "sys/class/block").symlink_to("../block")
+from lab import DRIVE_BYTES, OLD_DATA, expect, make_server, start
 
 
 def listen():
@@ -52,19 +28,6 @@ def count_bytes(listener):
         connection.sendall(reply[:1])
         time.sleep(0.1)
         connection.sendall(reply[1:])
-
-
-def start(demo, root, arguments):
-    command = [demo, "--name", "r12-07", "--root", root, *arguments.split()]
-    return subprocess.Popen(command, stdout=subprocess.PIPE, text=True)
-
-
-def expect(process, code, lines):
-    """Compares the report, apart from what was measured."""
-    report = process.communicate(timeout=120)[0]
-    report = re.sub(r" \([0-9.hms ]+\):", ":", report)
-    report = re.sub(r"passed: \d+ Mbit/s", "passed: N Mbit/s", report)
-    assert (process.returncode, report.splitlines()) == (code, lines), (process.returncode, report)
 
 
 def sound_server_passes(demo, root):
