@@ -1,5 +1,6 @@
 """What the scripts share: a made-up server, whose drives are image files, and runs of the demo."""
 
+import os
 import re
 import subprocess
 
@@ -27,6 +28,18 @@ def make_server(root):
         (root / name).parent.mkdir(parents=True, exist_ok=True)
         (root / name).write_text(text)
     (root / "sys/class/block").symlink_to("../block")
+
+
+def build_faults(folder):
+    """Returns a function that gives the environment for a fault, as faults.c describes."""
+    library = folder / "faults.so"
+    subprocess.run(["cc", "-shared", "-fPIC", "-o", library, "test/faults.c", "-ldl"], check=True)
+
+    def fault(**settings):
+        named = {f"FAULT_{name.upper()}": str(value) for name, value in settings.items()}
+        return {**os.environ, "LD_PRELOAD": str(library), **named}
+
+    return fault
 
 
 def start(demo, root, arguments):
