@@ -4,7 +4,10 @@
 // That call says "paused" on standard error, and waits until standard input is closed.
 
 #define _GNU_SOURCE
+#undef _FORTIFY_SOURCE
 #include <dlfcn.h>
+#include <fcntl.h>
+#include <linux/fs.h>
 #include <stdbool.h>
 #include <stdlib.h>
 #include <string.h>
@@ -28,7 +31,30 @@ static void before(const char *call, int fd) {
   if (write(STDERR_FILENO, "paused\n", 7) != 7 || read(STDIN_FILENO, &byte, 1) != 0) abort();
 }
 
+// The file system that an image is on may not have O_DIRECT.
+int open(const char *path, int flags, ...) {
+  if (flags & O_CREAT) abort();  // drives.c makes no file, so there's no mode to pass on.
+  return REAL(open)(path, flags & ~O_DIRECT);
+}
+
+// An image has no sector size of its own.
+int ioctl(int fd, unsigned long request, int *sector) {
+  if (request != BLKSSZGET) abort();
+  if (REAL(ioctl)(fd, request, sector) != 0) *sector = 512;
+  return 0;
+}
+
+ssize_t pread(int fd, void *bytes, size_t size, off_t at) {
+  before("read", fd);
+  return REAL(pread)(fd, bytes, size, at);
+}
+
 ssize_t pwrite(int fd, const void *bytes, size_t size, off_t at) {
   before("write", fd);
   return REAL(pwrite)(fd, bytes, size, at);
+}
+
+int fsync(int fd) {
+  before("sync", fd);
+  return REAL(fsync)(fd);
 }

@@ -2,6 +2,7 @@
 
 import os
 import re
+import shutil
 import subprocess
 
 DRIVE_BYTES = (9 << 20) + 512  # Not a whole number of chunks.
@@ -30,6 +31,25 @@ def make_server(root):
     (root / "sys/class/block").symlink_to("../block")
 
 
+def replace(text, old, new):
+    assert old in text, old
+    return text.replace(old, new)
+
+
+def build_for_faults(folder, main):
+    """Builds this text in place of demo/main.stet, in a copy of the project.
+
+    The copy's provider reads an image as it would a block device, through drives.c. So faults.c can
+    reach every call on a drive, and nothing needs root.
+    """
+    shutil.copytree(".", folder, ignore=shutil.ignore_patterns(".*", "out", "tmp"))
+    provider = folder / "demo/local.stet"
+    provider.write_text(replace(provider.read_text(), "kind is :block_device", "kind is :file"))
+    (folder / "demo/main.stet").write_text(main)
+    subprocess.run(["stet", "build", "demo/main.stet", "-o", "main"], cwd=folder, check=True)
+    return folder / "main"
+
+
 def build_faults(folder):
     """Returns a function that gives the environment for a fault, as faults.c describes."""
     library = folder / "faults.so"
@@ -47,9 +67,12 @@ def start(demo, root, arguments):
     return subprocess.Popen(command, stdout=subprocess.PIPE, text=True)
 
 
+def untimed(report):
+    return re.sub(r" \([0-9.hms ]+\):", ":", report)
+
+
 def expect(process, code, lines):
     """Compares the report, apart from what was measured."""
-    report = process.communicate(timeout=120)[0]
-    report = re.sub(r" \([0-9.hms ]+\):", ":", report)
+    report = untimed(process.communicate(timeout=120)[0])
     report = re.sub(r"passed: \d+ Mbit/s", "passed: N Mbit/s", report)
     assert (process.returncode, report.splitlines()) == (code, lines), (process.returncode, report)

@@ -1,28 +1,34 @@
 #!/usr/bin/env python3
-"""Sends signals to the built demo, while faults.c has it paused in the middle of a check."""
+"""Sends signals to the demo and to README.md's example, while faults.c has them paused in a check."""
 
+import fcntl
+import itertools
+import os
+import re
 import select
 import signal
 import subprocess
 import tempfile
 import time
 from pathlib import Path
-from signal import SIGHUP
+from signal import SIGHUP, SIGINT, SIGTERM
 
-from lab import DRIVE_BYTES, OLD_DATA, build_faults, expect, make_server
+from lab import (DRIVE_BYTES, OLD_DATA, build_faults, build_for_faults, expect, make_server, replace,
+                 untimed)
 
 CHECKS = "--scan /dev/sda --wipe /dev/sdb --wipe /dev/sdc --wipe-list /dev/sdb --wipe-list /dev/sdc"
 SCANNED = [f"scan /dev/sda: passed: {DRIVE_BYTES} bytes read", "  read /dev/sda"]
 
 
 def stop_ignoring_signals():
-    """This script may itself be under nohup."""
-    signal.signal(SIGHUP, signal.SIG_DFL)
+    """This script may itself be under nohup, or in the background."""
+    for each in [SIGHUP, SIGINT]:
+        signal.signal(each, signal.SIG_DFL)
 
 
-def start_paused(command, environment):
+def start_paused(command, environment, output=subprocess.PIPE):
     process = subprocess.Popen(command, env=environment, preexec_fn=stop_ignoring_signals, text=True,
-                               stdin=subprocess.PIPE, stdout=subprocess.PIPE, stderr=subprocess.PIPE)
+                               stdin=subprocess.PIPE, stdout=output, stderr=subprocess.PIPE)
     said = process.stderr.readline()
     assert said == "paused\n", said
     return process
@@ -63,12 +69,72 @@ def a_run_under_nohup_goes_on(demo, root, fault):
     ])
 
 
+def report_after(first, command, environment):
+    process = start_paused(command, environment)
+    process.send_signal(first)
+    wait_for_output(process.stdout)
+    report = process.communicate(timeout=60)[0]
+    assert process.returncode == 1, (first, process.returncode)
+    return untimed(report)
+
+
+def report_after_two(first, second, command, environment):
+    """The second signal comes while the report is waiting for a slow reader."""
+    reader, writer = os.pipe()
+    backlog = os.write(writer, bytes(fcntl.fcntl(writer, fcntl.F_SETPIPE_SZ, 1 << 20)))
+    process = start_paused(command, environment, writer)
+    os.close(writer)
+    for each in [first, second]:
+        process.send_signal(each)
+        time.sleep(0.2)
+    while backlog:
+        backlog -= len(os.read(reader, backlog))
+    wait_for_output(reader)
+    process.communicate(timeout=60)
+    with open(reader) as report:
+        return untimed(report.read())
+
+
+def every_way_to_stop_gives_the_same_report(command, environment, totals):
+    report = report_after(SIGTERM, command, environment)
+    assert report.startswith(f"r12-07: {totals}\n"), report
+    for first in [SIGHUP, SIGINT]:
+        assert report_after(first, command, environment) == report, first
+
+    # The end of a login may send both of these, and more than once.
+    for pair in itertools.product([SIGHUP, SIGTERM], repeat=2):
+        assert report_after_two(*pair, command, environment) == report, pair
+
+
+def the_demo_can_be_stopped_anywhere(demo, root, fault):
+    for drive, call, number, totals in [
+        ("sda", "read", 2, "0 passed, 1 failed, 2 skipped"),
+        ("sdb", "write", 1, "1 passed, 1 failed, 1 skipped"),
+        ("sdb", "read", 1, "1 passed, 1 failed, 1 skipped"),
+        ("sdc", "sync", 2, "2 passed, 1 failed, 0 skipped"),
+    ]:
+        environment = fault(drive=root / "dev" / drive, call=call, number=number)
+        every_way_to_stop_gives_the_same_report(demo, environment, totals)
+
+
+def the_example_can_be_stopped(folder, root, fault):
+    main = re.search(r"```stet\n(.*?)```", Path("README.md").read_text(), re.DOTALL)[1]
+    for old, new in [("lab/acceptance/", "../"), ("lab/acceptance", "acceptance"),
+                     ('new("/"', f'new("{root}"'), ("memory(1024)", "memory(1)")]:
+        main = replace(main, old, new)
+    example = build_for_faults(folder / "example", main)
+    environment = fault(drive=root / "dev/sda", call="read", number=1)
+    every_way_to_stop_gives_the_same_report([example], environment, "1 passed, 1 failed, 1 skipped")
+
+
 with tempfile.TemporaryDirectory() as name:
     folder = Path(name)
     root = folder / "server"
     make_server(root)
     fault = build_faults(folder)
-    subprocess.run(["stet", "build", "demo/main.stet", "-o", folder / "demo"], check=True)
-    demo = [folder / "demo", "--name", "r12-07", "--root", root, *CHECKS.split()]
+    program = build_for_faults(folder / "demo", Path("demo/main.stet").read_text())
+    demo = [program, "--name", "r12-07", "--root", root, *CHECKS.split()]
     a_hangup_during_a_wipe_is_reported(demo, root, fault)
     a_run_under_nohup_goes_on(demo, root, fault)
+    the_demo_can_be_stopped_anywhere(demo, root, fault)
+    the_example_can_be_stopped(folder, root, fault)
