@@ -11,6 +11,7 @@ None.
 5. Every chosen check is in the report once, as passed, failed or skipped, even if it crashes, hangs or is canceled.
 6. The report lists exactly the paths and hosts that each check used.
 7. A check that didn't finish its work never passes. For a scan or a wipe, that's every byte of the drive.
+8. A hangup never costs the report of a run that the terminate signal would have reported.
 
 ## Other rules
 - A drive also counts as mounted if one of its partitions is, if it's swap, if it holds a mounted file system's journal, or if it's part of a RAID array, a volume group or the like.
@@ -28,3 +29,4 @@ None.
 - On Linux, only a whole drive can be wiped. The wipe of a partition is skipped.
 - On Linux, two drives with the same size and worldwide id count as one, so if either is in use, both are.
 - With the demo's provider, a drive can't be mounted while it's being written. If it's mounted between a wipe's two rounds, the wipe fails and writes no more.
+- The demo exits with 1 after a signal has canceled a check. While its report waits for a slow reader, it ignores a hangup and the terminate signal, and Ctrl-C still ends it.

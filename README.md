@@ -23,7 +23,8 @@ drives.c reads and writes the drives, since Stet can't write to a block device, 
 ## Running checks
 
 ```stet
-import lab/acceptance { Check, DevicePath, Hardware, Machine, Step }
+import sockets
+import lab/acceptance { Check, DevicePath, Hardware, Machine, Report, Step }
 import lab/acceptance/standard
 import ./local
 
@@ -37,12 +38,22 @@ fn judge_speed(speed: Str) -> Step {
   if speed == "25000" { Step.passed("25 Gbit/s") } else { Step.failed("{speed} Mbit/s") }
 }
 
+// A signal cancels the run, which still returns its report. The end of a login may send a second
+// signal, so those are ignored until the report is out.
+fn run_and_print(machine: Machine, checks: [Check]) -> Report {
+  sockets.ignore_signals([:term, :hup], () => {
+    (report, _) =
+      sockets.until_signal([:int, :term, :hup], 5s, () => acceptance.run(machine, checks))
+    Console.print("{report}")
+    _ = Stdout.flush()  // If output was lost, the program says so as it exits.
+    report
+  })
+}
+
 fn main() -> u8 {
   checks = [standard.memory(1024), standard.surface_scan("/dev/sda"), link_speed()]
   with Hardware = local.LocalHardware.new("/", []) {
-    report = acceptance.run(Machine { name: "r12-07" }, checks)
-    Console.print("{report}")
-    if report.all_passed() { 0 } else { 1 }
+    if run_and_print(Machine { name: "r12-07" }, checks).all_passed() { 0 } else { 1 }
   }
 }
 ```
@@ -58,6 +69,14 @@ Each of `report.entries` has a `name`, an `outcome` (`:passed`, `:failed` or `:s
 | `destructive.wipe(drive)` | The drive reads back all ones, and then all zeros | 14 days |
 
 To change a limit, pass `time_limit`. For a check of your own, it starts at 10 minutes.
+
+## Signals and long runs
+
+A package can't catch signals, so copy `run_and_print` into your program. Without it, a signal ends the program with no report, even in the middle of a wipe. With it, Ctrl-C, the terminate signal or a hangup cancels the run. The check that was running has failed, those after it are skipped, and the report is printed with all of them.
+
+A dropped login sends a hangup, so start a long run under `nohup`, which lets it go on. Send the report to a file, since a terminal that has hung up can't show it.
+
+    nohup tmp/demo --name r12-07 --root / --scan /dev/sda > report.txt &
 
 ## Writing a check
 
@@ -128,8 +147,9 @@ The proofs stop at `Hardware`. They take the provider's word for a drive's size,
 - That sound hardware passes, that an allowed wipe does run, and that a check's own finding reaches its entry.
 - Each entry's timing, the order of its targets, and the report's text.
 - That `run` still returns when a check panics, hangs, runs out of memory or is canceled, that it says which, and that nothing else cuts a check short.
+- That the demo and the example above print their report after Ctrl-C, the terminate signal or a hangup, and that the demo goes on under `nohup`.
 - That the memory check fails on a stuck bit or a dead address line. The tests plant those, since to a proof memory always reads back right.
 - Finding out whether a drive is mounted. `linux.Kernel` counts partitions, swap, RAID, volume groups, loop devices, other drives' journals and a second path to the same drive, and answers "unknown" while there's any ZFS pool. That's tested on made-up /sys and /proc trees. It misses some mounts, such as FAT in another container, so a provider mustn't rely on it alone. The demo's also opens the drive exclusively, which Linux refuses for any mount. Neither sees a program that merely has the raw drive open, or a second path to a drive that has no worldwide id. Through a second path, only the uses that `linux.Kernel` counts are seen.
 - The rest of the demo's provider, including drives.c, which drive it opens, and that a cancel stops a write. It's tested on a fake disk, image files and loopback sockets, and as root on loop devices. It hasn't read or written a physical drive.
 
-No report is returned if the whole process dies, or if the provider is stuck in a system call that never returns. So for a memory test near the machine's size, set STET_MEMORY, which fails the check before Linux kills the process.
+No report is returned if the whole process dies, as it does by SIGKILL or a second Ctrl-C, or if the provider is stuck in a system call that never returns. So for a memory test near the machine's size, set STET_MEMORY, which fails the check before Linux kills the process.

@@ -1,7 +1,7 @@
 // A lab's acceptance run for the server that it's started on. It prints the report, and exits with
 // 0 only if every check passed.
 
-import acceptance { Check, DevicePath, Hardware, Machine, Step }
+import acceptance { Check, DevicePath, Hardware, Machine, Report, Step }
 import cli
 import settings
 import sockets
@@ -57,14 +57,22 @@ fn chosen_checks(options: Options) -> List<Check> {
   checks
 }
 
+// A signal cancels the run, which still returns its report. The end of a login may send a second
+// signal, so those are ignored until the report is out.
+fn run_and_print(machine: Machine, checks: [Check]) -> Report {
+  sockets.ignore_signals([:term, :hup], () => {
+    (report, _) =
+      sockets.until_signal([:int, :term, :hup], 5s, () => acceptance.run(machine, checks))
+    Console.print("{report}")
+    _ = Stdout.flush()  // If output was lost, the program says so as it exits.
+    report
+  })
+}
+
 fn main() -> u8 {
   options = cli.read<Options>("demo") catch e { return cli.report(e) }
   machine = Machine { name: options.name, wipe_list: options.wipe_list }
   with Hardware = local.LocalHardware.new(options.root.path(), options.host) {
-    // Ctrl-C cancels the run, which still returns its report.
-    checks = chosen_checks(options)
-    (report, _) = sockets.until_signal([:int, :term], 5s, () => acceptance.run(machine, checks))
-    Console.print("{report}")
-    if report.all_passed() { 0 } else { 1 }
+    if run_and_print(machine, chosen_checks(options)).all_passed() { 0 } else { 1 }
   }
 }
