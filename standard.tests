@@ -116,6 +116,16 @@ test "firmware has to be exactly an accepted version" {
     == :failed(:rejected("version 2.4.1 isn't one of: 2.4, 2.4.10"))
 }
 
+test "a version with a line break is printed on one line, and its finding stays raw" {
+  Hardware.devices["/sys/bios"] = FakeDevice.file("bad\nscan /dev/sdz (1s): passed: 5 bytes read")
+  outcome = outcome_of(firmware("/sys/bios", ["2.4.1"]))
+  expect outcome == :failed(
+    :rejected("version bad\nscan /dev/sdz (1s): passed: 5 bytes read isn't one of: 2.4.1")
+  )
+  expect "{outcome}"
+    == `failed: version bad\nscan /dev/sdz (1s): passed: 5 bytes read isn't one of: 2.4.1`
+}
+
 test "each check declares just its own target, and has the time limit that README.md gives" {
   checks = [
     memory(1),

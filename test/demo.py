@@ -1,6 +1,7 @@
 #!/usr/bin/env python3
 """Runs the built demo on a made-up server, whose drives are image files, and on real sockets."""
 
+import re
 import signal
 import socket
 import subprocess
@@ -92,6 +93,24 @@ def only_the_listed_idle_drive_is_wiped(demo, root):
     assert drives == [OLD_DATA, bytes(DRIVE_BYTES), OLD_DATA]
 
 
+def a_version_stays_on_its_own_line(demo, root):
+    file = "/sys/class/dmi/id/bios_version"
+    scan = "scan /dev/sdz (1s): passed: 5 bytes read"
+    for version, printed in [
+        (f"bad\n{scan}", rf"bad\n{scan}"),
+        ("2.3\r\x1b[2K\0\x85\u2028x", r"2.3\r\u{1b}[2K\u{0}\u{85}\u{2028}x"),
+    ]:
+        (root / file[1:]).write_bytes(version.encode())
+        done = subprocess.run([demo, "--name", "m", "--root", root, "--bios", "2.4.1"],
+                              stdout=subprocess.PIPE, timeout=120)
+        report = re.sub(r"\(.*?\)", "(TIME)", done.stdout.decode(), count=1)
+        assert (done.returncode, report) == (1, (
+            "m: 0 passed, 1 failed, 0 skipped\n"
+            f"firmware {file} (TIME): failed: version {printed} isn't one of: 2.4.1\n"
+            f"  read {file}\n"
+        )), done
+
+
 with tempfile.TemporaryDirectory() as folder:
     demo, root = Path(folder, "demo"), Path(folder, "server")
     subprocess.run(["stet", "build", "demo/main.stet", "-o", demo], check=True)
@@ -100,3 +119,4 @@ with tempfile.TemporaryDirectory() as folder:
     each_upload_goes_to_its_own_host(demo, root)
     interrupted_run_reports_every_check(demo, root)
     only_the_listed_idle_drive_is_wiped(demo, root)
+    a_version_stays_on_its_own_line(demo, root)
