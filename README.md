@@ -60,6 +60,8 @@ fn main() -> u8 {
 
 Each of `report.entries` has a `name`, an `outcome` (`:passed`, `:failed` or `:skipped`, with its finding or reason), when it `started`, how long it `took`, and the targets that it `used`.
 
+Those values are raw, but whatever a report, an entry or an outcome prints is escaped, so that no text can pose as another line. A line feed is printed as `\n`, a carriage return as `\r` and a tab as `\t`. Any other character in U+0000 to U+001F or U+007F to U+009F, and U+2028 and U+2029, is printed like `\u{1b}`. Everything else, including a backslash, is printed as it is.
+
 | Ready-made check | It passes if | Time limit |
 |-|-|-|
 | `standard.memory(mebibytes)` | That much of this process's memory reads back two patterns | 4 h |

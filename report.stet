@@ -44,6 +44,9 @@ pub fn Report.all_passed(self) -> Bool {
 
 Report is Shown {
   fn text(self) -> Text {
+    // After the totals, there's just a line for each check and each target, whatever they said.
+    claim line_breaks(result) == @entries.sum(entry => 1 + entry.used.count())
+
     passed = @entries.count(entry => entry.outcome is :passed(_))
     failed = @entries.count(entry => entry.outcome is :failed(_))
     skipped = @entries.count(entry => entry.outcome is :skipped(_))
@@ -55,6 +58,8 @@ Report is Shown {
 
 Entry is Shown {
   fn text(self) -> Text {
+    claim line_breaks(result) == @used.count()
+
     var text = "{@name} ({@took}): {@outcome}"
     for device in @used.read { text.add("\n  read {device}") }
     for drive in @used.written { text.add("\n  wrote {drive}") }
@@ -100,3 +105,7 @@ SkipReason is Shown {
     }
   }
 }
+
+spec fn line_breaks(text: [u8]) -> Int { text.count(byte => byte == '\n') }
+
+spec fn Targets.count(self) -> Int { @read.size + @written.size + @dialed.size }
