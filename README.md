@@ -131,6 +131,7 @@ These are about the calls that `run` makes to `Hardware` and the report that it 
 
 These are about single functions, and the code that feeds them is only tested.
 
+- A printed report has just one line feed for each entry and each target listed, whatever text it holds.
 - The throughput verdict is a pass just if the host's count equals the size that it's compared with, and the rate reaches the minimum. The firmware verdict is a pass just if the version is an accepted one.
 - The memory check's comparison finds a wrong word if there is one.
 - `linux.Kernel` never answers "unmounted" once a file or a folder couldn't be read.
@@ -147,7 +148,7 @@ The proofs stop at `Hardware`. They take the provider's word for a drive's size,
 ## What's only tested
 
 - That sound hardware passes, that an allowed wipe does run, and that a check's own finding reaches its entry.
-- Each entry's timing, the order of its targets, and the report's text.
+- Each entry's timing, the order of its targets, and the report's wording and escapes, including that no other control character is printed.
 - That `run` still returns when a check panics, hangs, runs out of memory or is canceled, that it says which, and that nothing else cuts a check short.
 - That the demo and the example above print their report after Ctrl-C, the terminate signal or a hangup, and that the demo goes on under `nohup`.
 - That the memory check fails on a stuck bit or a dead address line. The tests plant those, since to a proof memory always reads back right.

@@ -50,7 +50,7 @@ Report is Shown {
     passed = @entries.count(entry => entry.outcome is :passed(_))
     failed = @entries.count(entry => entry.outcome is :failed(_))
     skipped = @entries.count(entry => entry.outcome is :skipped(_))
-    var text = "{@machine}: {passed} passed, {failed} failed, {skipped} skipped"
+    var text = one_line("{@machine}: {passed} passed, {failed} failed, {skipped} skipped")
     for entry in @entries { text.add("\n{entry}") }
     text
   }
@@ -60,27 +60,28 @@ Entry is Shown {
   fn text(self) -> Text {
     claim line_breaks(result) == @used.count()
 
-    var text = "{@name} ({@took}): {@outcome}"
-    for device in @used.read { text.add("\n  read {device}") }
-    for drive in @used.written { text.add("\n  wrote {drive}") }
-    for host in @used.dialed { text.add("\n  dialed {host}") }
+    var text = one_line("{@name} ({@took}): {@outcome}")
+    targets = @used.read.map(device => "read {device}")
+      + @used.written.map(drive => "wrote {drive}")
+      + @used.dialed.map(host => "dialed {host}")
+    for target in targets { text.add("\n  {one_line(target)}") }
     text
   }
 }
 
 Outcome is Shown {
   fn text(self) -> Text {
-    match self {
+    one_line(match self {
       :passed(finding) => "passed: {finding}"
       :failed(failure) => "failed: {failure}"
       :skipped(reason) => "skipped: {reason}"
-    }
+    })
   }
 }
 
 Failure is Shown {
   fn text(self) -> Text {
-    match self {
+    one_line(match self {
       :rejected(finding) => finding
       :undeclared_path(device) => "it asked for {device}, which it hadn't declared"
       :undeclared_host(host) => "it asked for {host}, which it hadn't declared"
@@ -90,20 +91,39 @@ Failure is Shown {
       :canceled => "the run was canceled before it finished"
       :panicked => "it panicked"
       :out_of_memory => "it ran out of memory"
-    }
+    })
   }
 }
 
 SkipReason is Shown {
   fn text(self) -> Text {
-    match self {
+    one_line(match self {
       :not_on_wipe_list(drive) => "{drive} isn't on the wipe list"
       :mounted(drive, details) => "{drive} is in use: {details}"
       :mount_unknown(drive, details) => "can't tell whether {drive} is mounted: {details}"
       :not_applicable(reason) => reason
       :canceled => "the run was canceled before it started"
+    })
+  }
+}
+
+// Escapes whatever could start a line or move a terminal's cursor. A backslash is left alone, so
+// text that's escaped twice comes out the same.
+fn one_line(text: Str) -> Text {
+  claim line_breaks(result) == 0
+
+  var line = ""
+  for char in text.chars {
+    match Int(char) {
+      0x0a => line.add(`\n`)
+      0x0d => line.add(`\r`)
+      0x09 => line.add(`\t`)
+      0..=0x1f | 0x7f..=0x9f | 0x2028 | 0x2029 => line.add("\\u\{{Int(char).hex(1)}}")
+      else => line.push_char(char)
     }
   }
+
+  line
 }
 
 spec fn line_breaks(text: [u8]) -> Int { text.count(byte => byte == '\n') }
