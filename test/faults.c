@@ -1,11 +1,19 @@
 // Loaded by LD_PRELOAD, this stands between drives.c and Linux, and makes one drive misbehave.
-// FAULT_DRIVE is its path. FAULT_CALL and FAULT_NUMBER choose a call on it, counting from 1.
 //
-// That call says "paused" on standard error, and waits until standard input is closed.
+// FAULT_DRIVE   The drive's path.
+// FAULT_CALL    One of open, ioctl, read, write and sync.
+// FAULT_NUMBER  Which such call on the drive, counting from 1.
+// FAULT_ERROR   The errno that it fails with. Without one, it says "paused" on standard error, and
+//               waits until standard input is closed.
+//
+// Or, in place of a call:
+// FAULT_BAD_AT  A read that includes the sector at this offset gives an I/O error.
+// FAULT_SHORT   If this is set, a read that starts before that sector just stops short of it.
 
 #define _GNU_SOURCE
 #undef _FORTIFY_SOURCE
 #include <dlfcn.h>
+#include <errno.h>
 #include <fcntl.h>
 #include <linux/fs.h>
 #include <stdbool.h>
@@ -22,39 +30,59 @@ static bool is_drive(int fd) {
     && file.st_dev == drive.st_dev && file.st_ino == drive.st_ino;
 }
 
-static void before(const char *call, int fd) {
+static bool is_chosen(const char *call, int fd) {
   static _Atomic int count;
-  if (strcmp(call, getenv("FAULT_CALL")) != 0 || !is_drive(fd)) return;
-  if (++count != atoi(getenv("FAULT_NUMBER"))) return;
+  const char *chosen = getenv("FAULT_CALL");
+  return chosen && strcmp(call, chosen) == 0 && is_drive(fd)
+    && ++count == atoi(getenv("FAULT_NUMBER"));
+}
+
+// Whether this call is to fail. If so, it sets errno.
+static bool meets_fault(const char *call, int fd) {
+  if (!is_chosen(call, fd)) return false;
+  if (getenv("FAULT_ERROR")) {
+    errno = atoi(getenv("FAULT_ERROR"));
+    return true;
+  }
 
   char byte;
   if (write(STDERR_FILENO, "paused\n", 7) != 7 || read(STDIN_FILENO, &byte, 1) != 0) abort();
+  return false;
 }
 
 // The file system that an image is on may not have O_DIRECT.
 int open(const char *path, int flags, ...) {
   if (flags & O_CREAT) abort();  // drives.c makes no file, so there's no mode to pass on.
-  return REAL(open)(path, flags & ~O_DIRECT);
+  int fd = REAL(open)(path, flags & ~O_DIRECT);
+  if (!meets_fault("open", fd)) return fd;
+  close(fd);
+  return -1;
 }
 
 // An image has no sector size of its own.
 int ioctl(int fd, unsigned long request, int *sector) {
   if (request != BLKSSZGET) abort();
+  if (meets_fault("ioctl", fd)) return -1;
   if (REAL(ioctl)(fd, request, sector) != 0) *sector = 512;
   return 0;
 }
 
 ssize_t pread(int fd, void *bytes, size_t size, off_t at) {
-  before("read", fd);
+  if (meets_fault("read", fd)) return -1;
+  if (getenv("FAULT_BAD_AT") && is_drive(fd)) {
+    off_t bad = atoll(getenv("FAULT_BAD_AT"));
+    if (at < bad + 512 && bad < at + (off_t)size) {
+      if (at < bad && getenv("FAULT_SHORT")) return REAL(pread)(fd, bytes, bad - at, at);
+      errno = EIO;
+      return -1;
+    }
+  }
+
   return REAL(pread)(fd, bytes, size, at);
 }
 
 ssize_t pwrite(int fd, const void *bytes, size_t size, off_t at) {
-  before("write", fd);
-  return REAL(pwrite)(fd, bytes, size, at);
+  return meets_fault("write", fd) ? -1 : REAL(pwrite)(fd, bytes, size, at);
 }
 
-int fsync(int fd) {
-  before("sync", fd);
-  return REAL(fsync)(fd);
-}
+int fsync(int fd) { return meets_fault("sync", fd) ? -1 : REAL(fsync)(fd); }

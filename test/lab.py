@@ -62,9 +62,9 @@ def build_faults(folder):
     return fault
 
 
-def start(demo, root, arguments):
+def start(demo, root, arguments, environment=None):
     command = [demo, "--name", "r12-07", "--root", root, *arguments.split()]
-    return subprocess.Popen(command, stdout=subprocess.PIPE, text=True)
+    return subprocess.Popen(command, env=environment, stdout=subprocess.PIPE, text=True)
 
 
 def untimed(report):

@@ -14,6 +14,8 @@ import subprocess
 import tempfile
 from pathlib import Path
 
+from lab import build_faults
+
 PACKAGE = Path.cwd()
 DRIVE_BYTES = (9 << 20) + 4096  # Not a whole number of chunks.
 
@@ -76,9 +78,9 @@ def build(app):
     subprocess.run(["stet", "build", "main.stet", "-o", "main"], cwd=app, check=True)
 
 
-def expect(app, verb, path, pattern):
+def expect(app, verb, path, pattern, environment=None):
     outcome = subprocess.run([app / "main", verb, path], timeout=60, check=True, text=True,
-                             stdout=subprocess.PIPE).stdout.strip()
+                             env=environment, stdout=subprocess.PIPE).stdout.strip()
     assert re.fullmatch(pattern, outcome), outcome
 
 
@@ -107,6 +109,13 @@ def a_character_device_can_be_read(app):
 def a_drive_can_be_scanned(app):
     with loop_device(app) as (drive, _):
         expect(app, "scan", drive, f"passed: {DRIVE_BYTES} bytes read")
+
+
+def a_drive_with_a_bad_sector_fails(app):
+    fault = build_faults(app)
+    with loop_device(app, 9 << 20) as (drive, _):
+        error = f"failed: {drive}: can't read 4194304 bytes at 4194304: Input/output error"
+        expect(app, "scan", drive, error, fault(drive=drive, bad_at=5 << 20))
 
 
 def any_part_of_a_drive_can_be_read(app):
@@ -192,6 +201,7 @@ with tempfile.TemporaryDirectory() as folder:
     a_character_device_can_be_read(app)
     if has_loop_devices():
         a_drive_can_be_scanned(app)
+        a_drive_with_a_bad_sector_fails(app)
         any_part_of_a_drive_can_be_read(app)
         a_drive_can_be_wiped(app)
         a_drive_that_refuses_writes_fails(app)

@@ -1,0 +1,70 @@
+#!/usr/bin/env python3
+"""Runs the demo on drives whose system calls fail, by faults.c, to test how drives.c takes that."""
+
+import errno
+import os
+import tempfile
+from pathlib import Path
+
+from lab import DRIVE_BYTES, OLD_DATA, build_faults, build_for_faults, expect, make_server, start
+
+SCAN = "--scan /dev/sdb"
+WIPE = "--wipe /dev/sdb --wipe-list /dev/sdb"
+ONE_FAILED = "r12-07: 0 passed, 1 failed, 0 skipped"
+CHUNK_BYTES = 4 << 20
+
+
+def cannot_read(at):
+    return f"can't read {min(CHUNK_BYTES, DRIVE_BYTES - at)} bytes at {at}: Input/output error"
+
+
+def a_bad_sector_fails_a_scan(run):
+    for bad_at, read_at in [(0, 0), (5 << 20, 4194304), (DRIVE_BYTES - 512, 8388608)]:
+        for manner in [{}, {"short": 1}]:
+            expect(run(SCAN, bad_at=bad_at, **manner), 1, [
+                ONE_FAILED,
+                f"scan /dev/sdb: failed: /dev/sdb: {cannot_read(read_at)}",
+                "  read /dev/sdb",
+            ])
+
+
+def expect_failed_wipe(process, error):
+    expect(process, 1, [
+        ONE_FAILED,
+        f"wipe /dev/sdb: failed: /dev/sdb: {error}",
+        "  read /dev/sdb",
+        "  wrote /dev/sdb",
+    ])
+
+
+def a_failed_sync_ends_a_wipe(run, image):
+    for number, last_written in [(1, b"\xff"), (2, b"\0")]:
+        process = run(WIPE, call="sync", number=number, error=errno.EIO)
+        expect_failed_wipe(process, "can't write: Input/output error")
+        assert image.read_bytes() == last_written * DRIVE_BYTES
+
+
+def a_wipe_is_skipped_if_linux_will_not_say_who_holds_the_drive(run, image):
+    """Its first open is the exclusive one that asks. The later ones would succeed."""
+    for error in [errno.EACCES, errno.EPERM, errno.EIO, errno.ENXIO, errno.EMFILE]:
+        expect(run(WIPE, call="open", number=1, error=error), 1, [
+            "r12-07: 0 passed, 0 failed, 1 skipped",
+            f"wipe /dev/sdb: skipped: can't tell whether /dev/sdb is mounted: {os.strerror(error)}",
+        ])
+        assert image.read_bytes() == OLD_DATA
+
+
+with tempfile.TemporaryDirectory() as name:
+    folder = Path(name)
+    root, image = folder / "server", folder / "server/dev/sdb"
+    make_server(root)
+    fault = build_faults(folder)
+    demo = build_for_faults(folder / "demo", Path("demo/main.stet").read_text())
+
+    def run(arguments, **settings):
+        image.write_bytes(OLD_DATA)
+        return start(demo, root, arguments, fault(drive=image, **settings))
+
+    a_bad_sector_fails_a_scan(run)
+    a_failed_sync_ends_a_wipe(run, image)
+    a_wipe_is_skipped_if_linux_will_not_say_who_holds_the_drive(run, image)
