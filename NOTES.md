@@ -13,6 +13,7 @@ None.
 7. A check that didn't finish its work never passes. For a scan or a wipe, that's every byte of the drive.
 8. A hangup never costs the report of a run that the terminate signal would have reported.
 9. A printed report has one line of totals, one for each check and one for each target listed, whatever a device, a host or a check said.
+10. A scan or a wipe never passes if one of its reads, writes or syncs failed.
 
 ## Other rules
 - A drive also counts as mounted if one of its partitions is, if it's swap, if it holds a mounted file system's journal, or if it's part of a RAID array, a volume group or the like.

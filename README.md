@@ -137,6 +137,7 @@ These are about single functions, and the code that feeds them is only tested.
 - `linux.Kernel` never answers "unmounted" once a file or a folder couldn't be read.
 - The demo's provider answers "unmounted" only if `linux.Kernel` did, and drives.c found that nobody holds the drive.
 - The demo's provider says that a write is done only after drives.c has said that it wrote every byte and then synced, and it asks for nothing past the size.
+- The demo's provider never says that a read or a write succeeded if drives.c said that one of its reads, writes or syncs failed.
 
 The proofs stop at `Hardware`. They take the provider's word for a drive's size, its bytes and whether it's mounted. They don't say that any check ever passes.
 
@@ -153,6 +154,6 @@ The proofs stop at `Hardware`. They take the provider's word for a drive's size,
 - That the demo and the example above print their report after Ctrl-C, the terminate signal or a hangup, and that the demo goes on under `nohup`.
 - That the memory check fails on a stuck bit or a dead address line. The tests plant those, since to a proof memory always reads back right.
 - Finding out whether a drive is mounted. `linux.Kernel` counts partitions, swap, RAID, volume groups, loop devices, other drives' journals and a second path to the same drive, and answers "unknown" while there's any ZFS pool. That's tested on made-up /sys and /proc trees. It misses some mounts, such as FAT in another container, so a provider mustn't rely on it alone. The demo's also opens the drive exclusively, which Linux refuses for any mount. Neither sees a program that merely has the raw drive open, or a second path to a drive that has no worldwide id. Through a second path, only the uses that `linux.Kernel` counts are seen.
-- The rest of the demo's provider, including drives.c, which drive it opens, and that a cancel stops a write. It's tested on a fake disk, image files and loopback sockets, and as root on loop devices. It hasn't read or written a physical drive.
+- The rest of the demo's provider, including drives.c, which drive it opens, and that a cancel stops a write. It's tested on a fake disk, image files and loopback sockets, and as root on loop devices. [faults.c](test/faults.c) gives it a bad sector, and fails each open, read, write and sync of a scan and a wipe in turn. It hasn't read or written a physical drive.
 
 No report is returned if the whole process dies, as it does by SIGKILL or a second Ctrl-C, or if the provider is stuck in a system call that never returns. So for a memory test near the machine's size, set STET_MEMORY, which fails the check before Linux kills the process.

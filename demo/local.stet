@@ -32,6 +32,10 @@ pub LocalHardware is Hardware {
   }
 
   fn read(self, device: DevicePath, at: Size, size: Size) -> Hardware.read {
+    claim if result is :ok(_) {
+      every Drives.read(_, _, _) returned answer { answer is :ok(_) }
+    }
+
     :ok(@read_up_to(device, at, size) catch e { return :failed("{e}") })
   }
 
@@ -63,6 +67,12 @@ pub LocalHardware is Hardware {
 
     claim if result is :done {
       after Drives.fill(_, _, _, _) returned _ { Drives.sync returned :ok(_) }
+    }
+
+    // A failure isn't made good by a later call, since Linux may report a lost write only once.
+    claim if result is :done {
+      (every Drives.fill(_, _, _, _) returned answer { answer is :ok(_) })
+        and (every Drives.sync(_) returned answer { answer is :ok(_) })
     }
 
     file = match take Drive.open(@real_path(drive) catch e { return :failed("{e}") }) {

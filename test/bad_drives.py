@@ -18,14 +18,14 @@ def cannot_read(at):
     return f"can't read {min(CHUNK_BYTES, DRIVE_BYTES - at)} bytes at {at}: Input/output error"
 
 
+def expect_failed_scan(process, error):
+    expect(process, 1, [ONE_FAILED, f"scan /dev/sdb: failed: /dev/sdb: {error}", "  read /dev/sdb"])
+
+
 def a_bad_sector_fails_a_scan(run):
     for bad_at, read_at in [(0, 0), (5 << 20, 4194304), (DRIVE_BYTES - 512, 8388608)]:
         for manner in [{}, {"short": 1}]:
-            expect(run(SCAN, bad_at=bad_at, **manner), 1, [
-                ONE_FAILED,
-                f"scan /dev/sdb: failed: /dev/sdb: {cannot_read(read_at)}",
-                "  read /dev/sdb",
-            ])
+            expect_failed_scan(run(SCAN, bad_at=bad_at, **manner), cannot_read(read_at))
 
 
 def expect_failed_wipe(process, error):
@@ -37,11 +37,31 @@ def expect_failed_wipe(process, error):
     ])
 
 
+def a_write_that_stops_short_fails_a_wipe(run):
+    process = run(WIPE, bad_at=5 << 20, short=1)
+    expect_failed_wipe(process, "can't write: the drive stopped taking bytes at 5242880")
+
+
 def a_failed_sync_ends_a_wipe(run, image):
     for number, last_written in [(1, b"\xff"), (2, b"\0")]:
         process = run(WIPE, call="sync", number=number, error=errno.EIO)
         expect_failed_wipe(process, "can't write: Input/output error")
         assert image.read_bytes() == last_written * DRIVE_BYTES
+
+
+def any_one_failed_call_fails_its_check(run):
+    """Each call fails just once, so a check that went on from it would pass."""
+    reads = [cannot_read(at) for at in range(0, DRIVE_BYTES, CHUNK_BYTES)]
+    write = "can't write: Input/output error"
+    for call in ["open", "ioctl", "read"]:
+        for number, error in enumerate(reads, 1):
+            expect_failed_scan(run(SCAN, call=call, number=number, error=errno.EIO), error)
+
+    # A wipe's first open asks about mounts. Then it has two rounds of these calls.
+    for call, first, errors in [("open", 2, [write, *reads]), ("write", 1, [write] * len(reads)),
+                                ("ioctl", 1, reads), ("read", 1, reads)]:
+        for number, error in enumerate(2 * errors, first):
+            expect_failed_wipe(run(WIPE, call=call, number=number, error=errno.EIO), error)
 
 
 def a_wipe_is_skipped_if_linux_will_not_say_who_holds_the_drive(run, image):
@@ -66,5 +86,7 @@ with tempfile.TemporaryDirectory() as name:
         return start(demo, root, arguments, fault(drive=image, **settings))
 
     a_bad_sector_fails_a_scan(run)
+    a_write_that_stops_short_fails_a_wipe(run)
     a_failed_sync_ends_a_wipe(run, image)
+    any_one_failed_call_fails_its_check(run)
     a_wipe_is_skipped_if_linux_will_not_say_who_holds_the_drive(run, image)

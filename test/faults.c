@@ -7,8 +7,8 @@
 //               waits until standard input is closed.
 //
 // Or, in place of a call:
-// FAULT_BAD_AT  A read that includes the sector at this offset gives an I/O error.
-// FAULT_SHORT   If this is set, a read that starts before that sector just stops short of it.
+// FAULT_BAD_AT  A read or a write that includes the sector at this offset gives an I/O error.
+// FAULT_SHORT   If this is set, one that starts before that sector just stops short of it.
 
 #define _GNU_SOURCE
 #undef _FORTIFY_SOURCE
@@ -67,22 +67,26 @@ int ioctl(int fd, unsigned long request, int *sector) {
   return 0;
 }
 
-ssize_t pread(int fd, void *bytes, size_t size, off_t at) {
-  if (meets_fault("read", fd)) return -1;
-  if (getenv("FAULT_BAD_AT") && is_drive(fd)) {
-    off_t bad = atoll(getenv("FAULT_BAD_AT"));
-    if (at < bad + 512 && bad < at + (off_t)size) {
-      if (at < bad && getenv("FAULT_SHORT")) return REAL(pread)(fd, bytes, bad - at, at);
-      errno = EIO;
-      return -1;
-    }
-  }
+// How much of a read or a write gets through. If it's to fail, this sets errno and returns -1.
+static ssize_t sound_part(const char *call, int fd, ssize_t size, off_t at) {
+  if (meets_fault(call, fd)) return -1;
+  if (!getenv("FAULT_BAD_AT") || !is_drive(fd)) return size;
 
-  return REAL(pread)(fd, bytes, size, at);
+  off_t bad = atoll(getenv("FAULT_BAD_AT"));
+  if (at + size <= bad || bad + 512 <= at) return size;
+  if (at < bad && getenv("FAULT_SHORT")) return bad - at;
+  errno = EIO;
+  return -1;
+}
+
+ssize_t pread(int fd, void *bytes, size_t size, off_t at) {
+  ssize_t part = sound_part("read", fd, size, at);
+  return part < 0 ? -1 : REAL(pread)(fd, bytes, part, at);
 }
 
 ssize_t pwrite(int fd, const void *bytes, size_t size, off_t at) {
-  return meets_fault("write", fd) ? -1 : REAL(pwrite)(fd, bytes, size, at);
+  ssize_t part = sound_part("write", fd, size, at);
+  return part < 0 ? -1 : REAL(pwrite)(fd, bytes, part, at);
 }
 
 int fsync(int fd) { return meets_fault("sync", fd) ? -1 : REAL(fsync)(fd); }
