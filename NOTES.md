@@ -14,6 +14,9 @@ None.
 8. A hangup never costs the report of a run that the terminate signal would have reported.
 9. A printed report has one line of totals, one for each check and one for each target listed, whatever a device, a host or a check said.
 10. A scan or a wipe never passes if one of its reads, writes or syncs failed.
+11. Of two checks that clash, the later one in the list never starts until the earlier has ended.
+12. No more checks run at once than the number allows.
+13. Every rule above holds at any number.
 
 ## Other rules
 - A drive also counts as mounted if one of its partitions is, if it's swap, if it holds a mounted file system's journal, or if it's part of a RAID array, a volume group or the like.
@@ -22,13 +25,16 @@ None.
 - A provider may use trusted C. The package itself has none.
 - A path or a host matches a declaration, or the wipe list, only if it's spelled the same. Declaring a folder doesn't declare what's in it.
 - Asking whether a drive is mounted isn't listed among a check's targets. A target that was tried and didn't answer is.
-- Checks run one at a time, and a failed one doesn't stop the rest. Two may have the same name.
-- If the run is canceled, the check that's running has failed, and those after it are skipped. A wipe that's still asking about mounts is skipped too.
+- A check that fails, panics or runs out of time ends no other, and those that were waiting for it go ahead. Two checks may have the same name.
+- With a number above 1, each declared path is asked about once, all at the same time, and no other path is. The question isn't listed among a check's targets. A provider that panics at it counts as one that can't tell.
+- Every check waits its turn, even a wipe that will be skipped. Its start time, timing and time limit count from its own start, which is also when a wipe asks about mounts.
+- If the run is canceled, even while it's asking about paths, each check that's running has failed, and each that hasn't started is skipped. A wipe that's still asking about mounts is skipped too.
 - An error that comes after a cancel or the time limit is reported as that, and isn't blamed on the device or the host.
 - `all_passed` is false if any check was skipped, or if there were none.
 - A scan or a wipe stops at its first bad spot, and fails on a drive whose size is 0.
 - The throughput check fails if the host counts more bytes than were sent, as well as fewer.
 - On Linux, only a whole drive can be wiped. The wipe of a partition is skipped.
-- On Linux, two drives with the same size and worldwide id count as one, so if either is in use, both are.
+- On Linux, two drives with the same size and worldwide id count as one, so if either is in use, both are, and their checks clash. A check of a drive whose id is there but can't be read runs alone.
 - With the demo's provider, a drive can't be mounted while it's being written. If it's mounted between a wipe's two rounds, the wipe fails and writes no more.
+- The demo's `--at-once` takes a whole number from 1 up. For anything else it exits with 2, and touches no drive.
 - The demo exits with 1 after a signal has canceled a check. While its report waits for a slow reader, it ignores a hangup and the terminate signal, and Ctrl-C still ends it.
