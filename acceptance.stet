@@ -2,6 +2,7 @@
 
 pub module
 
-part check, hardware, history, journal, report, rules, runner
+part at_once, check, hardware, history, journal, report, rules, runner
 
 import tasks
+import ./schedule { Needs, Resource, Schedule }

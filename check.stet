@@ -12,22 +12,24 @@ pub type Check {
   pub readonly wipes: DevicePath?,
   pub readonly dials: List<ManagementHost>,
   pub readonly time_limit: Duration,
+  pub readonly runs_alone: Bool,
   first_step: Step,
 }
 
 // A check that may read the paths in `reads`, and connect to the hosts in `dials`. It fails if a
 // step asks for any other. It also fails if it's still running after `time_limit`, so that it can't
-// hold up the report.
+// hold up the report. With `runs_alone`, `run_at_once` runs no other check beside it.
 pub fn Check.new(
   name: Str,
   take first_step: Step,
   take reads: List<DevicePath> = [],
   take dials: List<ManagementHost> = [],
   time_limit: Duration = 10m,
+  runs_alone: Bool = false,
 ) -> Check {
   claim result.reads == old reads and result.dials == old dials and result.wipes is none
 
-  Check { name, reads, wipes: none, dials, time_limit, first_step }
+  Check { name, reads, wipes: none, dials, time_limit, runs_alone, first_step }
 }
 
 // This isn't public, so that `destructive.wipe` is a team's only way to get a check that writes.
@@ -37,7 +39,7 @@ internal fn Check.wiping(
   take first_step: Step,
   time_limit: Duration,
 ) -> Check {
-  Check { name, reads: [drive], wipes: drive, dials: [], time_limit, first_step }
+  Check { name, reads: [drive], wipes: drive, dials: [], time_limit, runs_alone: false, first_step }
 }
 
 // What a check does next. It either ends the check, or asks the runner for one thing and names the

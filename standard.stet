@@ -14,9 +14,10 @@ const mebibyte = 1 << 20
 pub type Mebibytes = Int where 1 <= it <= 1 << 30
 
 // Writes patterns to this much memory, and reads them back. The memory is this process's own, so
-// the program has to run on the machine that it checks.
+// the program has to run on the machine that it checks. It runs alone.
 pub fn memory(mebibytes: Mebibytes, time_limit: Duration = 4h) -> Check {
-  Check.new("memory", Step.compute(test_memory(_, mebibytes)), time_limit: time_limit)
+  step = Step.compute(test_memory(_, mebibytes))
+  Check.new("memory", step, time_limit: time_limit, runs_alone: true)
 }
 
 fn test_memory(_machine: Machine, mebibytes: Mebibytes) -> Step {
@@ -87,6 +88,7 @@ fn scanned(size: Size) -> Step { Step.passed("{size} bytes read") }
 
 // Times an upload to a host. That has to read it to its end and reply with the number of bytes, as
 // `wc -c` does, so that data which was dropped or is still in a buffer doesn't count as sent.
+// It runs alone, since other work would slow it.
 pub fn throughput(
   host: ManagementHost,
   mebibytes: Mebibytes,
@@ -98,7 +100,7 @@ pub fn throughput(
   block = rng.bytes(mebibyte)
   judge = judge_upload(_, mebibytes * mebibyte, min_megabits_per_second)
   step = Step.exchange(host, block, judge, repeats: mebibytes)
-  Check.new("throughput {host}", step, dials: [host], time_limit: time_limit)
+  Check.new("throughput {host}", step, dials: [host], time_limit: time_limit, runs_alone: true)
 }
 
 fn judge_upload(reply: Reply, sent: Size, min_megabits_per_second: u32) -> Step {
