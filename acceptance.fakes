@@ -8,6 +8,10 @@ pub data FakeDevice {
   stuck_at: Size? = none,       // The byte at this offset silently ignores writes.
   unreadable_at: Size? = none,  // A read that includes this offset fails.
   delay: Duration = 0s,         // Each operation takes this long, in simulated time.
+
+  // What `Topology` says of it, with no delay. With none, it's a drive that's named after its path,
+  // so `:drive("/dev/sda")` puts this device on that one. Each keeps its own contents and mount.
+  location: Topology.drive_of? = none,
 }
 
 // A drive that's full of old data.
@@ -16,7 +20,9 @@ pub fn FakeDevice.drive(size: Size) -> FakeDevice {
 }
 
 // A file such as a firmware version in /sys.
-pub fn FakeDevice.file(text: Str) -> FakeDevice { FakeDevice { contents: copy text.bytes } }
+pub fn FakeDevice.file(text: Str) -> FakeDevice {
+  FakeDevice { contents: copy text.bytes, location: :no_drive }
+}
 
 pub data FakeHost {
   // With none, it replies with the number of bytes that it received, as `wc -c` does.
@@ -31,7 +37,7 @@ pub shared type FakeHardware {
   pub hosts: Map<ManagementHost, FakeHost> = Map(),
 
   // Every target that it has been asked for, whether or not that exists. Asking whether a drive
-  // is mounted doesn't touch it.
+  // is mounted, or which drive a path is on, doesn't touch it.
   pub touched: Targets = Targets {},
 }
 
@@ -83,6 +89,14 @@ pub FakeHardware is Hardware {
   }
 }
 
+pub FakeHardware is Topology {
+  fn drive_of(self, path: DevicePath) -> Topology.drive_of {
+    found = @devices.get(path) else return :no_drive
+    if sim.should_fail("drive_of") { return :unknown }
+    found.location else :drive(Text(path))
+  }
+}
+
 // A test that says `with acceptance` starts with nothing, and adds to `Hardware.devices` and
 // `Hardware.hosts`.
-with Hardware = replaceable(FakeHardware {})
+with Hardware, Topology = replaceable(FakeHardware {})

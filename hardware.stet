@@ -1,4 +1,4 @@
-// The targets that checks touch, and the port that the runner reaches them through.
+// The targets that checks touch, and the ports that the runner reaches them through.
 
 part of acceptance
 
@@ -44,4 +44,13 @@ pub port Hardware {
   // then replies, up to when that closes the connection.
   exchange(host: ManagementHost, request: [u8], repeats: Size) within forever
     -> ok(List<u8>) | failed(Text)
+}
+
+// A program that calls `run_at_once` provides this too. It's a port of its own, so that a provider
+// which is only used with `run` needn't answer it.
+pub port Topology {
+  // Which drive a path is on. Every path to one drive, or to a part of it, has to give the same
+  // text in `drive`, which means nothing else. `no_drive` is also for a path that isn't there. If
+  // in doubt, answer `unknown`, and the checks that declare the path run alone.
+  drive_of(path: DevicePath) within forever -> drive(Text) | no_drive | unknown
 }

@@ -4,7 +4,7 @@
 internal type Limit = Int where it >= 1
 
 // Something that only one check can use at a time.
-internal type Resource = path(Text) | host(Text)
+internal type Resource = path(Text) | host(Text) | drive(Text)
 
 // What one check keeps to itself while it runs.
 internal data Needs { resources: Set<Resource>, is_alone: Bool }

@@ -2,7 +2,7 @@
 
 import acceptance {
   AtOnce, Check, DevicePath, Entry, FakeDevice, FakeHost, Hardware, Machine, ManagementHost,
-  Outcome, Reply, Step, Targets,
+  Outcome, Reply, Step, Targets, Topology,
 }
 import sim
 import tasks
@@ -76,6 +76,7 @@ test "scans of different drives overlap as far as the number allows" {
   run = run_timed(at_once, checks)
   expect run.starts == starts and run.took == took and run.all_passed()
   expect run.entries.map(entry => entry.took) == [30s, 10s, 10s, 5s]
+  expect Topology.drive_of.calls.size == if at_once is none | some(1) { 0 } else { 4 }
 }
 
 test "no checks at all give an empty report" {
@@ -214,4 +215,106 @@ test "a run that's already canceled skips every check" {
 
   expect run.outcomes() == List.filled(3, Outcome.skipped(:canceled))
   expect Hardware.touched == Targets {}
+}
+
+fn put_on(drive: Str, path: DevicePath, delay: Duration) {
+  Hardware.devices[path] = FakeDevice { ..FakeDevice.drive(2), delay, location: :drive(drive) }
+}
+
+test "checks of one drive take turns, by whichever of its names" {
+  link: DevicePath = "/dev/disk/by-id/a"
+  put_on("/dev/sda", link, 5s)  // A wipe of it makes six calls.
+  put_on("/dev/sda", "/dev/sda1", 5s)
+  checks = [
+    scan("/dev/sda", 10s),
+    destructive.wipe(link),
+    Check.new("partition", Step.read("/dev/sda1", 0, 1, pass), reads: ["/dev/sda1"]),
+    scan("/dev/sdb", 10s),
+  ]
+
+  if each(true, false) {
+    run = run_timed(4, checks, [link])
+    expect run.starts == [0s, 10s, 40s, 0s] and run.all_passed()
+  } else {
+    run = run_timed(4, checks, ["/dev/sda"])
+    expect run.starts == [0s, 10s, 10s, 0s] and Hardware.touched.written.is_empty()
+    expect run.outcomes()[1] == :skipped(:not_on_wipe_list(link))
+  }
+}
+
+test "a check can't use another name for a drive that it declared" {
+  add_drive("/dev/sda", 0s)
+  put_on("/dev/sda", "/dev/sda1", 0s)
+  run = run_timed(2, [Check.new("stray", Step.read("/dev/sda1", 0, 1, pass), reads: ["/dev/sda"])])
+  expect run.outcomes() == [:failed(:undeclared_path("/dev/sda1"))]
+}
+
+test "each declared path is asked about once, and isn't listed as a target for that" {
+  checks = [
+    Check.new("a", Step.passed("fine"), reads: ["/dev/sda", "/sys/x", "/dev/sda"], dials: ["/y"]),
+    Check.new("b", Step.read("/dev/sdz", 0, 1, pass), reads: ["/dev/sda"]),
+    destructive.wipe("/dev/sdb"),
+  ]
+
+  run = run_timed(2, checks, ["/dev/sdc"])
+  expect Topology.drive_of.calls.map(call => "{call.args.path}").sorted()
+    == ["/dev/sda", "/dev/sdb", "/sys/x"]
+  expect run.entries.all(entry => entry.used == Targets {}) and Hardware.touched == Targets {}
+}
+
+test "a check runs alone if the hardware can't tell which drive its path is on" {
+  location = each<Topology.drive_of>(:unknown, :malformed, :canceled)
+  Hardware.devices["/dev/odd"] = FakeDevice { ..FakeDevice.drive(2), delay: 2.5s, location }
+  run = third_of_four(standard.surface_scan("/dev/odd"))
+  expect run.starts == [0s, 0s, 20s, 25s] and run.all_passed()
+}
+
+test "a path that isn't there clashes with no other, and fails as it does in turn" {
+  missing = standard.surface_scan("/dev/sdz")
+  run = third_of_four(missing)
+  expect run.starts == [0s, 0s, 0s, 0s]
+  expect run.outcomes()[2] == run_timed(none, [missing]).outcomes()[0]
+  expect run.outcomes()[2]
+    == :failed(:device_error("/dev/sdz", "can't find its size: no such device"))
+}
+
+// It takes this long over each path below /dev/slow, or panics at it if there's no time. However
+// its wait ends, it says that the path is no drive.
+type SlowTopology { time: Duration? }
+
+SlowTopology is Topology {
+  fn drive_of(self, path: DevicePath) -> Topology.drive_of {
+    if Str(path).starts_with("/dev/slow/") { _ = tasks.sleep(@time else panic("a bug")) }
+    :no_drive
+  }
+}
+
+test "the hardware has 10 seconds for all of its answers, and a path that it's late for runs alone" {
+  (time, wait, starts) = each<(Duration?, Duration, List<Duration>)>(
+    (9999ms, 9999ms, [0s, 0s, 0s, 0s, 0s]),
+    (10001ms, 10s, [0s, 2s, 4s, 6s, 6s]),
+    (24h, 10s, [0s, 2s, 4s, 6s, 6s]),
+    (none, 0s, [0s, 2s, 4s, 6s, 6s]),
+  )
+
+  if time is none { sim.allow_panics(2) }
+  checks = ["a", "slow/b", "slow/c", "d", "e"].map(name => scan(DevicePath("/dev/{name}"), 2s))
+  asked = Clock.now()
+  run = with Topology = SlowTopology { time } { run_timed(5, checks) }
+  expect run.entries[0].started - asked == wait and run.starts == starts and run.all_passed()
+}
+
+test "a cancel while the hardware is being asked about paths skips every check" {
+  checks = [scan("/dev/sda", 2s), scan("/dev/slow/b", 2s), Check.new("fans", Step.passed("6 fans"))]
+  asked = Clock.now()
+  run = with Topology = SlowTopology { time: 8s } {
+    if each(true, false) {
+      tasks.limit_waits(3s, () => run_timed(2, checks))
+    } else {
+      tasks.cancel_when(() => run_timed(2, checks), () => _ = tasks.sleep(3s))
+    }
+  }
+
+  expect run.outcomes() == List.filled(3, Outcome.skipped(:canceled))
+  expect Clock.now() - asked == 3s and Hardware.touched == Targets {}
 }
