@@ -1,7 +1,8 @@
 // The rules in NOTES.md, tried on generated machines and checks through the public interface.
 
 import acceptance {
-  Check, DevicePath, Entry, FakeDevice, FakeHost, Hardware, Machine, ManagementHost, Step, Targets,
+  AtOnce, Check, DevicePath, Entry, FakeDevice, FakeHost, Hardware, Machine, ManagementHost, Step,
+  Targets,
 }
 import sim
 import tasks
@@ -102,8 +103,15 @@ fn holds(drive: Drive, byte: u8) -> Bool {
   Hardware.devices.get(path(drive)) is some(device) and device.contents == [byte, byte]
 }
 
+fn run_with(at_once: AtOnce?, machine: Machine, checks: [Check]) -> List<Entry> {
+  match at_once {
+    some(number) => acceptance.run_at_once(machine, checks, number).entries
+    none => acceptance.run(machine, checks).entries
+  }
+}
+
 test "a run agrees with the model, and with what the hardware saw" (lab: Lab, plans: List<Plan>) {
-  entries = acceptance.run(set_up(lab), plans.map(check_for)).entries
+  entries = run_with(each<AtOnce?>(none, 2, 100), set_up(lab), plans.map(check_for))
   expect entries.map(summary) == plans.map(plan => expected_summary(lab, plan))
 
   seen = Hardware.touched
@@ -130,7 +138,8 @@ fn busy_plans() -> List<Plan> {
 test "whatever the hardware does, no check is missing and no data is lost" {
   machine = set_up(busy_lab())
   checks = busy_plans().map(check_for)
-  entries = simulate(() => acceptance.run(machine, checks)).entries
+  at_once = each<AtOnce?>(none, 3)
+  entries = simulate(() => run_with(at_once, machine, checks))
   expect entries.map(entry => entry.name) == checks.map(check => check.name)
   expect holds(:sda, 0x5a) and holds(:sdc, 0x5a)
   expect holds(:sdb, 0) or entries[1].outcome is not :passed(_)
