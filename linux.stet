@@ -1,10 +1,10 @@
-// What Linux knows about its drives, for a provider of `Hardware` to answer with.
+// What Linux knows about its drives, for a provider of `Hardware` and `Topology` to answer with.
 
 pub module
 
 import grants
 import io
-import ./acceptance { Hardware }
+import ./acceptance { Hardware, Topology }
 
 // Handles on /sys and /proc. Its methods take the kernel's own name for a device, such as "sda" or
 // "nvme0n1", so follow any link to that first.
@@ -33,13 +33,7 @@ pub fn Kernel.size(self, name: Str) -> Hardware.size uses files.read {
 // don't show in /sys or /proc, so also open the drive exclusively, as demo/local.stet does.
 pub fn Kernel.mount_state(self, name: Str) -> Hardware.mount_state uses files.read {
   // A drive is never called idle on the strength of a file that couldn't be read.
-  claim if result is :unmounted {
-    grants.Readable.read never failed
-      and grants.Readable.read_text never failed
-      and grants.Readable.list never failed
-      and grants.Readable.list_names never failed
-      and grants.Readable.exists never failed
-  }
+  claim if result is :unmounted { was_all_read() }
 
   use = @find_use(name) catch problem {
     return match problem {
@@ -49,6 +43,35 @@ pub fn Kernel.mount_state(self, name: Str) -> Hardware.mount_state uses files.re
   }
 
   if use is some(how) { :mounted(how) } else { :unmounted }
+}
+
+// The drive that a drive or a partition belongs to. Two with the same size and worldwide id are
+// one. A RAID array or a volume counts as a drive of its own, and not as those under it.
+pub fn Kernel.drive_of(self, name: Str) -> Topology.drive_of uses files.read {
+  // A path is never set apart from others on the strength of a file that couldn't be read.
+  claim result is :unknown or was_all_read()
+
+  identity = @identity(name) catch io.Error(_) { return :unknown }
+  if identity is some(drive) { :drive(drive) } else { :no_drive }
+}
+
+spec fn was_all_read() -> Bool {
+  grants.Readable.read never failed
+    and grants.Readable.read_text never failed
+    and grants.Readable.list never failed
+    and grants.Readable.list_names never failed
+    and grants.Readable.exists never failed
+}
+
+fn Kernel.identity(self, name: Str) -> Text? {
+  drives = @sys.list_names("block")
+  drive = try drives.first_where(whole => {
+    name == whole or (name.starts_with(whole) and @sys.exists("block/{whole}/{name}"))
+  })
+
+  // No name has a space, so a drive with an id can't be taken for one without.
+  id_file = @id_file(drive) else return drive
+  "{@sys.read_text("block/{drive}/size")} {@sys.read(id_file).utf8_lossy()}"
 }
 
 fn Kernel.find_use(self, drive: Str) -> Text? {

@@ -238,3 +238,39 @@ test "a size is in units of 512 bytes" {
   Fs.write_file("sys/class/block/sdb/size", each("", "-1", "9223372036854775807"))
   expect kernel().size("sdb") is :failed(_) and kernel().size("sdz") is :failed(_)
 }
+
+fn are_on_one_drive(a: Str, b: Str) -> Bool {
+  :drive(first) = kernel().drive_of(a) else panic("{a} is on a drive")
+  :drive(second) = kernel().drive_of(b) else panic("{b} is on a drive")
+  first == second
+}
+
+test "a partition is on its drive, and a drive with a similar name isn't" {
+  for folder in ["nvme0n1/nvme0n1p1", "nvme0n1/nvme0n1p2", "nvme0n10/nvme0n10p1"] {
+    Fs.write_file("sys/block/{folder}/dev", "")
+  }
+
+  expect are_on_one_drive("sda", "sda1") and are_on_one_drive("nvme0n1p1", "nvme0n1p2")
+  expect are_on_one_drive("nvme0n10", "nvme0n10p1")
+  expect not are_on_one_drive("sda", "sdaa") and not are_on_one_drive("sda1", "sdb1")
+  expect not are_on_one_drive("nvme0n1", "nvme0n10p1")
+}
+
+test "two drives are one just if they have the same size and id, as they are for mounts" {
+  (id, sectors, is_same) = each(("naa.1", 1000, true), ("naa.2", 1000, false), ("naa.1", 8, false))
+  identify("sda", each(Bus.all), "naa.1")
+  identify("sdb", each(Bus.all), id, sectors)
+  expect are_on_one_drive(each("sda", "sda1"), each("sdb", "sdb1")) == is_same
+  expect (kernel().mount_state("sdb") is :mounted(_)) == is_same
+  expect not are_on_one_drive("sda", "sdaa")
+}
+
+test "a name that the kernel doesn't list is no drive" {
+  expect kernel().drive_of(each("sdz", "sda2", "holders", "")) == :no_drive
+}
+
+test "a file that can't be read leaves a partition's drive unknown" {
+  identify("sdb", :nvme, "eui.1")
+  Fs.denied.push(each("sys/block", "sys/block/sdb", "sys/block/sdb/size", "sys/block/sdb/wwid"))
+  expect kernel().drive_of("sdb1") == :unknown
+}
