@@ -1,7 +1,8 @@
-// Provides `Hardware` for the Linux machine that this program runs on. It's in the program because
-// a package isn't allowed to open a device. Copy it into yours, with drives.stet and drives.c.
+// Provides `Hardware` and `Topology` for the Linux machine that this program runs on. It's in the
+// program because a package isn't allowed to open a device. Copy it into yours, with drives.stet
+// and drives.c.
 
-import acceptance { DevicePath, Hardware, ManagementHost }
+import acceptance { DevicePath, Hardware, ManagementHost, Topology }
 import file_details
 import grants
 import io
@@ -106,6 +107,21 @@ pub LocalHardware is Hardware {
       return if tasks.is_canceled() { :canceled } else { :failed("{e}") }
     })
   }
+}
+
+pub LocalHardware is Topology {
+  fn drive_of(self, path: DevicePath) -> Topology.drive_of {
+    @find_drive(path) catch _ { :unknown }
+  }
+}
+
+fn LocalHardware.find_drive(self, path: DevicePath) -> Topology.drive_of {
+  // This provider reaches a drive only through /dev.
+  if not Str(path).starts_with("/dev/") { return :no_drive }
+
+  found = file_details.metadata(@path_in_dev(Str(path)), true) else return :no_drive
+  if found.kind is not :block_device | :file { return :no_drive }
+  @kernel.drive_of(@kernel_name(path))
 }
 
 spec fn was_written(offset: Int, byte: u8) -> Bool {

@@ -146,3 +146,36 @@ test "a cancel while a scan waits for the size or a read doesn't blame the drive
     expect report.entries[0].outcome == :failed(:canceled)
   }
 }
+
+test "a link and a partition are on their drive, and nothing else is" {
+  for name in ["sdb", "sdb1", "notes"] { Fs.write_file("server/dev/{name}", "") }
+  Fs.write_file("server/sys/block/sdb/sdb1/dev", "8:17\n")
+  io.make_folders("server/dev/disk")
+  dev = io.Folder.open_to_edit("server/dev")
+  file_details.make_symlink_below(dev, "disk/a", "../sdb")
+  file_details.make_symlink_below(dev, "disk/a-part1", "../sdb1")
+  file_details.make_symlink_below(dev, "disk/gone", "../sdz")
+  hardware = LocalHardware.new("server", [])
+  on_sdb: List<DevicePath> = ["/dev/sdb", "/dev/sdb1", "/dev/disk/a", "/dev/disk/a-part1"]
+  for path in on_sdb { expect hardware.drive_of(path) == :drive("sdb") }
+
+  others: List<DevicePath> = [
+    "/dev/sdz", "/dev/disk/gone", "/dev/disk", "/dev/notes", "/sys/block/sdb/sdb1/dev", "/etc/sdb",
+  ]
+  for path in others { expect hardware.drive_of(path) == :no_drive }
+}
+
+test "a block device's drive is found by its number, and is unknown if /sys doesn't have that" {
+  Fs.write_file("server/dev/sdb", "")
+  Fs.write_file("server/sys/block/sda/sda1/dev", "8:1\n")
+  io.make_folders("server/sys/dev/block")
+  sys = io.Folder.open_to_edit("server/sys")
+  file_details.make_symlink_below(sys, "dev/block/8:1", "../../block/sda/sda1")
+  file = file_details.metadata("server/dev/sdb", true) else panic("it was just written")
+  (minor, drive) = each((1, Topology.drive_of.drive("sda")), (2, Topology.drive_of.unknown))
+  for _ in 0..2 {
+    FileInfo.stat.answer_next(:ok(unix.Metadata { ..file, kind: :block_device, major: 8, minor }))
+  }
+
+  expect LocalHardware.new("server", []).drive_of("/dev/sdb") == drive
+}

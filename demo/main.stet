@@ -1,7 +1,7 @@
 // A lab's acceptance run for the server that it's started on. It prints the report, and exits with
 // 0 only if every check passed.
 
-import acceptance { Check, DevicePath, Hardware, Machine, Report, Step }
+import acceptance { AtOnce, Check, DevicePath, Hardware, Machine, Report, Step, Topology }
 import cli
 import settings
 import sockets
@@ -20,6 +20,7 @@ data Options is cli.Cli {
   scan: List<DevicePath>,  // read all of this drive
   wipe: List<DevicePath>,  // destroy all of this drive's data, if it's on the wipe list
   wipe_list: List<DevicePath>,  // put this drive on the wipe list
+  at_once: AtOnce = 1,  // run up to this many checks at once
 }
 
 const min_link_speed = 10_000  // in Mbit/s
@@ -59,10 +60,12 @@ fn chosen_checks(options: Options) -> List<Check> {
 
 // A signal cancels the run, which still returns its report. The end of a login may send a second
 // signal, so those are ignored until the report is out.
-fn run_and_print(machine: Machine, checks: [Check]) -> Report {
+fn run_and_print(machine: Machine, checks: [Check], at_once: AtOnce) -> Report {
   sockets.ignore_signals([:term, :hup], () => {
-    (report, _) =
-      sockets.until_signal([:int, :term, :hup], 5s, () => acceptance.run(machine, checks))
+    (report, _) = sockets.until_signal([:int, :term, :hup], 5s, () => {
+      acceptance.run_at_once(machine, checks, at_once)
+    })
+
     Console.print("{report}")
     _ = Stdout.flush()  // If output was lost, the program says so as it exits.
     report
@@ -72,7 +75,7 @@ fn run_and_print(machine: Machine, checks: [Check]) -> Report {
 fn main() -> u8 {
   options = cli.read<Options>("demo") catch e { return cli.report(e) }
   machine = Machine { name: options.name, wipe_list: options.wipe_list }
-  with Hardware = local.LocalHardware.new(options.root.path(), options.host) {
-    if run_and_print(machine, chosen_checks(options)).all_passed() { 0 } else { 1 }
+  with Hardware, Topology = local.LocalHardware.new(options.root.path(), options.host) {
+    if run_and_print(machine, chosen_checks(options), options.at_once).all_passed() { 0 } else { 1 }
   }
 }

@@ -1,8 +1,8 @@
-// Loaded by LD_PRELOAD, this stands between drives.c and Linux, and makes one drive misbehave.
+// Loaded by LD_PRELOAD, this stands between drives.c and Linux, and makes drives misbehave.
 //
-// FAULT_DRIVE   The drive's path.
+// FAULT_DRIVE   The drive's path, or several with colons between them.
 // FAULT_CALL    One of open, ioctl, read, write and sync.
-// FAULT_NUMBER  Which such call on the drive, counting from 1.
+// FAULT_NUMBER  Which such call on each drive, counting from 1.
 // FAULT_ERROR   The errno that it fails with. Without one, it says "paused" on standard error, and
 //               waits until standard input is closed.
 //
@@ -24,17 +24,28 @@
 
 #define REAL(function) ((__typeof__(function) *)dlsym(RTLD_NEXT, #function))
 
-static bool is_drive(int fd) {
+#define MAX_DRIVES 256
+
+// Its place in FAULT_DRIVE, or -1.
+static int find_drive(int fd) {
   struct stat file, drive;
-  return fstat(fd, &file) == 0 && stat(getenv("FAULT_DRIVE"), &drive) == 0
-    && file.st_dev == drive.st_dev && file.st_ino == drive.st_ino;
+  if (fstat(fd, &file) != 0) return -1;
+  char *rest = strdupa(getenv("FAULT_DRIVE"));
+  for (int index = 0; rest; index++) {
+    if (index == MAX_DRIVES) abort();
+    if (stat(strsep(&rest, ":"), &drive) == 0
+        && file.st_dev == drive.st_dev && file.st_ino == drive.st_ino) return index;
+  }
+
+  return -1;
 }
 
 static bool is_chosen(const char *call, int fd) {
-  static _Atomic int count;
+  static _Atomic int counts[MAX_DRIVES];
   const char *chosen = getenv("FAULT_CALL");
-  return chosen && strcmp(call, chosen) == 0 && is_drive(fd)
-    && ++count == atoi(getenv("FAULT_NUMBER"));
+  if (!chosen || strcmp(call, chosen) != 0) return false;
+  int drive = find_drive(fd);
+  return drive >= 0 && ++counts[drive] == atoi(getenv("FAULT_NUMBER"));
 }
 
 // Whether this call is to fail. If so, it sets errno.
@@ -70,7 +81,7 @@ int ioctl(int fd, unsigned long request, int *sector) {
 // How much of a read or a write gets through. If it's to fail, this sets errno and returns -1.
 static ssize_t sound_part(const char *call, int fd, ssize_t size, off_t at) {
   if (meets_fault(call, fd)) return -1;
-  if (!getenv("FAULT_BAD_AT") || !is_drive(fd)) return size;
+  if (!getenv("FAULT_BAD_AT") || find_drive(fd) < 0) return size;
 
   off_t bad = atoll(getenv("FAULT_BAD_AT"));
   if (at + size <= bad || bad + 512 <= at) return size;

@@ -2,7 +2,9 @@
 
 import os
 import re
+import select
 import shutil
+import signal
 import subprocess
 
 DRIVE_BYTES = (9 << 20) + 512  # Not a whole number of chunks.
@@ -65,6 +67,26 @@ def build_faults(folder):
 def start(demo, root, arguments, environment=None):
     command = [demo, "--name", "r12-07", "--root", root, *arguments.split()]
     return subprocess.Popen(command, env=environment, stdout=subprocess.PIPE, text=True)
+
+
+def stop_ignoring_signals():
+    """This script may itself be under nohup, or in the background."""
+    for each in [signal.SIGHUP, signal.SIGINT]:
+        signal.signal(each, signal.SIG_DFL)
+
+
+def start_paused(command, environment, output=subprocess.PIPE, pauses=1):
+    process = subprocess.Popen(command, env=environment, preexec_fn=stop_ignoring_signals, text=True,
+                               stdin=subprocess.PIPE, stdout=output, stderr=subprocess.PIPE)
+    for _ in range(pauses):
+        wait_for_output(process.stderr)
+        said = os.read(process.stderr.fileno(), len(b"paused\n"))
+        assert said == b"paused\n", said
+    return process
+
+
+def wait_for_output(pipe):
+    assert select.select([pipe], [], [], 60)[0]
 
 
 def untimed(report):

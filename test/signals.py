@@ -5,37 +5,16 @@ import fcntl
 import itertools
 import os
 import re
-import select
-import signal
-import subprocess
 import tempfile
 import time
 from pathlib import Path
 from signal import SIGHUP, SIGINT, SIGTERM
 
 from lab import (DRIVE_BYTES, OLD_DATA, build_faults, build_for_faults, expect, make_server, replace,
-                 untimed)
+                 start_paused, untimed, wait_for_output)
 
 CHECKS = "--scan /dev/sda --wipe /dev/sdb --wipe /dev/sdc --wipe-list /dev/sdb --wipe-list /dev/sdc"
 SCANNED = [f"scan /dev/sda: passed: {DRIVE_BYTES} bytes read", "  read /dev/sda"]
-
-
-def stop_ignoring_signals():
-    """This script may itself be under nohup, or in the background."""
-    for each in [SIGHUP, SIGINT]:
-        signal.signal(each, signal.SIG_DFL)
-
-
-def start_paused(command, environment, output=subprocess.PIPE):
-    process = subprocess.Popen(command, env=environment, preexec_fn=stop_ignoring_signals, text=True,
-                               stdin=subprocess.PIPE, stdout=output, stderr=subprocess.PIPE)
-    said = process.stderr.readline()
-    assert said == "paused\n", said
-    return process
-
-
-def wait_for_output(pipe):
-    assert select.select([pipe], [], [], 60)[0]
 
 
 def a_hangup_during_a_wipe_is_reported(demo, root, fault):

@@ -1,0 +1,117 @@
+#!/usr/bin/env python3
+"""Runs the demo with --at-once, while some of its drives are held up."""
+
+import signal
+import tempfile
+import time
+from pathlib import Path
+
+from lab import (DRIVE_BYTES, OLD_DATA, build_faults, build_for_faults, expect, make_server,
+                 start, start_paused, wait_for_output)
+
+THREE = ["/dev/sda", "/dev/sdb", "/dev/sdc"]
+ZEROS = bytes(DRIVE_BYTES)
+
+
+class Server:
+    """A new made-up server, whose drives are all idle."""
+
+    def __init__(self):
+        self.root = Path(tempfile.mkdtemp(dir=folder))
+        make_server(self.root)
+        self.write("/proc/self/mountinfo", b"25 1 0:30 / / rw - tmpfs tmpfs rw\n")
+
+    def file(self, path):
+        return self.root / path[1:]
+
+    def write(self, path, contents):
+        self.file(path).parent.mkdir(parents=True, exist_ok=True)
+        self.file(path).write_bytes(contents)
+
+    def start_held_up(self, arguments, drives, call, number=1):
+        """It returns once that call has been paused on each of these drives."""
+        command = [demo, "--name", "r12-07", "--root", self.root, *arguments.split()]
+        images = ":".join(str(self.file(drive)) for drive in drives)
+        return start_paused(command, fault(drive=images, call=call, number=number), pauses=len(drives))
+
+    def wait_until_blank(self, drive):
+        deadline = time.monotonic() + 60
+        while self.file(drive).read_bytes().strip(b"\0"):
+            assert time.monotonic() < deadline, drive
+            time.sleep(0.01)
+
+
+def wipes(drives):
+    return " ".join(f"--wipe {drive} --wipe-list {drive}" for drive in drives)
+
+
+def wipe_entry(drive, outcome=f"passed: {DRIVE_BYTES} bytes wiped and read back"):
+    return [f"wipe {drive}: {outcome}", f"  read {drive}", f"  wrote {drive}"]
+
+
+def expect_wiped(process, drives):
+    entries = [line for drive in drives for line in wipe_entry(drive)]
+    expect(process, 0, [f"r12-07: {len(drives)} passed, 0 failed, 0 skipped", *entries])
+
+
+def the_other_wipes_go_on_while_one_is_held_up():
+    for call, number in [("write", 1), ("sync", 1), ("read", 1), ("open", 1), ("open", 2)]:
+        server = Server()
+        process = server.start_held_up(f"--at-once 2 {wipes(THREE)}", ["/dev/sda"], call, number)
+        server.wait_until_blank("/dev/sdc")
+        assert server.file("/dev/sdb").read_bytes() == ZEROS
+        assert server.file("/dev/sda").read_bytes() != ZEROS
+        expect_wiped(process, THREE)
+
+
+def a_hangup_ends_both_running_wipes():
+    server = Server()
+    process = server.start_held_up(f"--at-once 2 {wipes(THREE)}", THREE[:2], "write", 2)
+    process.send_signal(signal.SIGHUP)
+    wait_for_output(process.stdout)
+    canceled = "failed: the run was canceled before it finished"
+    expect(process, 1, [
+        "r12-07: 0 passed, 2 failed, 1 skipped",
+        *wipe_entry("/dev/sda", canceled),
+        *wipe_entry("/dev/sdb", canceled),
+        "wipe /dev/sdc: skipped: the run was canceled before it started",
+    ])
+    assert server.file("/dev/sdc").read_bytes() == OLD_DATA
+
+
+def a_drive_and_a_link_to_it_are_wiped_in_turn():
+    """If the link's wipe didn't wait, it would write the drive while the first is held up."""
+    server = Server()
+    drives = ["/dev/sdb", "/dev/disk/by-id/ata-1", "/dev/sdc"]
+    process = server.start_held_up(f"--at-once 4 {wipes(drives)}", ["/dev/sdb"], "write")
+    server.wait_until_blank("/dev/sdc")
+    assert server.file("/dev/sdb").read_bytes() == OLD_DATA
+    expect_wiped(process, drives)
+
+
+def a_second_path_to_a_drive_waits_for_the_first():
+    server = Server()
+    for name, worldwide_id in [("sda", b"naa.1\n"), ("sdb", b"naa.1\n"), ("sdc", b"naa.2\n")]:
+        server.write(f"/sys/block/{name}/wwid", worldwide_id)
+    process = server.start_held_up(f"--at-once 4 {wipes(THREE)}", ["/dev/sda"], "write")
+    server.wait_until_blank("/dev/sdc")
+    assert server.file("/dev/sdb").read_bytes() == OLD_DATA
+    expect_wiped(process, THREE)
+
+
+def a_bad_number_is_refused():
+    server = Server()
+    for number in ["0", "-1", "1.5", "two", ""]:
+        expect(start(demo, server.root, f"{wipes(THREE)} --at-once {number}"), 2, [])
+    assert all(server.file(drive).read_bytes() == OLD_DATA for drive in THREE)
+
+
+with tempfile.TemporaryDirectory() as name:
+    folder = Path(name)
+    fault = build_faults(folder)
+    demo = build_for_faults(folder / "demo", Path("demo/main.stet").read_text())
+    the_other_wipes_go_on_while_one_is_held_up()
+    a_hangup_ends_both_running_wipes()
+    a_drive_and_a_link_to_it_are_wiped_in_turn()
+    a_second_path_to_a_drive_waits_for_the_first()
+    a_bad_number_is_refused()
