@@ -89,3 +89,5 @@ static void drives_free_Drive(Drive *self) {
   close(self->fd);
   free(self);
 }
+
+static void drives_Drive_close(Drive *self) { drives_free_Drive(self); }

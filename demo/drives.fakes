@@ -32,6 +32,8 @@ pub FakeDrives is Drives {
     io.open_to_write(@image, create: false).sync() catch e { return :failed(as_library_error(e)) }
     :ok(())
   }
+
+  fn close(self, take _drive: Drive) -> Drives.close { :ok(()) }
 }
 
 fn as_library_error(error: io.Error) -> glue.LibraryError {

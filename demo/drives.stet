@@ -2,7 +2,7 @@
 
 import glue
 
-// A drive that's open to write. Linux lets nobody mount it until this is dropped.
+// A drive that's open to write. Linux lets nobody mount it until this is closed or dropped.
 pub foreign type Drive
 
 pub port Drives {
@@ -29,4 +29,7 @@ pub port Drives {
 
   // Waits until all that was written would outlast a power cut.
   Drive.sync(self) keeps within forever -> ok(()) | failed(glue.LibraryError)
+
+  // Dropping a drive closes it too, but if that's slow, it holds up every other task.
+  Drive.close(take self) within forever -> ()
 }

@@ -83,22 +83,9 @@ pub LocalHardware is Hardware {
       :timed_out | :canceled => return :canceled
     }
 
-    for at in 0..size by block_bytes {
-      if not tasks.yield_now() { return :canceled }
-      match file.fill(at, min(size - at, block_bytes), byte) {
-        :ok(_) => {}
-        :failed(e) => return :failed(e.message)
-        :malformed => return :malformed
-        :timed_out | :canceled => return :canceled
-      }
-    }
-
-    match file.sync() {
-      :ok(_) => :done
-      :failed(e) => :failed(e.message)
-      :malformed => :malformed
-      :timed_out | :canceled => :canceled
-    }
+    written = fill_and_sync(file, size, byte)
+    _ = file.close()  // The sync has already said whether the drive has the bytes.
+    written
   }
 
   fn exchange(self, host: ManagementHost, request: [u8], repeats: Size) -> Hardware.exchange {
@@ -122,6 +109,25 @@ fn LocalHardware.find_drive(self, path: DevicePath) -> Topology.drive_of {
   found = file_details.metadata(@path_in_dev(Str(path)), true) else return :no_drive
   if found.kind is not :block_device | :file { return :no_drive }
   @kernel.drive_of(@kernel_name(path))
+}
+
+fn fill_and_sync(file: Drive, size: Size, byte: u8) -> Hardware.overwrite {
+  for at in 0..size by block_bytes {
+    if not tasks.yield_now() { return :canceled }
+    match file.fill(at, min(size - at, block_bytes), byte) {
+      :ok(_) => {}
+      :failed(e) => return :failed(e.message)
+      :malformed => return :malformed
+      :timed_out | :canceled => return :canceled
+    }
+  }
+
+  match file.sync() {
+    :ok(_) => :done
+    :failed(e) => :failed(e.message)
+    :malformed => :malformed
+    :timed_out | :canceled => :canceled
+  }
 }
 
 spec fn was_written(offset: Int, byte: u8) -> Bool {

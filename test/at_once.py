@@ -55,7 +55,9 @@ def expect_wiped(process, drives):
 
 
 def the_other_wipes_go_on_while_one_is_held_up():
-    for call, number in [("write", 1), ("sync", 1), ("read", 1), ("open", 1), ("open", 2)]:
+    # A wipe opens its drive to ask about mounts, then to write, and then for each read.
+    calls = [(call, number) for call in ["open", "close"] for number in [1, 2, 3]]
+    for call, number in [("write", 1), ("sync", 1), ("read", 1), *calls]:
         server = Server()
         process = server.start_held_up(f"--at-once 2 {wipes(THREE)}", ["/dev/sda"], call, number)
         server.wait_until_blank("/dev/sdc")

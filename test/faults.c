@@ -1,7 +1,7 @@
 // Loaded by LD_PRELOAD, this stands between drives.c and Linux, and makes drives misbehave.
 //
 // FAULT_DRIVE   The drive's path, or several with colons between them.
-// FAULT_CALL    One of open, ioctl, read, write and sync.
+// FAULT_CALL    One of open, ioctl, read, write, sync and close. A close can only be paused.
 // FAULT_NUMBER  Which such call on each drive, counting from 1.
 // FAULT_ERROR   The errno that it fails with. Without one, it says "paused" on standard error, and
 //               waits until standard input is closed.
@@ -66,7 +66,7 @@ int open(const char *path, int flags, ...) {
   if (flags & O_CREAT) abort();  // drives.c makes no file, so there's no mode to pass on.
   int fd = REAL(open)(path, flags & ~O_DIRECT);
   if (!meets_fault("open", fd)) return fd;
-  close(fd);
+  REAL(close)(fd);
   return -1;
 }
 
@@ -101,3 +101,8 @@ ssize_t pwrite(int fd, const void *bytes, size_t size, off_t at) {
 }
 
 int fsync(int fd) { return meets_fault("sync", fd) ? -1 : REAL(fsync)(fd); }
+
+int close(int fd) {
+  meets_fault("close", fd);
+  return REAL(close)(fd);
+}
