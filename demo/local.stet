@@ -3,6 +3,7 @@
 // and drives.c.
 
 import acceptance { DevicePath, Hardware, ManagementHost, Topology }
+import cores
 import file_details
 import grants
 import io
@@ -27,9 +28,11 @@ pub fn name_of(peer: settings.Peer) -> ManagementHost {
   ManagementHost("{peer.host}:{peer.port.number()}")
 }
 
+// A call on a file would hold up every check while a device is slow, so those that open one go
+// through `cores.without_blocking`. drives.c's calls run on other threads already.
 pub LocalHardware is Hardware {
   fn size(self, device: DevicePath) -> Hardware.size {
-    @kernel.size(@kernel_name(device) catch e { return :failed("{e}") })
+    cores.without_blocking(() => @kernel.size(@kernel_name(device))) catch e { :failed("{e}") }
   }
 
   fn read(self, device: DevicePath, at: Size, size: Size) -> Hardware.read {
@@ -37,7 +40,7 @@ pub LocalHardware is Hardware {
       every Drives.read(_, _, _) returned answer { answer is :ok(_) }
     }
 
-    :ok(@read_up_to(device, at, size) catch e { return :failed("{e}") })
+    cores.without_blocking(() => :ok(@read_up_to(device, at, size))) catch e { :failed("{e}") }
   }
 
   fn mount_state(self, drive: DevicePath) -> Hardware.mount_state {
@@ -46,7 +49,10 @@ pub LocalHardware is Hardware {
     }
 
     // /sys and /proc can say how a drive is used, and know its other paths, but miss some uses.
-    listed = @kernel.mount_state(@kernel_name(drive) catch e { return :unknown("{e}") })
+    listed = cores.without_blocking(() => @kernel.mount_state(@kernel_name(drive))) catch e {
+      return if e is cores.Interrupted(_) { :canceled } else { :unknown("{e}") }
+    }
+
     if listed is not :unmounted { return listed }
 
     match Drives.is_held(@real_path(drive) catch e { return :unknown("{e}") }) {
@@ -98,7 +104,7 @@ pub LocalHardware is Hardware {
 
 pub LocalHardware is Topology {
   fn drive_of(self, path: DevicePath) -> Topology.drive_of {
-    @find_drive(path) catch _ { :unknown }
+    cores.without_blocking(() => @find_drive(path)) catch _ { :unknown }
   }
 }
 

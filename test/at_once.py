@@ -1,6 +1,8 @@
 #!/usr/bin/env python3
 """Runs the demo with --at-once, while some of its drives are held up."""
 
+import contextlib
+import fcntl
 import signal
 import tempfile
 import time
@@ -34,11 +36,25 @@ class Server:
         images = ":".join(str(self.file(drive)) for drive in drives)
         return start_paused(command, fault(drive=images, call=call, number=number), pauses=len(drives))
 
+    @contextlib.contextmanager
+    def start_with_slow_file(self, arguments, path):
+        """Stet's own calls don't pass through faults.c, so this holds up their open by a lease."""
+        signal.signal(signal.SIGIO, signal.SIG_IGN)  # Linux sends it to ask for the lease back.
+        with open(self.file(path), "r+b") as file:
+            fcntl.fcntl(file, fcntl.F_SETLEASE, fcntl.F_WRLCK)
+            process = start(demo, self.root, arguments, fault(drive=""))
+            wait_until(lambda: fcntl.fcntl(file, fcntl.F_GETLEASE) != fcntl.F_WRLCK)
+            yield process
+
     def wait_until_blank(self, drive):
-        deadline = time.monotonic() + 60
-        while self.file(drive).read_bytes().strip(b"\0"):
-            assert time.monotonic() < deadline, drive
-            time.sleep(0.01)
+        wait_until(lambda: self.file(drive).read_bytes() == ZEROS)
+
+
+def wait_until(is_so):
+    deadline = time.monotonic() + 30  # Linux ends a lease by itself after 45 s.
+    while not is_so():
+        assert time.monotonic() < deadline
+        time.sleep(0.01)
 
 
 def wipes(drives):
@@ -47,6 +63,10 @@ def wipes(drives):
 
 def wipe_entry(drive, outcome=f"passed: {DRIVE_BYTES} bytes wiped and read back"):
     return [f"wipe {drive}: {outcome}", f"  read {drive}", f"  wrote {drive}"]
+
+
+def scan_entry(drive):
+    return [f"scan {drive}: passed: {DRIVE_BYTES} bytes read", f"  read {drive}"]
 
 
 def expect_wiped(process, drives):
@@ -64,6 +84,56 @@ def the_other_wipes_go_on_while_one_is_held_up():
         assert server.file("/dev/sdb").read_bytes() == ZEROS
         assert server.file("/dev/sda").read_bytes() != ZEROS
         expect_wiped(process, THREE)
+
+
+def the_other_wipes_go_on_while_a_file_is_slow_to_open():
+    server = Server()
+    with server.start_with_slow_file(f"--at-once 2 --scan /dev/sda {wipes(THREE[1:])}",
+                                     "/dev/sda") as process:
+        server.wait_until_blank("/dev/sdc")
+    expect(process, 0, ["r12-07: 3 passed, 0 failed, 0 skipped", *scan_entry("/dev/sda"),
+                        *wipe_entry("/dev/sdb"), *wipe_entry("/dev/sdc")])
+
+    # A wipe reads these for its drive's size, and for its mounts.
+    for path in ["/sys/block/sda/size", "/sys/block/sda/dev"]:
+        server = Server()
+        with server.start_with_slow_file(f"--at-once 2 {wipes(THREE)}", path) as process:
+            server.wait_until_blank("/dev/sdc")
+        expect_wiped(process, THREE)
+
+
+def a_whole_shelf_of_drives_is_written_at_once():
+    server = Server()
+    names = [f"nvme{index}n1" for index in range(90)]
+    for index, name in enumerate(names):
+        server.write(f"/dev/{name}", OLD_DATA[:512])
+        server.write(f"/sys/block/{name}/size", b"1\n")
+        server.write(f"/sys/block/{name}/dev", f"259:{index}\n".encode())
+        server.file(f"/sys/block/{name}/holders").mkdir()
+    drives = [f"/dev/{name}" for name in names]
+    process = server.start_held_up(f"--at-once 90 {wipes(drives)}", drives, "write")
+    wiped = "passed: 512 bytes wiped and read back"
+    entries = [line for drive in drives for line in wipe_entry(drive, wiped)]
+    expect(process, 0, ["r12-07: 90 passed, 0 failed, 0 skipped", *entries])
+
+
+def a_path_whose_drive_is_never_found_can_be_canceled_or_waited_out():
+    server = Server()
+    server.write("/sys/block/sda/wwid", b"naa.1\n")
+    scans = "--at-once 2 --scan /dev/sda --scan /dev/sdb"
+    with server.start_with_slow_file(scans, "/sys/block/sda/wwid") as process:
+        process.send_signal(signal.SIGTERM)
+        expect(process, 1, [
+            "r12-07: 0 passed, 0 failed, 2 skipped",
+            "scan /dev/sda: skipped: the run was canceled before it started",
+            "scan /dev/sdb: skipped: the run was canceled before it started",
+        ])
+
+    started = time.monotonic()
+    with server.start_with_slow_file(scans, "/sys/block/sda/wwid") as process:
+        expect(process, 0, ["r12-07: 2 passed, 0 failed, 0 skipped", *scan_entry("/dev/sda"),
+                            *scan_entry("/dev/sdb")])
+    assert 10 <= time.monotonic() - started < 40
 
 
 def a_hangup_ends_both_running_wipes():
@@ -113,6 +183,9 @@ with tempfile.TemporaryDirectory() as name:
     fault = build_faults(folder)
     demo = build_for_faults(folder / "demo", Path("demo/main.stet").read_text())
     the_other_wipes_go_on_while_one_is_held_up()
+    the_other_wipes_go_on_while_a_file_is_slow_to_open()
+    a_whole_shelf_of_drives_is_written_at_once()
+    a_path_whose_drive_is_never_found_can_be_canceled_or_waited_out()
     a_hangup_ends_both_running_wipes()
     a_drive_and_a_link_to_it_are_wiped_in_turn()
     a_second_path_to_a_drive_waits_for_the_first()
