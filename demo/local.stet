@@ -40,7 +40,7 @@ pub LocalHardware is Hardware {
       every Drives.read(_, _, _) returned answer { answer is :ok(_) }
     }
 
-    cores.without_blocking(() => :ok(@read_up_to(device, at, size))) catch e { :failed("{e}") }
+    :ok(@read_up_to(device, at, size) catch e { return :failed("{e}") })
   }
 
   fn mount_state(self, drive: DevicePath) -> Hardware.mount_state {
@@ -188,7 +188,6 @@ fn LocalHardware.kernel_name(self, device: DevicePath) -> Text {
   io.real_path(link).split('/').last() else panic("a split has at least one part")
 }
 
-// A device or a file in /proc doesn't say how long it is, so room is made a block at a time.
 fn LocalHardware.read_up_to(
   self,
   device: DevicePath,
@@ -199,17 +198,28 @@ fn LocalHardware.read_up_to(
   require block > 0
   claim if succeeds { result.size <= size }
 
-  file = io.open(@path(Str(device)))
-  is_drive = file_details.metadata_of(file).kind is :block_device
+  path = @path(Str(device))
+  if file_details.metadata(path, true) is some(found) and found.kind is :block_device {
+    drive = @real_path(device)
+    return read_blocks(size, block, (start, into) => read_drive(drive, at + start, edit into))
+  }
+
+  cores.without_blocking(() => {
+    file = io.open(path)
+    read_blocks(size, block, (start, into) => file.read_at(at + start, edit into))
+  })
+}
+
+// A device or a file in /proc doesn't say how long it is, so room is made a block at a time.
+fn read_blocks<E>(size: Size, block: u32, read: fn(Size, edit [u8]) -> Size fails E) -> List<u8>
+    fails E {
+  require block > 0
+  claim if succeeds { result.size <= size }
+
   var bytes = List<u8>()
   for start in 0..size by Int(block) {
     bytes.grow_by(min(size - start, block), 0)
-    count = if is_drive {
-      read_drive(@real_path(device), at + start, edit bytes[start..])
-    } else {
-      file.read_at(at + start, edit bytes[start..])
-    }
-
+    count = read(start, edit bytes[start..])
     if start + count < bytes.size {
       bytes.truncate(start + count)
       break

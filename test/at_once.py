@@ -4,6 +4,7 @@
 import contextlib
 import fcntl
 import signal
+import subprocess
 import tempfile
 import time
 from pathlib import Path
@@ -42,7 +43,7 @@ class Server:
         signal.signal(signal.SIGIO, signal.SIG_IGN)  # Linux sends it to ask for the lease back.
         with open(self.file(path), "r+b") as file:
             fcntl.fcntl(file, fcntl.F_SETLEASE, fcntl.F_WRLCK)
-            process = start(demo, self.root, arguments, fault(drive=""))
+            process = start(plain_demo, self.root, arguments)
             wait_until(lambda: fcntl.fcntl(file, fcntl.F_GETLEASE) != fcntl.F_WRLCK)
             yield process
 
@@ -182,6 +183,8 @@ with tempfile.TemporaryDirectory() as name:
     folder = Path(name)
     fault = build_faults(folder)
     demo = build_for_faults(folder / "demo", Path("demo/main.stet").read_text())
+    plain_demo = folder / "plain"
+    subprocess.run(["stet", "build", "demo/main.stet", "-o", plain_demo], check=True)
     the_other_wipes_go_on_while_one_is_held_up()
     the_other_wipes_go_on_while_a_file_is_slow_to_open()
     a_whole_shelf_of_drives_is_written_at_once()
