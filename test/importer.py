@@ -7,6 +7,8 @@ import subprocess
 import tempfile
 from pathlib import Path
 
+from lab import replace, untimed
+
 PACKAGE = Path.cwd()
 BAN = "nobody may use lab/acceptance/destructive.wipe"
 
@@ -33,11 +35,23 @@ fn main() {
 }
 """
 
+RUNAWAYS = """
+import lab/acceptance/standard
 
-def build(app, declarations, checks, limit=""):
+fn spin(machine: Machine) -> Step {
+  var odd = u64(machine.name.size) | 1
+  while odd != 0 { odd *%= 3 }
+  Step.passed("never")
+}
+
+fn go_round(_machine: Machine) -> Step { Step.compute(go_round) }
+"""
+
+
+def build(app, declarations, checks, limit="", program=PROGRAM):
     entries = (app / "package.stet").read_text()
     (app / "package.stet").write_text(f"{entries}\nlimits main.stet\n  {limit or 'may run nothing'}\n")
-    (app / "main.stet").write_text(PROGRAM % (declarations, checks))
+    (app / "main.stet").write_text(program % (declarations, checks))
     done = subprocess.run(["stet", "build", "main.stet", "-o", "main"], cwd=app, text=True,
                           stdout=subprocess.PIPE, stderr=subprocess.STDOUT)
     (app / "package.stet").write_text(entries)
@@ -52,28 +66,22 @@ def expect_refused(done, reason):
     assert done.returncode != 0 and re.search(reason, done.stdout), done.stdout
 
 
+def report_of(app):
+    report = subprocess.run([app / "main"], env={**os.environ, "STET_MEMORY": "1G"}, timeout=60,
+                            check=True, capture_output=True, text=True).stdout
+    return untimed(report).splitlines()
+
+
 def runaway_checks_are_reported(app):
     """Simulated time and memory can't show these. It also has the ban, which mustn't get in the way."""
-    expect_built(build(app, """
-import lab/acceptance/standard
-
-fn spin(machine: Machine) -> Step {
-  var odd = u64(machine.name.size) | 1
-  while odd != 0 { odd *%= 3 }
-  Step.passed("never")
-}
-
-fn go_round(_machine: Machine) -> Step { Step.compute(go_round) }
-""", """
+    expect_built(build(app, RUNAWAYS, """
     Check.new("spin", Step.compute(spin), time_limit: 100ms),
     Check.new("go round", Step.compute(go_round), time_limit: 100ms),
     standard.memory(1 << 30),
     standard.firmware("/sys/bios", []),
     Check.new("last", Step.passed("still ran")),
   """, BAN))
-    report = subprocess.run([app / "main"], env={**os.environ, "STET_MEMORY": "1G"}, timeout=60,
-                            check=True, capture_output=True, text=True).stdout
-    assert re.sub(r" \([0-9.hms ]+\):", ":", report).splitlines() == [
+    assert report_of(app) == [
         "a: 1 passed, 4 failed, 0 skipped",
         "spin: failed: it ran past its time_limit of 100ms",
         "go round: failed: it ran past its time_limit of 100ms",
@@ -81,7 +89,45 @@ fn go_round(_machine: Machine) -> Step { Step.compute(go_round) }
         "firmware /sys/bios: failed: it panicked",
         "  read /sys/bios",
         "last: passed: still ran",
-    ], report
+    ]
+
+
+def a_runaway_check_ends_no_other(app):
+    """The provider never stops computing when it's asked about one path."""
+    program = PROGRAM.replace("with Hardware =", "with Hardware, acceptance.Topology =")
+    program = replace(program, 'run(Machine { name: "a" }, checks)',
+                      'run_at_once(Machine { name: "a" }, checks, 4)')
+    expect_built(build(app, RUNAWAYS + """
+fn count_down(_machine: Machine, left: Int) -> Step {
+  if left == 0 { Step.passed("went on") } else { Step.compute(count_down(_, left - 1)) }
+}
+
+fn hoard(machine: Machine) -> Step { Step.passed("{List.filled(1 << 40, machine.name).size}") }
+
+Absent is acceptance.Topology {
+  fn drive_of(self, path: DevicePath) -> acceptance.Topology.drive_of {
+    if path == "/dev/odd" { _ = spin(Machine { name: "a" }) }
+    :no_drive
+  }
+}
+""", """
+    Check.new("beside", Step.compute(count_down(_, 1_000_000))),
+    Check.new("spin", Step.compute(spin), time_limit: 100ms),
+    Check.new("go round", Step.compute(go_round), time_limit: 100ms),
+    Check.new("hoard", Step.compute(hoard)),
+    standard.firmware("/sys/bios", []),
+    Check.new("odd", Step.passed("still ran"), reads: ["/dev/odd"]),
+  """, BAN, program))
+    assert report_of(app) == [
+        "a: 2 passed, 4 failed, 0 skipped",
+        "beside: passed: went on",
+        "spin: failed: it ran past its time_limit of 100ms",
+        "go round: failed: it ran past its time_limit of 100ms",
+        "hoard: failed: it ran out of memory",
+        "firmware /sys/bios: failed: it panicked",
+        "  read /sys/bios",
+        "odd: passed: still ran",
+    ]
 
 
 def the_wipe_can_be_banned(app):
@@ -116,6 +162,7 @@ with tempfile.TemporaryDirectory() as folder:
         entries.write("  may use Clock, tasks\n")
 
     runaway_checks_are_reported(app)
+    a_runaway_check_ends_no_other(app)
     the_wipe_can_be_banned(app)
     there_is_no_other_way_to_write(app)
     a_step_cannot_go_round_the_runner(app)
