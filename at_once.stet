@@ -17,21 +17,76 @@ shared port Turns = Schedule { is_running, end }
 // one, but never one that it clashes with. With 1, it's just `run`.
 pub fn run_at_once(machine: Machine, checks: [Check], at_once: AtOnce) -> Report
     uses Hardware, Topology, Clock, tasks {
+  // What `run` claims of the report and the hardware holds at any number.
+  claim result.entries.size == checks.size
+  claim every i, check in checks { result.entries[i].name == check.name }
+  claim every i, check in checks {
+    if check.wipes is some(drive) {
+      respects_wipe_rule(result.entries[i].outcome, machine, drive)
+    }
+  }
+
+  claim every Hardware.mount_state(drive) returned state {
+    any i, check in checks {
+      check.wipes == drive and respects_mount_state(result.entries[i].outcome, drive, state)
+    }
+  }
+
+  claim every i, check in checks {
+    if result.entries[i].outcome is :passed(_) { has_earned_pass(check) }
+  }
+
+  claim has_hardware_answered() or result.entries.any(entry => entry.outcome is :failed(_))
+  claim before Hardware.overwrite(drive, _, _) {
+    machine.wipe_list.has(drive) and checks.any(check => check.wipes == drive)
+  }
+
+  claim never uses Hardware except [follow_steps]
+  claim never uses run_check except [run, take_turn]
+
+  // The hardware is asked only about declared paths, and only if checks may overlap.
+  claim before Topology.drive_of(path) {
+    at_once > 1 and checks.any(check => check.reads.has(path))
+  }
+
   if at_once == 1 { return run(machine, checks) }
 
   locations = locate_paths(checks)
-  wakes = checks.map(_ => tasks.Notify.new())
   with Turns = Schedule.new(at_once, checks.map(check => needs_of(check, locations))) {
-    entries = tasks.map_index(checks.size, index => {
-      take_turn(machine, checks[index], Size(index), wakes)
-    })
-
-    Report { machine: machine.name, entries }
+    Report { machine: machine.name, entries: take_turns(machine, checks) }
   }
+}
+
+// Each check has a task, which sleeps until its turn.
+fn take_turns(machine: Machine, checks: [Check]) -> List<Entry> {
+  // So the claims on `take_turn` hold of each entry, and of the calls that its own check made.
+  claim every i, entry in result { take_turn(index: i) returned entry }
+
+  wakes = checks.map(_ => tasks.Notify.new())
+  tasks.map_index(checks.size, index => take_turn(machine, checks[index], Size(index), wakes))
 }
 
 // Waits for the check's turn, runs it, and then wakes the checks that can follow.
 fn take_turn(machine: Machine, check: Check, index: Size, wakes: [tasks.Notify]) -> Entry {
+  claim result.name == check.name
+  claim if result.outcome is :passed(_) { has_earned_pass(check) }
+  claim has_hardware_answered() or result.outcome is :failed(_)
+  claim if check.wipes is some(drive) { respects_wipe_rule(result.outcome, machine, drive) }
+  claim every Hardware.mount_state(drive) returned state {
+    check.wipes == drive and respects_mount_state(result.outcome, drive, state)
+  }
+
+  // A check runs only in its turn, and its turn lasts until it has ended.
+  claim before run_check(_, _) { Turns.is_running(index) returned true }
+  claim before Turns.end(ended) { ended == index and run_check returned _ }
+
+  // So the claims on `run_check` hold of the entry, unless the check never started.
+  claim run_check.calls.size <= 1
+  claim run_check returned result
+    or (run_check never called
+      and result.outcome == :skipped(:canceled)
+      and result.used == Targets {})
+
   if not wakes[index].wait_until(forever, () => Turns.is_running(index)) {
     outcome = Outcome.skipped(:canceled)
     return Entry { name: check.name, outcome, started: Clock.now(), took: 0s, used: Targets {} }
@@ -63,6 +118,17 @@ fn locate(path: DevicePath) -> Topology.drive_of {
 
 // A wipe's drive is among its `reads`.
 fn needs_of(check: Check, locations: Locations) -> Needs {
+  claim every host in check.dials { result.resources.has(:host(Text(host))) }
+  claim every path in check.reads {
+    result.resources.has(:path(Text(path))) and match locations.get(path) {
+      some(:drive(drive)) => result.resources.has(:drive(drive))
+      some(:no_drive) => true
+      else => result.is_alone
+    }
+  }
+
+  claim result.is_alone or not check.runs_alone
+
   var needs = Needs { resources: Set(), is_alone: check.runs_alone }
   for host in check.dials { needs.resources.put(:host(Text(host))) }
   for path in check.reads {

@@ -1,26 +1,46 @@
 // What a pass in the report means, in terms of the calls that `run` made to the hardware. Nothing
 // calls these functions. They're here to carry claims that span the runner and a check.
 
-import ./acceptance { Answer, DevicePath, Hardware, History, Machine }
+import ./acceptance { Answer, AtOnce, Check, DevicePath, Hardware, History, Machine, Report }
 import ./destructive
 import ./linux  // So that the claim on who may make a wiping check covers every pub module.
 import ./standard
 import ./surface
 
 // A scan passes only once every byte of the drive has been read.
-pub fn scan_passes(machine: Machine, drive: DevicePath, time_limit: Duration) -> Bool {
+pub fn scan_passes(
+  machine: Machine,
+  drive: DevicePath,
+  time_limit: Duration,
+  at_once: AtOnce?,
+) -> Bool {
   claim if result {
     any Hardware.size(measured) returned :ok(size) {
       measured == drive and size > 0 and every offset in 0..size { was_read(drive, offset, none) }
     }
   }
 
-  acceptance.run(machine, [standard.surface_scan(drive, time_limit)]).all_passed()
+  report = run_either_way(machine, [standard.surface_scan(drive, time_limit)], at_once)
+  prove every history: History {
+    if standard.is_whole_scan(history.answers, drive)
+        and history.answers.first() is some(:size(_, size))
+        and (every answer in history.answers { acceptance.was_given(answer) }) {
+      Hardware.size(drive) returned :ok(size)
+        and every offset in 0..size { was_read(drive, offset, none) }
+    }
+  }
+
+  report.all_passed()
 }
 
 // A wipe passes only once every byte of the drive has been written and read back, as ones and as
 // zeros.
-pub fn wipe_passes(machine: Machine, drive: DevicePath, time_limit: Duration) -> Bool {
+pub fn wipe_passes(
+  machine: Machine,
+  drive: DevicePath,
+  time_limit: Duration,
+  at_once: AtOnce?,
+) -> Bool {
   claim if result {
     machine.wipe_list.has(drive) and Hardware.mount_state(drive) returned :unmounted
   }
@@ -40,7 +60,7 @@ pub fn wipe_passes(machine: Machine, drive: DevicePath, time_limit: Duration) ->
     }
   }
 
-  report = acceptance.run(machine, [destructive.wipe(drive, time_limit)])
+  report = run_either_way(machine, [destructive.wipe(drive, time_limit)], at_once)
   prove every history: History, byte: u8 {
     if has_round(history.answers, drive, byte)
         and history.answers.first() is some(:size(_, size))
@@ -50,6 +70,13 @@ pub fn wipe_passes(machine: Machine, drive: DevicePath, time_limit: Duration) ->
   }
 
   report.all_passed()
+}
+
+fn run_either_way(machine: Machine, checks: [Check], at_once: AtOnce?) -> Report {
+  match at_once {
+    some(number) => acceptance.run_at_once(machine, checks, number)
+    none => acceptance.run(machine, checks)
+  }
 }
 
 spec fn was_filled(drive: DevicePath, size: Size, byte: u8) -> Bool {

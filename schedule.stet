@@ -68,9 +68,13 @@ internal fn Schedule.end(edit self, index: Size) -> List<Size> {
   claim never panics
   claim @limit == old @limit and identical(@needs, old @needs) and @is_busy()
 
-  // No other check loses its place.
+  // No other check ends, and each that starts is returned, so that it can be woken.
   claim every other, stage in @stages {
     (stage is :ended) == (other == index or (old @stages)[other] is :ended)
+  }
+
+  claim every other, stage in @stages {
+    result.has(Size(other)) == (stage is :running and (old @stages)[other] is :waiting(_))
   }
 
   @stages[index] = :ended
@@ -83,6 +87,9 @@ fn Schedule.fill(edit self) -> List<Size> {
   claim never panics
   claim @limit == old @limit and identical(@needs, old @needs) and @is_busy()
   claim every other, stage in @stages { (stage is :ended) == ((old @stages)[other] is :ended) }
+  claim every other, stage in @stages {
+    result.has(Size(other)) == (stage is :running and (old @stages)[other] is :waiting(_))
+  }
 
   var started = List<Size>(), room = @limit - @stages.count(stage => stage is :running)
   for index in 0..@stages.size {
