@@ -74,7 +74,7 @@ To change a limit, pass `time_limit`. For a check of your own, it starts at 10 m
 
 ## Signals and long runs
 
-A package can't catch signals, so copy `run_and_print` into your program. Without it, a signal ends the program with no report, even in the middle of a wipe. With it, Ctrl-C, the terminate signal or a hangup cancels the run. The check that was running has failed, those after it are skipped, and the report is printed with all of them.
+A package can't catch signals, so copy `run_and_print` into your program. Without it, a signal ends the program with no report, even in the middle of a wipe. With it, Ctrl-C, the terminate signal or a hangup cancels the run. Each check that was running has failed, those that hadn't started are skipped, and the report is printed with all of them.
 
 A dropped login sends a hangup, so start a long run under `nohup`, which lets it go on. Send the report to a file, since a terminal that has hung up can't show it.
 
@@ -108,16 +108,59 @@ To ban the wipe, put this in your program's `limits` block. A program that calls
 
       nobody may use lab/acceptance/destructive.wipe
 
+## Running checks side by side
+
+`run_at_once` is `run` with a number: how many checks may run at once. With 1, it's just `run`. This program wipes three drives together.
+
+```stet
+import sockets
+import lab/acceptance { DevicePath, Hardware, Machine, Topology }
+import lab/acceptance/destructive
+import ./local
+
+fn main() -> u8 {
+  drives: List<DevicePath> =
+    ["/dev/disk/by-id/ata-0", "/dev/disk/by-id/ata-1", "/dev/disk/by-id/ata-2"]
+  machine = Machine { name: "r12-07", wipe_list: drives }
+  checks = drives.map(drive => destructive.wipe(drive))
+  with Hardware, Topology = local.LocalHardware.new("/", []) {
+    // Signals are handled as in `run_and_print`, above.
+    sockets.ignore_signals([:term, :hup], () => {
+      (report, _) = sockets.until_signal([:int, :term, :hup], 5s, () => {
+        acceptance.run_at_once(machine, checks, 3)
+      })
+
+      Console.print("{report}")
+      _ = Stdout.flush()
+      if report.all_passed() { 0 } else { 1 }
+    })
+  }
+}
+```
+
+Two checks *clash* if they declare the same path or host, if they declare paths on the same drive, or if either must run alone. The memory and throughput checks must, and so must one of yours that's made with `runs_alone: true`. Whenever there's room, the earliest waiting check starts, of those that clash with no running check and no earlier waiting one. Its timing and time limit count from then. The report is still in the order that you gave.
+
+Before the first check, the port `Topology` is asked which drive each declared path is on. The demo's provider knows links, partitions, and a second path with the same size and worldwide id. If you copied it before it had `Topology`, copy its three files again. A provider of your own needs one more method, `drive_of` in [hardware.stet](hardware.stet), and mustn't block in any of its methods, or the checks won't overlap. A path that's missing or is no drive clashes only by its spelling. If the provider can't tell, or hasn't answered in 10 seconds, each check that declares the path runs alone. Two names for one drive still differ for the wipe list, and for what a check may touch.
+
+In a test, `FakeDevice { ..FakeDevice.drive(8), location: :drive("/dev/sda") }` is on the same drive as the fake at /dev/sda, though it has its own contents and mount. `location: :unknown` is one that the hardware can't place.
+
+These are the limits:
+
+- **Paths are matched to drives only once,** before the first check. A drive that's plugged in later, or a link that changes, isn't noticed.
+- **A RAID array or a volume isn't matched to the drives under it,** so their checks may overlap. Nor is a character device such as /dev/sg0 or /dev/nvme0 matched to its drive. To keep such checks apart, declare the drive as well, or mark them to run alone.
+- **A step that computes for long holds up every other check,** since all steps run on one core. The others' timings and time limits go on counting meanwhile, so give such a check `runs_alone: true`. That core also compares what each wipe reads back, which limits the total speed of many fast drives.
+
 ## The demo
 
 [demo/main.stet](demo/main.stet) checks the server that it runs on. `--help` lists its checks.
 
     stet build demo/main.stet -o tmp/demo
     tmp/demo --name r12-07 --root / --memory 256
+    tmp/demo --name r12-07 --root / --at-once 2 --scan /dev/sda --scan /dev/sdb
 
 ## What's proved
 
-These are about the calls that `run` makes to `Hardware` and the report that it returns, for any checks and any answers. A check is *cut short* if its entry says that it was canceled, ran out of time or memory, or panicked.
+These are about the calls that `run` or `run_at_once` makes to `Hardware` and the report that it returns, for any checks, any number and any answers. A check is *cut short* if its entry says that it was canceled, ran out of time or memory, or panicked.
 
 - A drive is written only if it's on the wipe list, a wipe of it was among the checks, and that same check has asked and been told that the drive isn't mounted. No check but `destructive.wipe` may write.
 - If the drive isn't on the list, or the answer was anything but "unmounted", the wipe's entry is skipped, with the reason, unless it was cut short.
@@ -128,13 +171,17 @@ These are about the calls that `run` makes to `Hardware` and the report that it 
 - A scan passes only if the drive gave a size that isn't 0, and every byte up to that size was read.
 - A wipe passes only if every byte up to that size was set to ones and read back as ones, and then the same with zeros. [proved.stet](proved.stet) ties this and the scan's rule to the calls that were made. The order is proved of the wipe's steps, and that the runner makes its calls in that order is only tested.
 - An entry lists every target that its check asked the hardware for, and none that it didn't declare. Unless it was cut short, it lists no other. This proof takes it as given that the shared journal returns what was noted in it, which is only tested.
+- `run_at_once` asks `Topology` only about declared paths, and never with a number of 1.
+- With a number above 1, a check runs only once the schedule has said that it's its turn, and gives that up only after it has ended.
 
 These are about single functions, and the code that feeds them is only tested.
 
+- The schedule never gives more checks a turn than its limit, and never gives one a turn until each earlier one that it clashes with has ended. It leaves no check waiting while there's room and nothing is in its way.
+- What the schedule is told of a check includes each path and host that it declared, and each drive that was found for those. It's told to run the check alone if that's marked so, or if one of its paths couldn't be placed.
 - A printed report has just one line feed for each entry and each target listed, whatever text it holds.
 - The throughput verdict is a pass just if the host's count equals the size that it's compared with, and the rate reaches the minimum. The firmware verdict is a pass just if the version is an accepted one.
 - The memory check's comparison finds a wrong word if there is one.
-- `linux.Kernel` never answers "unmounted" once a file or a folder couldn't be read.
+- `linux.Kernel` never answers "unmounted", or says which drive a path is on, once a file or a folder couldn't be read.
 - The demo's provider answers "unmounted" only if `linux.Kernel` did, and drives.c found that nobody holds the drive.
 - The demo's provider says that a write is done only after drives.c has said that it wrote every byte and then synced, and it asks for nothing past the size.
 - The demo's provider never says that a read or a write succeeded if drives.c said that one of its reads, writes or syncs failed.
@@ -150,8 +197,11 @@ The proofs stop at `Hardware`. They take the provider's word for a drive's size,
 
 - That sound hardware passes, that an allowed wipe does run, and that a check's own finding reaches its entry.
 - Each entry's timing, the order of its targets, and the report's wording and escapes, including that no other control character is printed.
-- That `run` still returns when a check panics, hangs, runs out of memory or is canceled, that it says which, and that nothing else cuts a check short.
-- That the demo and the example above print their report after Ctrl-C, the terminate signal or a hangup, and that the demo goes on under `nohup`.
+- That `run_at_once` as a whole keeps clashing checks in order and keeps to its number, that the earliest check goes first, and that checks which don't clash overlap. Its starts are compared with a plain model's on generated checks. The 10 seconds are tested too.
+- Finding which drive a path is on, on made-up /dev and /sys trees, and as root on loop devices.
+- That the demo's other checks go on while a drive is slow to open, read, write, sync or close.
+- That a run still returns when a check panics, hangs, runs out of memory or is canceled, that it says which, and that nothing else cuts a check short.
+- That the demo and the first example above print their report after Ctrl-C, the terminate signal or a hangup, and that the demo goes on under `nohup`.
 - That the memory check fails on a stuck bit or a dead address line. The tests plant those, since to a proof memory always reads back right.
 - Finding out whether a drive is mounted. `linux.Kernel` counts partitions, swap, RAID, volume groups, loop devices, other drives' journals and a second path to the same drive, and answers "unknown" while there's any ZFS pool. That's tested on made-up /sys and /proc trees. It misses some mounts, such as FAT in another container, so a provider mustn't rely on it alone. The demo's also opens the drive exclusively, which Linux refuses for any mount. Neither sees a program that merely has the raw drive open, or a second path to a drive that has no worldwide id. Through a second path, only the uses that `linux.Kernel` counts are seen.
 - The rest of the demo's provider, including drives.c, which drive it opens, and that a cancel stops a write. It's tested on a fake disk, image files and loopback sockets, and as root on loop devices. [faults.c](test/faults.c) gives it a bad sector, and fails each open, read, write and sync of a scan and a wipe in turn. It hasn't read or written a physical drive.

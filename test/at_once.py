@@ -3,13 +3,14 @@
 
 import contextlib
 import fcntl
+import re
 import signal
 import subprocess
 import tempfile
 import time
 from pathlib import Path
 
-from lab import (DRIVE_BYTES, OLD_DATA, build_faults, build_for_faults, expect, make_server,
+from lab import (DRIVE_BYTES, OLD_DATA, build_faults, build_for_faults, expect, make_server, replace,
                  start, start_paused, wait_for_output)
 
 THREE = ["/dev/sda", "/dev/sdb", "/dev/sdc"]
@@ -172,6 +173,19 @@ def a_second_path_to_a_drive_waits_for_the_first():
     expect_wiped(process, THREE)
 
 
+def the_example_wipes_three_drives_at_once():
+    server = Server()
+    section = Path("README.md").read_text().split("## Running checks side by side")[1]
+    main = re.search(r"```stet\n(.*?)```", section, re.DOTALL)[1]
+    for old, new in [("lab/acceptance/", "../"), ("lab/acceptance", "acceptance"),
+                     ('new("/"', f'new("{server.root}"')]:
+        main = replace(main, old, new)
+    example = build_for_faults(folder / "example", main)
+    images = ":".join(str(server.file(drive)) for drive in THREE)
+    process = start_paused([example], fault(drive=images, call="write", number=1), pauses=3)
+    expect_wiped(process, [f"/dev/disk/by-id/ata-{index}" for index in range(3)])
+
+
 def a_bad_number_is_refused():
     server = Server()
     for number in ["0", "-1", "1.5", "two", ""]:
@@ -192,4 +206,5 @@ with tempfile.TemporaryDirectory() as name:
     a_hangup_ends_both_running_wipes()
     a_drive_and_a_link_to_it_are_wiped_in_turn()
     a_second_path_to_a_drive_waits_for_the_first()
+    the_example_wipes_three_drives_at_once()
     a_bad_number_is_refused()

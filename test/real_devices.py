@@ -31,7 +31,7 @@ limits main.stet
 PROGRAM = """
 import codec
 import sha256
-import lab/acceptance { Check, DevicePath, Hardware, Machine, Reply, Step }
+import lab/acceptance { Check, DevicePath, Hardware, Machine, Reply, Step, Topology }
 import lab/acceptance/destructive
 import lab/acceptance/standard
 import ./local
@@ -44,20 +44,36 @@ fn main() {
   path = DevicePath("{argument}")
   order = "{verb}"
   check = match order.words().list() {
-    ["scan"] => standard.surface_scan(path)
-    ["wipe" | "write"] => destructive.wipe(path)
+    ["scan" | "place"] => standard.surface_scan(path)
+    ["wipe" | "write" | "wipe-twice"] => destructive.wipe(path)
     ["read", at, size] =>
       Check.new("read", Step.read(path, number(at), number(size), digest), reads: [path])
     else => panic("no such verb")
   }
 
-  with Hardware = local.LocalHardware.new("/", []) {
+  machine = Machine { name: "r12-07", wipe_list: [path] }
+  with Hardware, Topology = local.LocalHardware.new("/", []) {
+    if verb == "place" {
+      match Topology.drive_of(path) {
+        :drive(drive) => Console.print("on {drive}")
+        :no_drive => Console.print("no drive")
+        else => Console.print("unknown")
+      }
+
+      return
+    }
+
+    if verb == "wipe-twice" {
+      Console.print("{acceptance.run_at_once(machine, [check, check], 2).all_passed()}")
+      return
+    }
+
     if verb == "write" {
       Console.print(if Hardware.overwrite(path, 4096, 0) is :done { "done" } else { "refused" })
       return
     }
 
-    report = acceptance.run(Machine { name: "r12-07", wipe_list: [path] }, [check])
+    report = acceptance.run(machine, [check])
     Console.print("{report.entries[0].outcome}")
   }
 }
@@ -167,6 +183,18 @@ def a_drive_is_written_only_while_nobody_holds_any_of_it(app):
             expect(app, "write", drive, "done")
 
 
+def a_drive_and_its_partition_are_on_one_drive(app):
+    with loop_device(app, options=["--partscan"]) as (drive, _):
+        subprocess.run(["addpart", drive, "1", "2048", "2048"], check=True)
+        for path in filter(os.path.exists, [drive, f"{drive}p1"]):
+            expect(app, "place", path, f"on {Path(drive).name}")
+
+
+def a_wipe_lets_go_of_its_drive_before_the_next_starts(app):
+    with loop_device(app) as (drive, _):
+        expect(app, "wipe-twice", drive, "true")
+
+
 def bytes_moved(drive):
     """What has been read from the drive itself and written to it, by the kernel's count."""
     counts = Path("/sys/block", Path(drive).name, "stat").read_text().split()
@@ -199,6 +227,8 @@ with tempfile.TemporaryDirectory() as folder:
     app = Path(folder)
     build(app)
     a_character_device_can_be_read(app)
+    for no_drive in ["/dev/zero", "/dev/no-such-drive", "/proc/version"]:
+        expect(app, "place", no_drive, "no drive")
     if has_loop_devices():
         a_drive_can_be_scanned(app)
         a_drive_with_a_bad_sector_fails(app)
@@ -207,6 +237,8 @@ with tempfile.TemporaryDirectory() as folder:
         a_drive_that_refuses_writes_fails(app)
         a_drive_that_is_mounted_out_of_sight_is_skipped(app)
         a_drive_is_written_only_while_nobody_holds_any_of_it(app)
+        a_drive_and_its_partition_are_on_one_drive(app)
+        a_wipe_lets_go_of_its_drive_before_the_next_starts(app)
         a_second_scan_reaches_the_drive(app)
         both_rounds_of_a_wipe_reach_the_drive(app)
     else:
