@@ -149,6 +149,7 @@ These are the limits:
 - **Paths are matched to drives only once,** before the first check. A drive that's plugged in later, or a link that changes, isn't noticed.
 - **A RAID array or a volume isn't matched to the drives under it,** so their checks may overlap. Nor is a character device such as /dev/sg0 or /dev/nvme0 matched to its drive. To keep such checks apart, declare the drive as well, or mark them to run alone.
 - **A step that computes for long holds up every other check,** since all steps run on one core. The others' timings and time limits go on counting meanwhile, so give such a check `runs_alone: true`. That core also compares what each wipe reads back, which limits the total speed of many fast drives.
+- **Each running check has its own buffers,** several MiB for a scan or a wipe. Running tens of thousands at once can use up the process's memory, and lose the report.
 
 ## The demo
 
