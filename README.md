@@ -140,7 +140,7 @@ fn main() -> u8 {
 
 Two checks *clash* if they declare the same path or host, if they declare paths on the same drive, or if either must run alone. The memory and throughput checks must, and so must one of yours that's made with `runs_alone: true`. Whenever there's room, the earliest waiting check starts, of those that clash with no running check and no earlier waiting one. Its timing and time limit count from then. The report is still in the order that you gave.
 
-Before the first check, the port `Topology` is asked which drive each declared path is on. The demo's provider knows links, partitions, and a second path with the same size and worldwide id. If you copied it before it had `Topology`, copy its three files again. A provider of your own needs one more method, `drive_of` in [hardware.stet](hardware.stet), and mustn't block in any of its methods, or the checks won't overlap. A path that's missing or is no drive clashes only by its spelling. If the provider can't tell, or hasn't answered in 10 seconds, each check that declares the path runs alone. Two names for one drive still differ for the wipe list, and for what a check may touch.
+Before the first check, the port `Topology` is asked which drive each declared path is on. The demo's provider knows links, partitions, and a second path with the same size and worldwide id. If you copied it before it had `Topology`, copy its three files again. A provider of your own needs one more method, `drive_of` in [hardware.stet](hardware.stet). Several checks call it at once, so none of its methods may block the core, or they won't overlap. A path that's missing or is no drive clashes only by its spelling. If the provider can't tell, or hasn't answered in 10 seconds, each check that declares the path runs alone. Two names for one drive still differ for the wipe list, and for what a check may touch.
 
 In a test, `FakeDevice { ..FakeDevice.drive(8), location: :drive("/dev/sda") }` is on the same drive as the fake at /dev/sda, though it has its own contents and mount. `location: :unknown` is one that the hardware can't place.
 
