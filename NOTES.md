@@ -1,7 +1,7 @@
 # Notes
 
 ## Open questions
-None.
+- **Should a scan or a wipe be tried again after a read, a write or a sync of its drive has failed?** The ticket on tries says that any device's error leads to another try. But if that try passed, it would break rule 10, which the ticket doesn't name, and a drive that fails now and then would join the fleet. So the rule is kept: such an error is final, whatever tries are left. A scan or a wipe is tried again only if its drive's size couldn't be found, as when the drive isn't there yet.
 
 ## Rules that must always hold
 1. No drive is written unless it's on the machine's wipe list.
@@ -13,10 +13,12 @@ None.
 7. A check that didn't finish its work never passes. For a scan or a wipe, that's every byte of the drive.
 8. A hangup never costs the report of a run that the terminate signal would have reported.
 9. A printed report has one line of totals, one for each check and one for each target listed, whatever a device, a host or a check said.
-10. A scan or a wipe never passes if one of its reads, writes or syncs failed.
+10. A scan or a wipe never passes if one of its reads, writes or syncs failed, in any try.
 11. Of two checks that clash, the later one in the list never starts until the earlier has ended.
 12. No more checks run at once than the number allows.
-13. Every rule above holds at any number.
+13. Every rule here holds at any number of checks at once.
+14. No check is tried more often than its number of tries allows, and its entry's count is true.
+15. A check passes only if a single try did all of its work.
 
 ## Other rules
 - A drive also counts as mounted if one of its partitions is, if it's swap, if it holds a mounted file system's journal, or if it's part of a RAID array, a volume group or the like.
@@ -29,6 +31,9 @@ None.
 - With a number above 1, each declared path is asked about once, all at the same time, and no other path is. The question isn't listed among a check's targets. A provider that panics at it counts as one that can't tell.
 - Every check waits its turn, even a wipe that will be skipped. Its start time, timing and time limit count from its own start, which is also when a wipe asks about mounts.
 - If the run is canceled, even while it's asking about paths, each check that's running has failed, and each that hasn't started is skipped. A wipe that's still asking about mounts is skipped too.
+- A provider's malformed answer counts as the device's or the host's error, so it can lead to another try.
+- Each try of a wipe asks about mounts afresh, and is skipped as the first would be. So a wipe doesn't wait for a drive that isn't there yet, since nobody can tell whether that's mounted.
+- If the time limit or a cancel comes just as a wait between tries ends, no further try begins or is counted.
 - An error that comes after a cancel or the time limit is reported as that, and isn't blamed on the device or the host.
 - `all_passed` is false if any check was skipped, or if there were none.
 - A scan or a wipe stops at its first bad spot, and fails on a drive whose size is 0.
@@ -36,5 +41,5 @@ None.
 - On Linux, only a whole drive can be wiped. The wipe of a partition is skipped.
 - On Linux, two drives with the same size and worldwide id count as one, so if either is in use, both are, and their checks clash. A check of a drive whose id is there but can't be read runs alone.
 - With the demo's provider, a drive can't be mounted while it's being written. If it's mounted between a wipe's two rounds, the wipe fails and writes no more.
-- The demo's `--at-once` takes a whole number from 1 up. For anything else it exits with 2, and touches no drive.
+- The demo's `--at-once` and `--tries` each take a whole number from 1 up. For anything else it exits with 2, and touches no drive.
 - The demo exits with 1 after a signal has canceled a check. While its report waits for a slow reader, it ignores a hangup and the terminate signal, and Ctrl-C still ends it.
