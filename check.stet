@@ -6,6 +6,9 @@ part of acceptance
 // `wipe_list`, and not under another name for it.
 pub data Machine { name: Text, wipe_list: List<DevicePath> = [] }
 
+// How many times a check may be tried, or was.
+pub type Tries = Int where it >= 1
+
 pub type Check {
   pub readonly name: Text,
   pub readonly reads: List<DevicePath>,

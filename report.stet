@@ -5,7 +5,15 @@ part of acceptance
 // It has an entry for each chosen check, in the order that they were given.
 pub data Report { machine: Text, entries: List<Entry> }
 
-pub data Entry { name: Text, outcome: Outcome, started: Moment, took: Duration, used: Targets }
+// The outcome is that of the check's last try. The timing and the targets cover all of its tries.
+pub data Entry {
+  name: Text,
+  outcome: Outcome,
+  started: Moment,
+  took: Duration,
+  used: Targets,
+  tries: Tries = 1,  // It's 1 unless another try began, even for a check that never started.
+}
 
 // Each target is listed once, in the order of first use, whether or not it answered.
 pub data Targets {
@@ -60,7 +68,8 @@ Entry is Shown {
   fn text(self) -> Text {
     claim line_breaks(result) == @used.count()
 
-    var text = one_line("{@name} ({@took}): {@outcome}")
+    tries = if @tries > 1 { ", {@tries} tries" } else { "" }
+    var text = one_line("{@name} ({@took}{tries}): {@outcome}")
     targets = @used.read.map(device => "read {device}")
       + @used.written.map(drive => "wrote {drive}")
       + @used.dialed.map(host => "dialed {host}")

@@ -15,6 +15,13 @@ test "a tab in a check's name is escaped, and a backslash in its finding isn't" 
   expect "{report.entries[0]}" == `fan\t1 (0s): passed: 45 °C at My\x20Disk`
 }
 
+test "a count of tries is printed after the timing, if it's above 1" {
+  outcome = Outcome.passed("6 fans")
+  entry = Entry { name: "fans", outcome, started: Moment.epoch(), took: 11s, used: Targets {} }
+  expect entry.tries == 1 and "{entry}" == "fans (11s): passed: 6 fans"
+  expect "{Entry { ..entry, tries: 2 }}" == "fans (11s, 2 tries): passed: 6 fans"
+}
+
 // The model, from the words of README.md.
 fn printed_form(char: Char) -> Text {
   match Int(char) {
