@@ -16,6 +16,8 @@ pub type Check {
   pub readonly dials: List<ManagementHost>,
   pub readonly time_limit: Duration,
   pub readonly runs_alone: Bool,
+  pub readonly tries: Tries = 1,
+  tests_surface: Bool = false,  // It's a scan or a wipe, so a read that fails is what it looks for.
   first_step: Step,
 }
 
@@ -35,6 +37,20 @@ pub fn Check.new(
   Check { name, reads, wipes: none, dials, time_limit, runs_alone, first_step }
 }
 
+// The same check, with up to this many tries. If a device or a host gives it an error and it has a
+// try left, it waits 5 seconds and starts again. Its time limit covers all of its tries and waits.
+// A scan or a wipe isn't tried again once a read or a write of its drive has failed.
+pub fn Check.with_tries(take self, tries: Tries) -> Check { Check { ..self, tries } }
+
+internal fn Check.scanning(
+  name: Str,
+  drive: DevicePath,
+  take first_step: Step,
+  time_limit: Duration,
+) -> Check {
+  Check { ..Check.new(name, first_step, [drive], time_limit: time_limit), tests_surface: true }
+}
+
 // This isn't public, so that `destructive.wipe` is a team's only way to get a check that writes.
 internal fn Check.wiping(
   name: Str,
@@ -42,12 +58,12 @@ internal fn Check.wiping(
   take first_step: Step,
   time_limit: Duration,
 ) -> Check {
-  Check { name, reads: [drive], wipes: drive, dials: [], time_limit, runs_alone: false, first_step }
+  Check { ..Check.scanning(name, drive, first_step, time_limit), wipes: drive }
 }
 
 // What a check does next. It either ends the check, or asks the runner for one thing and names the
 // function, `then`, that turns the answer into the step after it. If the request fails, so
-// does the check.
+// does that try of the check.
 //
 // `then` is a stored function and not a closure, because a stored function can't use any port. That
 // leaves a check no way to reach a path or a host except by asking the runner.

@@ -5,10 +5,18 @@ part of acceptance
 // How long a step may go on computing after its time limit or a cancel, before it's stopped.
 const grace_period = 1s
 
+const wait_between_tries = 5s
+
 const broken_answer: Str = "the hardware's provider gave a malformed answer"
 
 // The check's time ran out, or the run was canceled. Only `supervise` can tell which.
 type Interrupted {}
+
+// A device or a host gave an error. Unless it's final, the check may be tried again.
+data TargetError { failure: Failure, is_final: Bool = false }
+
+// How one try of a check ended. Only a glitch can lead to another.
+type Ending = final(Outcome) | glitch(Failure) | interrupted
 
 // Runs the checks one after another. However one of them ends, the rest still run. If the
 // caller's task is canceled, it still returns a report that has every check.
@@ -75,32 +83,62 @@ fn run_check(machine: Machine, check: Check) -> Entry {
 
   started = Clock.now()
   start = Clock.monotonic()
-  outcome = supervise(machine, check)
+  (outcome, tries) = supervise(machine, check)
   took = Clock.monotonic() - start
-  Entry { name: check.name, outcome, started, took, used: Journal.snapshot() }
+  Entry { name: check.name, outcome, started, took, used: Journal.snapshot(), tries }
 }
 
-// Runs the check in a task of its own, so that it has an outcome whatever its code does.
-fn supervise(machine: Machine, check: Check) -> Outcome {
-  claim is_cut_short(result) or were_notes_followed()
+// Keeps all of the check's tries, and the waits between them, to its one time limit.
+fn supervise(machine: Machine, check: Check) -> (Outcome, Tries) {
+  claim is_cut_short(result.0) or were_notes_followed()
   claim are_notes_declared(check)
   claim is_all_noted()
-  claim if result is :passed(_) { has_earned_pass(check) }
+  claim if result.0 is :passed(_) { has_earned_pass(check) }
 
-  if tasks.is_canceled() { return :skipped(:canceled) }
+  if tasks.is_canceled() { return (:skipped(:canceled), 1) }
 
+  (ending, tries) = tasks.limit_waits(check.time_limit, () => keep_trying(machine, check))
+  outcome: Outcome = match take ending {
+    :final(last) => last
+    :glitch(failure) => :failed(failure)
+    :interrupted => :failed(interruption(check))
+  }
+
+  (outcome, tries)
+}
+
+fn keep_trying(machine: Machine, check: Check) -> (Ending, Tries) {
+  var tries: Tries = 1
+  loop {
+    ending = try_once(machine, check)
+    if ending is not :glitch(_) or tries == check.tries { return (ending, tries) }
+
+    // The wait may run its full length just as the time runs out.
+    if tasks.sleep(wait_between_tries) is not :woke or tasks.is_canceled() {
+      return (:interrupted, tries)
+    }
+
+    tries += 1
+  }
+}
+
+// Runs the steps in a task of their own, so that the try has an ending whatever their code does.
+fn try_once(machine: Machine, check: Check) -> Ending {
   limits = tasks.Limits { stop_after_cancel: grace_period }
-  tasks.limit_waits(check.time_limit, () => {
-    tasks.isolated(limits, () => follow_steps(machine, check))
-  }) catch problem {
+  Ending.final(tasks.isolated(limits, () => follow_steps(machine, check))) catch problem {
     match problem {
-      Failure(failure) => :failed(failure)
-      Interrupted(_) => :failed(interruption(check))
+      Failure(failure) => :final(:failed(failure))
+      TargetError(error) => if error.is_final {
+        :final(:failed(error.failure))
+      } else {
+        :glitch(error.failure)
+      }
+      Interrupted(_) => :interrupted
       tasks.StopReport(stop) => match stop.reason {
-        :canceled | :cpu => :failed(interruption(check))
-        :shutdown => :failed(:canceled)
-        :memory => :failed(:out_of_memory)
-        :panic => :failed(:panicked)
+        :canceled | :cpu => :interrupted
+        :shutdown => :final(:failed(:canceled))
+        :memory => :final(:failed(:out_of_memory))
+        :panic => :final(:failed(:panicked))
       }
     }
   }
@@ -141,7 +179,8 @@ fn follow_steps(machine: Machine, check: Check) -> Outcome {
 
   // A check can't pass if a device or a host failed it.
   claim if succeeds { has_hardware_answered() }
-  claim if fails Failure(failure) { blames_failed_target(:failed(failure)) }
+  claim if fails Failure(_) { has_hardware_answered() }
+  claim if fails TargetError(error) { blames_failed_target(:failed(error.failure)) }
   claim if succeeds and result is :passed(_) { has_earned_pass(check) }
 
   if check.wipes is some(drive) and reason_not_to_wipe(machine, drive) is some(reason) {
@@ -215,19 +254,24 @@ fn device_size(check: Check, device: DevicePath) -> Size {
     :ok(size) => size
     :failed(details) =>
       fail_unless_interrupted(:device_error(device, "can't find its size: {details}"))
-    :malformed => fail Failure.device_error(device, broken_answer)
+    :malformed => fail TargetError { failure: :device_error(device, broken_answer) }
     :timed_out | :canceled => fail Interrupted {}
   }
 }
 
 fn read_device(check: Check, device: DevicePath, at: Size, size: Size) -> Reply {
   admit_read(check, device)
+
+  // A drive that fails a read now and then mustn't pass its scan or its wipe on a lucky try.
+  is_final = check.tests_surface
   start = Clock.monotonic()
   match take Hardware.read(device, at, size) {
     :ok(bytes) => Reply { bytes, took: Clock.monotonic() - start }
-    :failed(details) =>
-      fail_unless_interrupted(:device_error(device, "can't read {size} bytes at {at}: {details}"))
-    :malformed => fail Failure.device_error(device, broken_answer)
+    :failed(details) => fail_unless_interrupted(
+      :device_error(device, "can't read {size} bytes at {at}: {details}"),
+      is_final,
+    )
+    :malformed => fail TargetError { failure: :device_error(device, broken_answer), is_final }
     :timed_out | :canceled => fail Interrupted {}
   }
 }
@@ -237,8 +281,9 @@ fn overwrite(check: Check, drive: DevicePath, size: Size, byte: u8) {
   Journal.note_write(drive)
   match Hardware.overwrite(drive, size, byte) {
     :done => {}
-    :failed(details) => fail_unless_interrupted(:device_error(drive, "can't write: {details}"))
-    :malformed => fail Failure.device_error(drive, broken_answer)
+    :failed(details) =>
+      fail_unless_interrupted(:device_error(drive, "can't write: {details}"), is_final: true)
+    :malformed => fail TargetError { failure: :device_error(drive, broken_answer), is_final: true }
     :timed_out | :canceled => fail Interrupted {}
   }
 }
@@ -250,13 +295,13 @@ fn exchange(check: Check, host: ManagementHost, request: [u8], repeats: Size) ->
   match take Hardware.exchange(host, request, repeats) {
     :ok(bytes) => Reply { bytes, took: Clock.monotonic() - start }
     :failed(details) => fail_unless_interrupted(:host_error(host, details))
-    :malformed => fail Failure.host_error(host, broken_answer)
+    :malformed => fail TargetError { failure: :host_error(host, broken_answer) }
     :timed_out | :canceled => fail Interrupted {}
   }
 }
 
 // A provider's own calls fail when they're interrupted, and that says nothing about the target.
-fn fail_unless_interrupted(take failure: Failure) -> never {
+fn fail_unless_interrupted(take failure: Failure, is_final: Bool = false) -> never {
   if tasks.is_canceled() { fail Interrupted {} }
-  fail failure
+  fail TargetError { failure, is_final }
 }

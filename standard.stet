@@ -67,7 +67,7 @@ pub fn surface_scan(drive: DevicePath, time_limit: Duration = 72h) -> Check {
     scan_is_whole(drive, history.answers)
   }
 
-  Check.new("scan {drive}", scan_steps(drive), reads: [drive], time_limit: time_limit)
+  Check.scanning("scan {drive}", drive, scan_steps(drive), time_limit)
 }
 
 // The drive gave a size that isn't 0, and then every byte up to that was read.
