@@ -199,3 +199,126 @@ test "each try of a wipe asks about mounts afresh" {
   expect run([destructive.wipe(sda).with_tries(3)]).map(summary) == [(outcome, 5s, 2)]
   expect Hardware.touched.written.is_empty() == (state is not :unmounted)
 }
+
+fn dial_next(_reply: Reply) -> Step { Step.exchange(mgmt, "ping", crash_on) }
+fn crash_on(_reply: Reply) -> Step { Step.compute(crash) }
+
+test "a try that panics is counted, and is the last" {
+  sim.allow_panics(1)
+  Hardware.devices[sda] = FakeDevice.drive(8)
+  Hardware.hosts[mgmt] = FakeHost {}
+  Hardware.exchange.answer_next(:malformed)
+  check = Check.new("both", Step.read(sda, 0, 1, dial_next), [sda], [mgmt])
+  entries = run([check.with_tries(3)])
+  expect entries.map(summary) == [(:failed(:panicked), 5s, 2)] and Hardware.read.calls.size == 2
+  expect entries[0].used == Targets { read: [sda], dialed: [mgmt] }
+}
+
+test "a try that hangs has only the time that's left" {
+  Hardware.hosts[mgmt] = FakeHost { delay: 24h }
+  Hardware.exchange.answer_next(:failed("connection refused"))
+  expect run([ping(12s).with_tries(3)]).map(summary) == [(:failed(:timed_out(12s)), 12s, 2)]
+}
+
+// What each try meets, in a check that measures a drive, reads it and then dials a host.
+type Luck = no_size | no_read | no_reply | wrong_reply | sound
+type Seconds = Int where 1 <= it <= 30
+type FewTries = Int where 1 <= it <= 5
+
+fn read_after(_size: Size) -> Step { Step.read(sda, 0, 1, dial_after) }
+fn dial_after(_reply: Reply) -> Step { Step.exchange(mgmt, "ping", judge_pong) }
+
+fn judge_pong(reply: Reply) -> Step {
+  if reply.bytes == "pong".bytes { Step.passed("fine") } else { Step.failed("wrong reply") }
+}
+
+fn three_steps(time_limit: Duration = 10m) -> Check {
+  Hardware.devices[sda] = FakeDevice.drive(2)
+  Hardware.hosts[mgmt] = FakeHost { reply: copy "pong".bytes }
+  Check.new("three steps", Step.size(sda, read_after), [sda], [mgmt], time_limit)
+}
+
+fn arrange(luck: Luck) {
+  Hardware.size.answer_next(if luck is :no_size { :failed("gone") } else { :ok(2) })
+  if luck is :no_size { return }
+  Hardware.read.answer_next(if luck is :no_read { :failed("gone") } else { :ok([0]) })
+  if luck is :no_read { return }
+  reply = if luck is :sound { "pong" } else { "ping" }
+  Hardware.exchange.answer_next(
+    if luck is :no_reply { :failed("gone") } else { :ok(copy reply.bytes) }
+  )
+}
+
+// The model, from the words of the ticket. It returns the summary, and what each try met.
+fn expected_tries(
+  lucks: [Luck],
+  tries: Int,
+  limit: Duration,
+) -> ((Outcome, Duration, Int), List<Luck>) {
+  var met = List<Luck>()
+  loop {
+    now = 5s * met.size
+    luck = lucks.get(met.size) else :sound
+    met.push(luck)
+    outcome: Outcome = match luck {
+      :no_size => :failed(:device_error(sda, "can't find its size: gone"))
+      :no_read => :failed(:device_error(sda, "can't read 1 bytes at 0: gone"))
+      :no_reply => :failed(:host_error(mgmt, "gone"))
+      :wrong_reply => :failed(:rejected("wrong reply"))
+      :sound => :passed("fine")
+    }
+
+    if luck is :wrong_reply | :sound or met.size == tries { return ((outcome, now, met.size), met) }
+    if limit <= now + 5s { return ((:failed(:timed_out(limit)), limit, met.size), met) }
+  }
+}
+
+test "a check is tried just as the model says, and from its beginning each time" (
+  lucks: List<Luck>,
+  tries: FewTries,
+  limit: Seconds,
+) {
+  (expected, met) = expected_tries(lucks, tries, 1s * limit)
+  for luck in met { arrange(luck) }
+  entries = run([three_steps(1s * limit).with_tries(tries)], each(1, 2))
+  expect entries.map(summary) == [expected]
+
+  reads = met.count(luck => luck is not :no_size)
+  dials = met.count(luck => luck is not :no_size | :no_read)
+  expect Hardware.size.calls.size == met.size
+  expect Hardware.read.calls.size == reads and Hardware.exchange.calls.size == dials
+  expect entries[0].used == Targets { read: [sda], dialed: if dials > 0 { [mgmt] } else { [] } }
+}
+
+test "whatever fails, checks that run at once keep to their own tries, and no bad drive passes" {
+  (sdb, sdc) = (DevicePath("/dev/sdb"), DevicePath("/dev/sdc"))
+  for drive in [sdb, sdc] { Hardware.devices[drive] = FakeDevice.drive(2) }
+  checks = [
+    three_steps().with_tries(3),
+    standard.surface_scan(sdb).with_tries(2),
+    destructive.wipe(sdc).with_tries(4),
+  ]
+
+  machine = Machine { name: "r12-07", wipe_list: [sdc] }
+  entries = simulate(() => acceptance.run_at_once(machine, checks, 3)).entries
+  for index, entry in entries {
+    drive = checks[index].reads[0]
+    expect entry.tries <= checks[index].tries
+
+    // Each try asks for its drive's size once, unless it's skipped or is stopped first. The
+    // simulation's cancel reaches only the try's own task, which is how a time limit looks.
+    unasked = entry.tries - Hardware.size.calls.count(call => call.args.device == drive)
+    expect match entry.outcome {
+      :skipped(_) => unasked == 1
+      :failed(:timed_out(_) | :out_of_memory) => unasked is 0 | 1
+      else => unasked == 0
+    }
+
+    if index > 0 and entry.outcome is :passed(_) {
+      expect Hardware.read.calls.all(
+        call => call.args.device != drive or call.result is some(:ok(_))
+      )
+      expect Hardware.overwrite.calls.all(call => call.args.drive != drive or call.result == :done)
+    }
+  }
+}
