@@ -1,7 +1,7 @@
 // A lab's acceptance run for the server that it's started on. It prints the report, and exits with
 // 0 only if every check passed.
 
-import acceptance { AtOnce, Check, DevicePath, Hardware, Machine, Report, Step, Topology }
+import acceptance { AtOnce, Check, DevicePath, Hardware, Machine, Report, Step, Topology, Tries }
 import cli
 import settings
 import sockets
@@ -21,6 +21,7 @@ data Options is cli.Cli {
   wipe: List<DevicePath>,  // destroy all of this drive's data, if it's on the wipe list
   wipe_list: List<DevicePath>,  // put this drive on the wipe list
   at_once: AtOnce = 1,  // run up to this many checks at once
+  tries: Tries = 1,  // try each check up to this many times, after a device's or a host's error
 }
 
 const min_link_speed = 10_000  // in Mbit/s
@@ -55,7 +56,7 @@ fn chosen_checks(options: Options) -> List<Check> {
 
   for drive in options.scan { checks.push(standard.surface_scan(drive)) }
   for drive in options.wipe { checks.push(destructive.wipe(drive)) }
-  checks
+  checks.map(check => check.with_tries(options.tries))
 }
 
 // A signal cancels the run, which still returns its report. The end of a login may send a second

@@ -64,6 +64,15 @@ def any_one_failed_call_fails_its_check(run):
             expect_failed_wipe(run(WIPE, call=call, number=number, error=errno.EIO), error)
 
 
+def a_failed_call_is_final_whatever_tries_are_left(run):
+    """Again each call fails just once, so a second try would pass."""
+    fails = {"number": 1, "error": errno.EIO}
+    expect_failed_scan(run(f"{SCAN} --tries 3", call="read", **fails), cannot_read(0))
+    write = "can't write: Input/output error"
+    for call, error in [("read", cannot_read(0)), ("write", write), ("sync", write)]:
+        expect_failed_wipe(run(f"{WIPE} --tries 3", call=call, **fails), error)
+
+
 def a_wipe_is_skipped_if_linux_will_not_say_who_holds_the_drive(run, image):
     """Its first open is the exclusive one that asks. The later ones would succeed."""
     for error in [errno.EACCES, errno.EPERM, errno.EIO, errno.ENXIO, errno.EMFILE]:
@@ -89,4 +98,5 @@ with tempfile.TemporaryDirectory() as name:
     a_write_that_stops_short_fails_a_wipe(run)
     a_failed_sync_ends_a_wipe(run, image)
     any_one_failed_call_fails_its_check(run)
+    a_failed_call_is_final_whatever_tries_are_left(run)
     a_wipe_is_skipped_if_linux_will_not_say_who_holds_the_drive(run, image)

@@ -111,6 +111,59 @@ def a_version_stays_on_its_own_line(demo, root):
         )), done
 
 
+def a_file_that_never_comes_is_tried_twice(demo, root):
+    file = "/sys/class/net/eth9/speed"
+    began = time.monotonic()
+    process = start(demo, root, f"--tries 2 --link {file}")
+    report = process.communicate(timeout=120)[0]
+    found = re.fullmatch(
+        "r12-07: 0 passed, 1 failed, 0 skipped\n"
+        rf"link speed \(([0-9.]+)s, 2 tries\): failed: {file}: can't read .*\n  read {file}\n", report)
+    assert process.returncode == 1 and found, (process.returncode, report)
+    assert 5 <= float(found[1]) < 10 and time.monotonic() - began >= 5, report
+
+
+def drop_once(listener):
+    """The check's first try has ended once this returns, or is just about to."""
+    with listener.accept()[0] as connection:
+        connection.recv(1)  # A close with bytes unread resets the connection.
+
+
+def a_host_that_drops_one_connection_passes(demo, root):
+    listener, host = listen()
+    process = start(demo, root, f"--tries 3 --host {host} --scan /dev/sda")
+    drop_once(listener)
+    count_bytes(listener)
+    expect(process, 0, [
+        "r12-07: 2 passed, 0 failed, 0 skipped",
+        f"throughput {host} (2 tries): passed: N Mbit/s",
+        f"  dialed {host}",
+        f"scan /dev/sda: passed: {DRIVE_BYTES} bytes read",
+        "  read /dev/sda",
+    ])
+
+
+def a_signal_ends_the_wait_between_tries(demo, root):
+    listener, host = listen()
+    with listener:
+        process = start(demo, root, f"--tries 3 --host {host} --scan /dev/sda")
+        drop_once(listener)
+        time.sleep(0.5)
+        process.send_signal(signal.SIGTERM)
+        expect(process, 1, [
+            "r12-07: 0 passed, 1 failed, 1 skipped",
+            f"throughput {host}: failed: the run was canceled before it finished",
+            f"  dialed {host}",
+            "scan /dev/sda: skipped: the run was canceled before it started",
+        ])
+
+
+def a_bad_number_of_tries_is_refused(demo, root):
+    for number in ["0", "-1", "1.5", "two", ""]:
+        expect(start(demo, root, f"--wipe /dev/sdc --wipe-list /dev/sdc --tries {number}"), 2, [])
+    assert (root / "dev/sdc").read_bytes() == OLD_DATA
+
+
 with tempfile.TemporaryDirectory() as folder:
     demo, root = Path(folder, "demo"), Path(folder, "server")
     subprocess.run(["stet", "build", "demo/main.stet", "-o", demo], check=True)
@@ -120,3 +173,7 @@ with tempfile.TemporaryDirectory() as folder:
     interrupted_run_reports_every_check(demo, root)
     only_the_listed_idle_drive_is_wiped(demo, root)
     a_version_stays_on_its_own_line(demo, root)
+    a_file_that_never_comes_is_tried_twice(demo, root)
+    a_host_that_drops_one_connection_passes(demo, root)
+    a_signal_ends_the_wait_between_tries(demo, root)
+    a_bad_number_of_tries_is_refused(demo, root)

@@ -90,7 +90,7 @@ def wait_for_output(pipe):
 
 
 def untimed(report):
-    return re.sub(r" \([0-9.hms ]+\):", ":", report)
+    return re.sub(r" \([0-9.hms ]+, ", " (", re.sub(r" \([0-9.hms ]+\):", ":", report))
 
 
 def expect(process, code, lines):
