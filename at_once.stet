@@ -36,7 +36,15 @@ pub fn run_at_once(machine: Machine, checks: [Check], at_once: AtOnce) -> Report
     if result.entries[i].outcome is :passed(_) { has_earned_pass(check) }
   }
 
-  claim has_hardware_answered() or result.entries.any(entry => entry.outcome is :failed(_))
+  claim has_hardware_answered_unless(
+    result.entries.any(entry => entry.outcome is :failed(_) or entry.tries > 1)
+  )
+
+  claim were_transfers_sound_unless(any i, check in checks {
+    result.entries[i].outcome is :failed(_) or not check.tests_surface
+  })
+
+  claim every i, check in checks { result.entries[i].tries <= check.tries }
   claim before Hardware.overwrite(drive, _, _) {
     machine.wipe_list.has(drive) and checks.any(check => check.wipes == drive)
   }
@@ -70,7 +78,9 @@ fn take_turns(machine: Machine, checks: [Check]) -> List<Entry> {
 fn take_turn(machine: Machine, check: Check, index: Size, wakes: [tasks.Notify]) -> Entry {
   claim result.name == check.name
   claim if result.outcome is :passed(_) { has_earned_pass(check) }
-  claim has_hardware_answered() or result.outcome is :failed(_)
+  claim has_hardware_answered_unless(result.outcome is :failed(_) or result.tries > 1)
+  claim were_transfers_sound_unless(result.outcome is :failed(_) or not check.tests_surface)
+  claim result.tries <= check.tries
   claim if check.wipes is some(drive) { respects_wipe_rule(result.outcome, machine, drive) }
   claim every Hardware.mount_state(drive) returned state {
     check.wipes == drive and respects_mount_state(result.outcome, drive, state)
@@ -85,7 +95,8 @@ fn take_turn(machine: Machine, check: Check, index: Size, wakes: [tasks.Notify])
   claim run_check returned result
     or (run_check never called
       and result.outcome == :skipped(:canceled)
-      and result.used == Targets {})
+      and result.used == Targets {}
+      and result.tries == 1)
 
   if not wakes[index].wait_until(forever, () => Turns.is_running(index)) {
     outcome = Outcome.skipped(:canceled)

@@ -40,7 +40,11 @@ pub fn Check.new(
 // The same check, with up to this many tries. If a device or a host gives it an error and it has a
 // try left, it waits 5 seconds and starts again. Its time limit covers all of its tries and waits.
 // A scan or a wipe isn't tried again once a read or a write of its drive has failed.
-pub fn Check.with_tries(take self, tries: Tries) -> Check { Check { ..self, tries } }
+pub fn Check.with_tries(take self, tries: Tries) -> Check {
+  claim identical(result, Check { ..old self, tries })
+
+  Check { ..self, tries }
+}
 
 internal fn Check.scanning(
   name: Str,

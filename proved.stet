@@ -1,26 +1,29 @@
 // What a pass in the report means, in terms of the calls that `run` made to the hardware. Nothing
 // calls these functions. They're here to carry claims that span the runner and a check.
 
-import ./acceptance { Answer, AtOnce, Check, DevicePath, Hardware, History, Machine, Report }
+import ./acceptance { Answer, AtOnce, Check, DevicePath, Hardware, History, Machine, Report, Tries }
 import ./destructive
 import ./linux  // So that the claim on who may make a wiping check covers every pub module.
 import ./standard
 import ./surface
 
-// A scan passes only once every byte of the drive has been read.
+// A scan passes only once every byte of the drive has been read, and never if a read has failed.
 pub fn scan_passes(
   machine: Machine,
   drive: DevicePath,
   time_limit: Duration,
+  tries: Tries,
   at_once: AtOnce?,
 ) -> Bool {
+  claim if result { acceptance.were_transfers_sound() }
   claim if result {
     any Hardware.size(measured) returned :ok(size) {
       measured == drive and size > 0 and every offset in 0..size { was_read(drive, offset, none) }
     }
   }
 
-  report = run_either_way(machine, [standard.surface_scan(drive, time_limit)], at_once)
+  scan = standard.surface_scan(drive, time_limit).with_tries(tries)
+  report = run_either_way(machine, [scan], at_once)
   prove every history: History {
     if standard.is_whole_scan(history.answers, drive)
         and history.answers.first() is some(:size(_, size))
@@ -34,13 +37,15 @@ pub fn scan_passes(
 }
 
 // A wipe passes only once every byte of the drive has been written and read back, as ones and as
-// zeros.
+// zeros, and never if a read or a write has failed.
 pub fn wipe_passes(
   machine: Machine,
   drive: DevicePath,
   time_limit: Duration,
+  tries: Tries,
   at_once: AtOnce?,
 ) -> Bool {
+  claim if result { acceptance.were_transfers_sound() }
   claim if result {
     machine.wipe_list.has(drive) and Hardware.mount_state(drive) returned :unmounted
   }
@@ -60,7 +65,8 @@ pub fn wipe_passes(
     }
   }
 
-  report = run_either_way(machine, [destructive.wipe(drive, time_limit)], at_once)
+  wipe = destructive.wipe(drive, time_limit).with_tries(tries)
+  report = run_either_way(machine, [wipe], at_once)
   prove every history: History, byte: u8 {
     if has_round(history.answers, drive, byte)
         and history.answers.first() is some(:size(_, size))

@@ -32,11 +32,40 @@ spec fn respects_mount_state(
 }
 
 // No read, write or exchange has failed, broken or been interrupted.
-spec fn has_hardware_answered() -> Bool {
-  (every Hardware.size(_) returned answer { answer is :ok(_) })
-    and (every Hardware.read(_, _, _) returned answer { answer is :ok(_) })
-    and (every Hardware.overwrite(_, _, _) returned answer { answer is :done })
-    and (every Hardware.exchange(_, _, _) returned answer { answer is :ok(_) })
+spec fn has_hardware_answered() -> Bool { has_hardware_answered_unless(false) }
+
+// The excuse is inside each `every`, since that's the form in which a caller's proof can use it.
+spec fn has_hardware_answered_unless(is_excused: Bool) -> Bool {
+  (every Hardware.size(_) returned answer { answer is :ok(_) or is_excused })
+    and were_transfers_sound_unless(is_excused)
+    and (every Hardware.exchange(_, _, _) returned answer { answer is :ok(_) or is_excused })
+}
+
+// The same, of just the reads and the writes.
+internal spec fn were_transfers_sound() -> Bool { were_transfers_sound_unless(false) }
+
+spec fn were_transfers_sound_unless(is_excused: Bool) -> Bool {
+  (every Hardware.read(_, _, _) returned answer { answer is :ok(_) or is_excused })
+    and (every Hardware.overwrite(_, _, _) returned answer { answer is :done or is_excused })
+}
+
+// No rule tells a cancel from the time limit.
+spec fn Ending.outcome(self) -> Outcome {
+  match self {
+    :final(outcome) => outcome
+    :glitch(failure) => :failed(failure)
+    :interrupted => :failed(:canceled)
+  }
+}
+
+// A check that never started has a count of 1 too.
+spec fn is_count_of_tries(tries: Int, outcome: Outcome) -> Bool {
+  try_once.calls.size == tries
+    or (try_once never called and tries == 1 and outcome == :skipped(:canceled))
+}
+
+spec fn is_from_last_try(outcome: Outcome) -> Bool {
+  last try_once returned ending and outcome == ending.outcome()
 }
 
 // If a target failed, so did the check, and its outcome names that target.

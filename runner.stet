@@ -46,8 +46,17 @@ pub fn run(machine: Machine, checks: [Check]) -> Report uses Hardware, Clock, ta
     if result.entries[i].outcome is :passed(_) { has_earned_pass(check) }
   }
 
-  // A device or a host that fails is never lost from the report.
-  claim has_hardware_answered() or result.entries.any(entry => entry.outcome is :failed(_))
+  // A device or a host that fails is never lost from the report. Scans and wipes can't make up
+  // for a failed read or write with another try.
+  claim has_hardware_answered_unless(
+    result.entries.any(entry => entry.outcome is :failed(_) or entry.tries > 1)
+  )
+
+  claim were_transfers_sound_unless(any i, check in checks {
+    result.entries[i].outcome is :failed(_) or not check.tests_surface
+  })
+
+  claim every i, check in checks { result.entries[i].tries <= check.tries }
 
   // Data is lost only where the team asked for that twice, by the wipe list and by a wipe check.
   claim before Hardware.overwrite(drive, _, _) {
@@ -71,9 +80,17 @@ fn run_check(machine: Machine, check: Check) -> Entry {
     check.wipes == drive and respects_mount_state(result.outcome, drive, state)
   }
 
-  claim has_hardware_answered() or result.outcome is :failed(_)
-  claim is_cut_short(result.outcome) or blames_failed_target(result.outcome)
+  claim has_hardware_answered_unless(result.outcome is :failed(_) or result.tries > 1)
+  claim were_transfers_sound_unless(result.outcome is :failed(_) or not check.tests_surface)
+  claim result.tries > 1 or is_cut_short(result.outcome) or blames_failed_target(result.outcome)
   claim if result.outcome is :passed(_) { has_earned_pass(check) }
+
+  // The count is true, and within the check's number.
+  claim result.tries <= check.tries and is_count_of_tries(result.tries, result.outcome)
+  claim never uses follow_steps except [try_once]
+
+  // So the claims on `try_once` hold of the outcome, and of the calls that one try made.
+  claim is_cut_short(result.outcome) or is_from_last_try(result.outcome)
 
   // The entry lists just the targets that the hardware was asked for.
   claim if has_journal_kept_notes() { lists_all_asked(result.used) }
@@ -108,6 +125,28 @@ fn supervise(machine: Machine, check: Check) -> (Outcome, Tries) {
 }
 
 fn keep_trying(machine: Machine, check: Check) -> (Ending, Tries) {
+  // Another try follows only a glitch, and a glitch ends the check only if no try is left.
+  claim before try_once(_, _) {
+    every try_once returned ending { ending is :glitch(_) }
+  }
+
+  claim if result.0 is :glitch(_) { result.1 == check.tries }
+  claim try_once.calls.size == result.1 and result.1 <= check.tries
+
+  // What holds of each try holds of them all together.
+  spec outcome = result.0.outcome()
+  claim if check.wipes is some(drive) { respects_wipe_rule(outcome, machine, drive) }
+  claim every Hardware.mount_state(drive) returned state {
+    check.wipes == drive and respects_mount_state(outcome, drive, state)
+  }
+
+  claim is_cut_short(outcome) or were_notes_followed()
+  claim are_notes_declared(check)
+  claim is_all_noted()
+  claim has_hardware_answered_unless(outcome is :failed(_) or result.1 > 1)
+  claim were_transfers_sound_unless(outcome is :failed(_) or not check.tests_surface)
+  claim result.1 > 1 or is_cut_short(outcome) or blames_failed_target(outcome)
+
   var tries: Tries = 1
   loop {
     ending = try_once(machine, check)
@@ -124,6 +163,31 @@ fn keep_trying(machine: Machine, check: Check) -> (Ending, Tries) {
 
 // Runs the steps in a task of their own, so that the try has an ending whatever their code does.
 fn try_once(machine: Machine, check: Check) -> Ending {
+  claim follow_steps.calls.size <= 1
+  claim if check.wipes is some(drive) { respects_wipe_rule(result.outcome(), machine, drive) }
+  claim every Hardware.mount_state(drive) returned state {
+    check.wipes == drive and respects_mount_state(result.outcome(), drive, state)
+  }
+
+  claim is_cut_short(result.outcome()) or were_notes_followed()
+  claim are_notes_declared(check)
+  claim is_all_noted()
+
+  // A pass is this one try's own work, and none of its requests failed.
+  claim if result is :final(:passed(_)) { has_earned_pass(check) and has_hardware_answered() }
+
+  // If a target failed, the try names it. Nothing else is a glitch.
+  claim has_hardware_answered_unless(result.outcome() is :failed(_))
+  claim is_cut_short(result.outcome()) or blames_failed_target(result.outcome())
+  claim if result is :glitch(failure) {
+    failure is :device_error(_, _) | :host_error(_, _) and not has_hardware_answered()
+  }
+
+  claim were_transfers_sound_unless(result is not :glitch(_) or not check.tests_surface)
+  claim every Hardware.mount_state(_) returned state {
+    state is :unmounted or result is not :glitch(_)
+  }
+
   limits = tasks.Limits { stop_after_cancel: grace_period }
   Ending.final(tasks.isolated(limits, () => follow_steps(machine, check))) catch problem {
     match problem {
@@ -180,7 +244,12 @@ fn follow_steps(machine: Machine, check: Check) -> Outcome {
   // A check can't pass if a device or a host failed it.
   claim if succeeds { has_hardware_answered() }
   claim if fails Failure(_) { has_hardware_answered() }
-  claim if fails TargetError(error) { blames_failed_target(:failed(error.failure)) }
+  claim if fails TargetError(error) {
+    not has_hardware_answered()
+      and blames_failed_target(:failed(error.failure))
+      and (error.is_final or not check.tests_surface or were_transfers_sound())
+  }
+
   claim if succeeds and result is :passed(_) { has_earned_pass(check) }
 
   if check.wipes is some(drive) and reason_not_to_wipe(machine, drive) is some(reason) {
@@ -190,6 +259,7 @@ fn follow_steps(machine: Machine, check: Check) -> Outcome {
   var step = check.first_step
   spec var answers: List<Answer> = []
   loop {
+    invariant is_all_noted()
     invariant every answer in answers { was_given(answer) }
     invariant check.first_step.after_all(answers) is some(reached) and identical(reached, step)
 
