@@ -58,7 +58,7 @@ fn main() -> u8 {
 }
 ```
 
-Each of `report.entries` has a `name`, an `outcome` (`:passed`, `:failed` or `:skipped`, with its finding or reason), when it `started`, how long it `took`, and the targets that it `used`.
+Each of `report.entries` has a `name`, an `outcome` (`:passed`, `:failed` or `:skipped`, with its finding or reason), when it `started`, how long it `took`, the targets that it `used`, and its count of `tries`.
 
 Those values are raw, but whatever a report, an entry or an outcome prints is escaped, so that no text can pose as another line. A line feed is printed as `\n`, a carriage return as `\r` and a tab as `\t`. Any other character in U+0000 to U+001F or U+007F to U+009F, and U+2028 and U+2029, is printed like `\u{1b}`. Everything else, including a backslash, is printed as it is.
 
@@ -97,6 +97,27 @@ test "a slow link fails" with acceptance {
   expect report.entries[0].outcome == :failed(:rejected("1000 Mbit/s"))
 }
 ```
+
+## Trying a check again
+
+A new server may still be settling when its checks begin. `with_tries` gives any check, ready-made or your own, a number of tries from 1 up. Without it, a check has one.
+
+```stet
+checks = [standard.throughput("mgmt:7", 1, 1).with_tries(3), link_speed().with_tries(2)]
+```
+
+When a device or a host gives a check an error and it has a try left, it waits 5 seconds and starts again from its beginning. Any other ending is final: a pass, a skip, the check's own finding, an undeclared target, a panic, running out of time or memory, or a cancel.
+
+The check still has one entry, with the outcome of its last try and the targets of them all. `entry.tries` is 1 unless another try began, and a count above 1 is printed after the timing:
+
+    throughput mgmt:7 (11s, 3 tries): passed: 8 Mbit/s
+      dialed mgmt:7
+
+A check is running from its first try until it ends, so its start time, timing and time limit cover the waits, and checks that clash with it go on waiting. If the time limit or a cancel comes during a wait, the check fails at once.
+
+- **A scan or a wipe isn't tried again once a read, a write or a sync of its drive has failed,** since a drive that fails now and then mustn't pass. It's tried again only if the drive's size couldn't be found, as in a scan of a drive that isn't there yet. A check of your own is tried again after any failed read, so give it one try if it looks for bad spots.
+- **A wipe doesn't wait for its drive to appear.** Each try asks about mounts, and nobody can tell whether a missing drive is mounted, so the wipe is skipped.
+- **A host is sent each request again,** even those that it answered in an earlier try.
 
 ## Wiping a drive
 
@@ -146,7 +167,7 @@ In a test, `FakeDevice { ..FakeDevice.drive(8), location: :drive("/dev/sda") }` 
 
 These are the limits:
 
-- **Paths are matched to drives only once,** before the first check. A drive that's plugged in later, or a link that changes, isn't noticed.
+- **Paths are matched to drives only once,** before the first check. A drive that's plugged in later, or a link that changes, isn't noticed, even when a check is tried again.
 - **A RAID array or a volume isn't matched to the drives under it,** so their checks may overlap. Nor is a character device such as /dev/sg0 or /dev/nvme0 matched to its drive. To keep such checks apart, declare the drive as well, or mark them to run alone.
 - **A step that computes for long holds up every other check,** since all steps run on one core. The others' timings and time limits go on counting meanwhile, so give such a check `runs_alone: true`. That core also compares what each wipe reads back, which limits the total speed of many fast drives.
 - **Each running check has its own buffers,** several MiB for a scan or a wipe. Running tens of thousands at once can use up the process's memory, and lose the report.
@@ -158,17 +179,21 @@ These are the limits:
     stet build demo/main.stet -o tmp/demo
     tmp/demo --name r12-07 --root / --memory 256
     tmp/demo --name r12-07 --root / --at-once 2 --scan /dev/sda --scan /dev/sdb
+    tmp/demo --name r12-07 --root / --tries 3 --link /sys/class/net/eth0/speed
 
 ## What's proved
 
-These are about the calls that `run` or `run_at_once` makes to `Hardware` and the report that it returns, for any checks, any number and any answers. A check is *cut short* if its entry says that it was canceled, ran out of time or memory, or panicked.
+These are about the calls that `run` or `run_at_once` makes to `Hardware` and the report that it returns, for any checks, any number at once, any number of tries and any answers. A check is *cut short* if its entry says that it was canceled, ran out of time or memory, or panicked.
 
 - A drive is written only if it's on the wipe list, a wipe of it was among the checks, and that same check has asked and been told that the drive isn't mounted. No check but `destructive.wipe` may write.
 - If the drive isn't on the list, or the answer was anything but "unmounted", the wipe's entry is skipped, with the reason, unless it was cut short.
 - A check reads, writes and dials only what it declared.
 - The report has one entry for each check, in order, and `all_passed` is true just if there's an entry and all of them passed.
-- If a read, a write or an exchange fails, so does that check's entry. It names the target, unless it was cut short.
-- An entry passes only if its check's own steps lead to a pass, on answers that the hardware gave.
+- No check is tried more often than its number allows. Its entry's count is the number of tries that began, or 1 if none did.
+- A check is tried again only after a device's or a host's error. Unless it was cut short, its entry has the outcome of its last try.
+- If a read, a write or an exchange fails, so does that try. It names the target, unless it was cut short. So the check's entry has failed, or has a count above 1.
+- An entry passes only if its check's own steps lead to a pass, on answers that the hardware gave in a single try.
+- A scan or a wipe never passes if one of its reads or writes failed, in any try.
 - A scan passes only if the drive gave a size that isn't 0, and every byte up to that size was read.
 - A wipe passes only if every byte up to that size was set to ones and read back as ones, and then the same with zeros. [proved.stet](proved.stet) ties this and the scan's rule to the calls that were made. The order is proved of the wipe's steps, and that the runner makes its calls in that order is only tested.
 - An entry lists every target that its check asked the hardware for, and none that it didn't declare. Unless it was cut short, it lists no other. This proof takes it as given that the shared journal returns what was noted in it, which is only tested.
@@ -197,6 +222,7 @@ The proofs stop at `Hardware`. They take the provider's word for a drive's size,
 ## What's only tested
 
 - That sound hardware passes, that an allowed wipe does run, and that a check's own finding reaches its entry.
+- Which errors do lead to another try, the 5 seconds between tries, and that the time limit or a cancel ends that wait. The tries of a generated check are compared with a plain model's.
 - Each entry's timing, the order of its targets, and the report's wording and escapes, including that no other control character is printed.
 - That `run_at_once` as a whole keeps clashing checks in order and keeps to its number, that the earliest check goes first, and that checks which don't clash overlap. Its starts are compared with a plain model's on generated checks. The 10 seconds are tested too.
 - Finding which drive a path is on, on made-up /dev and /sys trees, and as root on loop devices.
