@@ -238,7 +238,10 @@ fn follow_steps(machine: Machine, check: Check) -> Outcome {
   claim before Hardware.overwrite(drive, _, _) { check.wipes == drive }
   claim before Hardware.exchange(host, _, _) { check.dials.has(host) }
 
-  // The journal is told only of targets that the hardware is then asked for.
+  // The journal is told only of declared targets, which the hardware is then asked for.
+  claim before Journal.note_read(device) { check.reads.has(device) }
+  claim before Journal.note_write(drive) { check.wipes == drive }
+  claim before Journal.note_dial(host) { check.dials.has(host) }
   claim were_notes_followed()
 
   // A check can't pass if a device or a host failed it.
@@ -259,7 +262,7 @@ fn follow_steps(machine: Machine, check: Check) -> Outcome {
   var step = check.first_step
   spec var answers: List<Answer> = []
   loop {
-    invariant is_all_noted()
+    invariant is_all_noted() and are_notes_declared(check)
     invariant every answer in answers { was_given(answer) }
     invariant check.first_step.after_all(answers) is some(reached) and identical(reached, step)
 
