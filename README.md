@@ -183,36 +183,41 @@ These are the limits:
 
 ## What's proved
 
-These are about the calls that `run` or `run_at_once` makes to `Hardware` and the report that it returns, for any checks, any number at once, any number of tries and any answers. A check is *cut short* if its entry says that it was canceled, ran out of time or memory, or panicked.
+These hold whenever `run` or `run_at_once` returns a report, for any checks, any number at once, any number of tries and any answers from the hardware. A check is *cut short* if its entry says that it was canceled, ran out of time or memory, or panicked. Whether that's the true reason isn't proved.
 
 - A drive is written only if it's on the wipe list, a wipe of it was among the checks, and that same check has asked and been told that the drive isn't mounted. No check but `destructive.wipe` may write.
-- If the drive isn't on the list, or the answer was anything but "unmounted", the wipe's entry is skipped, with the reason, unless it was cut short.
+- A wipe is skipped, with the reason, if its drive isn't on the list, is mounted or can't be shown not to be, unless the wipe was cut short.
 - A check reads, writes and dials only what it declared.
-- The report has one entry for each check, in order, and `all_passed` is true just if there's an entry and all of them passed.
+- The report has one entry for each check, in order. `all_passed` is true exactly when there's at least one entry and all of them passed.
 - No check is tried more often than its number allows. Its entry's count is the number of tries that began, or 1 if none did.
 - A check is tried again only after a device's or a host's error. Unless it was cut short, its entry has the outcome of its last try.
-- If a read, a write or an exchange fails, so does that try. It names the target, unless it was cut short. So the check's entry has failed, or has a count above 1.
-- An entry passes only if its check's own steps lead to a pass, on answers that the hardware gave in a single try.
+- If a read, a write or a request to a host fails, so does that try. The failure names the device or the host, unless the check was cut short.
+- A check passes only if its own steps lead to a pass, on answers that its devices and hosts gave in a single try.
 - A scan or a wipe never passes if one of its reads or writes failed, in any try.
 - A scan passes only if the drive gave a size that isn't 0, and every byte up to that size was read.
-- A wipe passes only if every byte up to that size was set to ones and read back as ones, and then the same with zeros. [proved.stet](proved.stet) ties this and the scan's rule to the calls that were made. The order is proved of the wipe's steps, and that the runner makes its calls in that order is only tested.
-- An entry lists every target that its check asked the hardware for, and none that it didn't declare. Unless it was cut short, it lists no other. This proof takes it as given that the shared journal returns what was noted in it, which is only tested.
-- `run_at_once` asks `Topology` only about declared paths, and never with a number of 1.
-- With a number above 1, a check runs only once the schedule has said that it's its turn, and gives that up only after it has ended.
+- A wipe passes only if the drive gave a size that isn't 0, and every byte up to that size was written and read back, both as ones and as zeros.
+- An entry lists every target that its check tried to read, write or dial, and none that it didn't declare. Unless it was cut short, it lists no other. This assumes that the list isn't changed between noting a target and making the entry, which is only tested.
+- `run_at_once` asks `Topology` only about declared paths, and not at all if its number is 1.
+- With a number above 1, a check runs only when the schedule gives it a turn, and keeps that turn until it has ended.
 
-These are about single functions, and the code that feeds them is only tested.
+The rest are about single parts. How those are put together is only tested.
 
-- The schedule never gives more checks a turn than its limit, and never gives one a turn until each earlier one that it clashes with has ended. It leaves no check waiting while there's room and nothing is in its way.
-- What the schedule is told of a check includes each path and host that it declared, and each drive that was found for those. It's told to run the check alone if that's marked so, or if one of its paths couldn't be placed.
+- The schedule never gives more checks a turn at once than the number allows, and never gives one a turn until each earlier one that it clashes with has ended. It leaves no check waiting while there's room and nothing is in its way.
+- The schedule is told of each path and host that a check declared, and each drive that was found for those paths. It's told to run a check alone if the check is marked so, or if the provider couldn't tell which drive one of its paths is on.
 - A printed report has just one line feed for each entry and each target listed, whatever text it holds.
-- The throughput verdict is a pass just if the host's count equals the size that it's compared with, and the rate reaches the minimum. The firmware verdict is a pass just if the version is an accepted one.
-- The memory check's comparison finds a wrong word if there is one.
+- Given an upload's size, its time and the host's reply, the throughput check passes exactly when the host counted that size and the rate reaches the minimum.
+- Given a version, the firmware check passes exactly when that's an accepted one.
+- The memory check's comparison finds any word that differs from its pattern.
 - `linux.Kernel` never answers "unmounted", or says which drive a path is on, once a file or a folder couldn't be read.
 - The demo's provider answers "unmounted" only if `linux.Kernel` did, and drives.c found that nobody holds the drive.
-- The demo's provider says that a write is done only after drives.c has said that it wrote every byte and then synced, and it asks for nothing past the size.
+- The demo's provider says that a write is done only after drives.c has said that it wrote every byte and then synced. It asks for no write past the size that it was given.
 - The demo's provider never says that a read or a write succeeded if drives.c said that one of its reads, writes or syncs failed.
 
-The proofs stop at `Hardware`. They take the provider's word for a drive's size, its bytes and whether it's mounted. They don't say that any check ever passes.
+The proofs leave these out:
+
+- **That there's a report at all,** after a signal, a hang or a crash, or that any check ever passes.
+- **Which drive a path leads to.** To the proofs, a drive is just its path. They take the provider's word for its size, its bytes and whether it's mounted. Even for the demo's provider, it's only tested that the right drive is asked about, read and written. If a link changes during a check, its reads and writes can go to another drive.
+- **That a check's requests are made just as its steps say.** Their order, what's sent to a host and the time measured for each are only tested. That includes a wipe's order: ones and then zeros, each read back after it's written.
 
 ## What's checked at run time
 
