@@ -1,8 +1,6 @@
 #!/usr/bin/env python3
 """Runs the demo with --at-once, while some of its drives are held up."""
 
-import contextlib
-import fcntl
 import re
 import signal
 import subprocess
@@ -11,7 +9,7 @@ import time
 from pathlib import Path
 
 from lab import (DRIVE_BYTES, OLD_DATA, build_faults, build_for_faults, expect, make_server, replace,
-                 start, start_paused, wait_for_output)
+                 start, start_paused, start_with_slow_file, wait_for_output, wait_until)
 
 THREE = ["/dev/sda", "/dev/sdb", "/dev/sdc"]
 ZEROS = bytes(DRIVE_BYTES)
@@ -38,25 +36,11 @@ class Server:
         images = ":".join(str(self.file(drive)) for drive in drives)
         return start_paused(command, fault(drive=images, call=call, number=number), pauses=len(drives))
 
-    @contextlib.contextmanager
     def start_with_slow_file(self, arguments, path):
-        """Stet's own calls don't pass through faults.c, so this holds up their open by a lease."""
-        signal.signal(signal.SIGIO, signal.SIG_IGN)  # Linux sends it to ask for the lease back.
-        with open(self.file(path), "r+b") as file:
-            fcntl.fcntl(file, fcntl.F_SETLEASE, fcntl.F_WRLCK)
-            process = start(plain_demo, self.root, arguments)
-            wait_until(lambda: fcntl.fcntl(file, fcntl.F_GETLEASE) != fcntl.F_WRLCK)
-            yield process
+        return start_with_slow_file(plain_demo, self.root, arguments, path)
 
     def wait_until_blank(self, drive):
         wait_until(lambda: self.file(drive).read_bytes() == ZEROS)
-
-
-def wait_until(is_so):
-    deadline = time.monotonic() + 30  # Linux ends a lease by itself after 45 s.
-    while not is_so():
-        assert time.monotonic() < deadline
-        time.sleep(0.01)
 
 
 def wipes(drives):

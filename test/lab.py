@@ -1,11 +1,14 @@
 """What the scripts share: a made-up server, whose drives are image files, and runs of the demo."""
 
+import contextlib
+import fcntl
 import os
 import re
 import select
 import shutil
 import signal
 import subprocess
+import time
 
 DRIVE_BYTES = (9 << 20) + 512  # Not a whole number of chunks.
 OLD_DATA = b"Z" * DRIVE_BYTES
@@ -87,6 +90,24 @@ def start_paused(command, environment, output=subprocess.PIPE, pauses=1):
 
 def wait_for_output(pipe):
     assert select.select([pipe], [], [], 60)[0]
+
+
+def wait_until(is_so):
+    deadline = time.monotonic() + 30  # Linux ends a lease by itself after 45 s.
+    while not is_so():
+        assert time.monotonic() < deadline
+        time.sleep(0.01)
+
+
+@contextlib.contextmanager
+def start_with_slow_file(demo, root, arguments, path):
+    """Stet's own calls don't pass through faults.c, so this holds up their open by a lease."""
+    signal.signal(signal.SIGIO, signal.SIG_IGN)  # Linux sends it to ask for the lease back.
+    with open(root / path[1:], "r+b") as file:
+        fcntl.fcntl(file, fcntl.F_SETLEASE, fcntl.F_WRLCK)
+        process = start(demo, root, arguments)
+        wait_until(lambda: fcntl.fcntl(file, fcntl.F_GETLEASE) != fcntl.F_WRLCK)
+        yield process
 
 
 def untimed(report):
