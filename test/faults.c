@@ -5,6 +5,7 @@
 // FAULT_NUMBER  Which such call on each drive, counting from 1.
 // FAULT_ERROR   The errno that it fails with. Without one, it says "paused" on standard error, and
 //               waits until standard input is closed.
+// FAULT_OTHER   In place of an error, an open gives this file, as if the path led there just then.
 //
 // Or, in place of a call:
 // FAULT_BAD_AT  A read or a write that includes the sector at this offset gives an I/O error.
@@ -65,7 +66,12 @@ static bool meets_fault(const char *call, int fd) {
 int open(const char *path, int flags, ...) {
   if (flags & O_CREAT) abort();  // drives.c makes no file, so there's no mode to pass on.
   int fd = REAL(open)(path, flags & ~O_DIRECT);
-  if (!meets_fault("open", fd)) return fd;
+  if (getenv("FAULT_OTHER") && is_chosen("open", fd)) {
+    REAL(close)(fd);
+    return REAL(open)(getenv("FAULT_OTHER"), flags & ~O_DIRECT);
+  }
+
+  if (getenv("FAULT_OTHER") || !meets_fault("open", fd)) return fd;
   REAL(close)(fd);
   return -1;
 }

@@ -29,6 +29,7 @@ def make_server(root):
         (root / f"dev/disk/by-id/ata-{index}").symlink_to(f"../../{name}")
         (root / f"sys/block/{name}/holders").mkdir(parents=True)
         files[f"sys/block/{name}/dev"] = f"8:{16 * index}\n"
+        files[f"sys/block/{name}/diskseq"] = f"{index + 1}\n"
         files[f"sys/block/{name}/size"] = f"{DRIVE_BYTES // 512}\n"
     for name, text in files.items():
         (root / name).parent.mkdir(parents=True, exist_ok=True)

@@ -2,6 +2,7 @@
 """Runs the demo on a made-up server, and makes a path lead to another drive while it's in use."""
 
 import os
+import shutil
 import subprocess
 import tempfile
 import time
@@ -13,6 +14,7 @@ from lab import (DRIVE_BYTES, OLD_DATA, build_faults, build_for_faults, expect, 
 LINK = "/dev/disk/by-id/ata-1"
 SCAN = f"--scan {LINK}"
 WIPE = f"--wipe {LINK} --wipe-list {LINK}"
+SIZE_FILE = "/sys/block/sdb/size"
 SWAPPED = "the path now leads to another drive"
 
 
@@ -25,6 +27,16 @@ def new_server():
 def move_link(root, drive="sdc"):
     (root / "dev/disk/by-id/new").symlink_to(f"../../{drive}")
     (root / "dev/disk/by-id/new").rename(root / LINK[1:])
+
+
+def replace_node(root):
+    os.link(root / "dev/sdc", root / "dev/new")
+    (root / "dev/new").rename(root / "dev/sdb")
+
+
+def replace_drive(root):
+    """Linux counts the drives that it has seen, even those that get another's name and number."""
+    (root / "sys/block/sdb/diskseq").write_text("9\n")
 
 
 def start_held_up(root, arguments, call, number):
@@ -70,6 +82,64 @@ def a_path_that_comes_late_has_not_moved():
     ])
 
 
+def expect_swap_noticed(process, root, case):
+    report = process.communicate(timeout=120)[0]
+    assert (root / "dev/sdc").read_bytes() == OLD_DATA, (case, report)
+    assert process.returncode == 1 and report.splitlines()[1].endswith(SWAPPED), (case, report)
+
+
+# How many times each check makes each call on its drive.
+CALLS = {
+    SCAN: {"open": 3, "read": 3, "close": 3},
+    WIPE: {"open": 9, "read": 6, "write": 6, "sync": 2, "close": 9},
+}
+
+
+def no_swap_at_any_call_gets_a_pass_or_reaches_the_other_drive():
+    for check, counts in CALLS.items():
+        for call, count in counts.items():
+            for number in range(1, count + 1):
+                for swap in [move_link, replace_node, replace_drive]:
+                    root = new_server()
+                    process = start_held_up(root, f"{check} --tries 3", call, number)
+                    swap(root)
+                    expect_swap_noticed(process, root, (check, call, number, swap.__name__))
+                    shutil.rmtree(root)
+
+
+def a_swap_that_lasts_for_just_one_open_is_noticed():
+    for check, counts in CALLS.items():
+        for number in range(1, counts["open"] + 1):
+            root = new_server()
+            settings = fault(drive=root / "dev/sdb", call="open", number=number, other=root / "dev/sdc")
+            expect_swap_noticed(start(demo, root, check, settings), root, (check, number))
+
+
+def a_later_try_keeps_to_the_drive_that_the_first_found():
+    """The first try finds sdb, but can't make out its size."""
+    runs = []
+    for check in CALLS:
+        for swap in [move_link, replace_node, replace_drive]:
+            root = new_server()
+            (root / SIZE_FILE[1:]).write_text("not ready\n")
+            with start_with_slow_file(plain_demo, root, f"{check} --tries 2", SIZE_FILE) as process:
+                runs.append((process, root, check, swap))
+    time.sleep(1)
+    for _, root, _, swap in runs:
+        swap(root)
+        (root / SIZE_FILE[1:]).write_text(f"{DRIVE_BYTES // 512}\n")
+    for process, root, check, swap in runs:
+        expect_swap_noticed(process, root, (check, swap.__name__))
+
+
+def a_link_that_is_made_again_for_the_same_drive_has_not_moved():
+    root = new_server()
+    process = start_held_up(root, WIPE, "write", 1)
+    move_link(root, "sdb")
+    report = process.communicate(timeout=120)[0]
+    assert process.returncode == 0 and (root / "dev/sdb").read_bytes() == bytes(DRIVE_BYTES), report
+
+
 with tempfile.TemporaryDirectory() as name:
     folder = Path(name)
     fault = build_faults(folder)
@@ -79,3 +149,7 @@ with tempfile.TemporaryDirectory() as name:
     a_wipe_is_skipped_if_its_link_moves_during_the_question_about_mounts()
     a_bad_drive_fails_its_scan_if_its_link_moves_to_a_sound_one()
     a_path_that_comes_late_has_not_moved()
+    no_swap_at_any_call_gets_a_pass_or_reaches_the_other_drive()
+    a_swap_that_lasts_for_just_one_open_is_noticed()
+    a_later_try_keeps_to_the_drive_that_the_first_found()
+    a_link_that_is_made_again_for_the_same_drive_has_not_moved()
