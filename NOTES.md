@@ -1,7 +1,7 @@
 # Notes
 
 ## Open questions
-- **Should a scan or a wipe be tried again after a read, a write or a sync of its drive has failed?** The ticket on tries says that any device's error leads to another try. But if that try passed, it would break rule 10, which the ticket doesn't name, and a drive that fails now and then would join the fleet. So the rule is kept: such an error is final, whatever tries are left. A scan or a wipe is tried again only if its drive's size couldn't be found, as when the drive isn't there yet.
+None.
 
 ## Rules that must always hold
 1. No drive is written unless it's on the machine's wipe list.
@@ -19,6 +19,7 @@
 13. Every rule here holds at any number of checks at once.
 14. No check is tried more often than its number of tries allows, and its entry's count is true.
 15. A check passes only if a single try did all of its work.
+16. A scan or a wipe never passes on the work of two drives, and a wipe writes only the drive that it found unmounted.
 
 ## Other rules
 - A drive also counts as mounted if one of its partitions is, if it's swap, if it holds a mounted file system's journal, or if it's part of a RAID array, a volume group or the like.
@@ -40,6 +41,7 @@
 - The throughput check fails if the host counts more bytes than were sent, as well as fewer.
 - On Linux, only a whole drive can be wiped. The wipe of a partition is skipped.
 - On Linux, two drives with the same size and worldwide id count as one, so if either is in use, both are, and their checks clash. A check of a drive whose id is there but can't be read runs alone.
+- With the demo's provider, a second path to a drive, such as its other port, counts as another drive if a link moves to it. A link or a node that's made again for the same device doesn't.
 - With the demo's provider, a drive can't be mounted while it's being written. If it's mounted between a wipe's two rounds, the wipe fails and writes no more.
 - The demo's `--at-once` and `--tries` each take a whole number from 1 up. For anything else it exits with 2, and touches no drive.
 - The demo exits with 1 after a signal has canceled a check. While its report waits for a slow reader, it ignores a hangup and the terminate signal, and Ctrl-C still ends it.

@@ -129,6 +129,18 @@ To ban the wipe, put this in your program's `limits` block. A program that calls
 
       nobody may use lab/acceptance/destructive.wipe
 
+## When a path moves to another drive
+
+A scan or a wipe keeps to the drive that it first found, in every try. If a link moves, or another drive takes the first one's place, the check fails or is skipped with `the path now leads to another drive`, and writes nothing there. A write that's under way goes on to the end of its round, on the first drive.
+
+That's the provider's job, and one of your own has to do it too. The demo's remembers the drive from when it's first asked about a path's size or mounts, and compares it before and after each read, and each time that it opens the drive. Once a path has led to another drive, it refuses that path to every later check, so make a new `LocalHardware` after you change drives. It can't notice these:
+
+- **A swap before the check has found its drive.** The wipe list has paths, so the drive that's wiped is the one that the path leads to when the wipe starts.
+- **A drive that gets the first one's device number, on Linux before 5.15.** Later kernels tell them apart, by `diskseq` in /sys.
+- **A swap that Linux doesn't see as a new drive,** as behind a RAID controller, a device-mapper table or a hypervisor. A card or a cartridge that's changed during a round of writes is only noticed after that round.
+- **On a made-up server, an image that's rewritten in place,** or replaced by one with the same name and inode number.
+- **A link that moves away and back between two looks.** That does no harm, since all of the work is on the first drive.
+
 ## Running checks side by side
 
 `run_at_once` is `run` with a number: how many checks may run at once. With 1, it's just `run`. This program wipes three drives together.
@@ -167,7 +179,7 @@ In a test, `FakeDevice { ..FakeDevice.drive(8), location: :drive("/dev/sda") }` 
 
 These are the limits:
 
-- **Paths are matched to drives only once,** before the first check. A drive that's plugged in later, or a link that changes, isn't noticed, even when a check is tried again.
+- **Paths are matched to drives only once,** before the first check. A drive that's plugged in later, or a link that changes, doesn't change which checks clash, even when a check is tried again.
 - **A RAID array or a volume isn't matched to the drives under it,** so their checks may overlap. Nor is a character device such as /dev/sg0 or /dev/nvme0 matched to its drive. To keep such checks apart, declare the drive as well, or mark them to run alone.
 - **A step that computes for long holds up every other check,** since all steps run on one core. The others' timings and time limits go on counting meanwhile, so give such a check `runs_alone: true`. That core also compares what each wipe reads back, which limits the total speed of many fast drives.
 - **Each running check has its own buffers,** several MiB for a scan or a wipe. Running tens of thousands at once can use up the process's memory, and lose the report.
@@ -216,7 +228,7 @@ The rest are about single parts. How those are put together is only tested.
 The proofs leave these out:
 
 - **That there's a report at all,** after a signal, a hang or a crash, or that any check ever passes.
-- **Which drive a path leads to.** To the proofs, a drive is just its path. They take the provider's word for its size, its bytes and whether it's mounted. Even for the demo's provider, it's only tested that the right drive is asked about, read and written. If a link changes during a check, its reads and writes can go to another drive.
+- **Which drive a path leads to.** To the proofs, a drive is just its path. They take the provider's word for its size, its bytes and whether it's mounted. Even for the demo's provider, it's only tested that the right drive is asked about, read and written.
 - **That a check's requests are made just as its steps say.** Their order, what's sent to a host and the time measured for each are only tested. That includes a wipe's order: ones and then zeros, each read back after it's written.
 
 ## What's checked at run time
@@ -230,6 +242,7 @@ The proofs leave these out:
 - Which errors do lead to another try, the 5 seconds between tries, and that the time limit or a cancel ends that wait. The tries of a generated check are compared with a plain model's.
 - Each entry's timing, the order of its targets, and the report's wording and escapes, including that no other control character is printed.
 - That `run_at_once` as a whole keeps clashing checks in order and keeps to its number, that the earliest check goes first, and that checks which don't clash overlap. Its starts are compared with a plain model's on generated checks. The 10 seconds are tested too.
+- That a scan or a wipe keeps to its drive, with the demo's provider. A link is moved, a node is replaced and a drive is swapped at each of their calls on the drive, and between tries.
 - Finding which drive a path is on, on made-up /dev and /sys trees, and as root on loop devices.
 - That the demo's other checks go on while a drive is slow to open, read, write, sync or close.
 - That a run still returns when a check panics, hangs, runs out of memory or is canceled, that it says which, and that nothing else cuts a check short.

@@ -23,6 +23,10 @@ pub type ManagementHost = distinct Text where not it.is_empty()
 // a task, so a provider that changes its own state has to be a shared type. The text in `failed` is
 // for the report.
 //
+// To the runner, a drive is just its path. So once a provider has found a drive for `size`,
+// `mount_state` or `overwrite`, it has to keep that path to that drive, and answer `failed` or
+// `unknown` if the path leads to another.
+//
 // The operations have no verbs, because a package that calls one with a verb has to be trusted with
 // all of its importer's rights. Each check's time limit bounds their waits.
 pub port Hardware {

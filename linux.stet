@@ -55,6 +55,15 @@ pub fn Kernel.drive_of(self, name: Str) -> Topology.drive_of uses files.read {
   if identity is some(drive) { :drive(drive) } else { :no_drive }
 }
 
+// A count that Linux gives to a drive when it appears, and never to another until the next boot,
+// though that may get the same name and number. A partition has its drive's. Before Linux 5.15,
+// there's none.
+pub fn Kernel.sequence_number(self, name: Str) -> Text? fails io.Error uses files.read {
+  drive = if @sys.exists("class/block/{name}/partition") { try @whole_drive(name) } else { name }
+  file = "class/block/{drive}/diskseq"
+  if @sys.exists(file) { @sys.read_text(file).trim() } else { none }
+}
+
 spec fn was_all_read() -> Bool {
   grants.Readable.read never failed
     and grants.Readable.read_text never failed
@@ -63,11 +72,15 @@ spec fn was_all_read() -> Bool {
     and grants.Readable.exists never failed
 }
 
-fn Kernel.identity(self, name: Str) -> Text? {
+fn Kernel.whole_drive(self, name: Str) -> Text? {
   drives = @sys.list_names("block")
-  drive = try drives.first_where(whole => {
+  drives.first_where(whole => {
     name == whole or (name.starts_with(whole) and @sys.exists("block/{whole}/{name}"))
   })
+}
+
+fn Kernel.identity(self, name: Str) -> Text? {
+  drive = try @whole_drive(name)
 
   // No name has a space, so a drive with an id can't be taken for one without.
   id_file = @id_file(drive) else return drive

@@ -274,3 +274,10 @@ test "a file that can't be read leaves a partition's drive unknown" {
   Fs.denied.push(each("sys/block", "sys/block/sdb", "sys/block/sdb/size", "sys/block/sdb/wwid"))
   expect kernel().drive_of("sdb1") == :unknown
 }
+
+test "a partition has its drive's sequence number, and an old kernel gives none" {
+  Fs.write_file("sys/class/block/sdb/diskseq", "7\n")
+  Fs.write_file("sys/class/block/sdb1/partition", "1\n")
+  expect kernel().sequence_number(each("sdb", "sdb1")) == "7"
+  expect kernel().sequence_number("sda") is none
+}

@@ -7,15 +7,39 @@
 #include <string.h>
 #include <sys/ioctl.h>
 #include <sys/stat.h>
+#include <sys/sysmacros.h>
 #include <unistd.h>
 #include "stet.h"
 
 struct Drive { int fd; };
 
+static bool is_node(struct stat file, Node node) {
+  if (S_ISBLK(file.st_mode)) return file.st_rdev == makedev(node.major, node.minor);
+  return file.st_dev == (dev_t)node.file_system && file.st_ino == (ino_t)node.inode;
+}
+
+// A path can change at any moment, so only the open file can say which drive it is. If that's the
+// wrong one, the error is EREMCHG.
+static int open_node(Text path, Node node, int flags) {
+  int fd = open(path.data, flags | O_CLOEXEC);
+  if (fd < 0) return -1;
+
+  struct stat file;
+  int error = fstat(fd, &file) != 0 ? errno : is_node(file, node) ? 0 : EREMCHG;
+  if (error == 0) return fd;
+  close(fd);
+  errno = error;
+  return -1;
+}
+
+static StetOutcome fail_to_open(void) {
+  return errno == EREMCHG ? stet_fail("the path now leads to another drive") : stet_fail("%m");
+}
+
 // Without O_CREAT, O_EXCL takes a block device as a mount does, and fails if someone else has.
-static StetOutcome drives_is_held(Text path, StetOutcome ok(bool result)) {
-  int fd = open(path.data, O_RDONLY | O_EXCL | O_CLOEXEC);
-  if (fd < 0) return errno == EBUSY ? ok(true) : stet_fail("%m");
+static StetOutcome drives_is_held(Text path, Node node, StetOutcome ok(bool result)) {
+  int fd = open_node(path, node, O_RDONLY | O_EXCL);
+  if (fd < 0) return errno == EBUSY ? ok(true) : fail_to_open();
   close(fd);
   return ok(false);
 }
@@ -44,23 +68,20 @@ static StetOutcome read_sectors(int fd, int64_t at, MutableBytes into,
   return outcome;
 }
 
-static StetOutcome drives_read(Text path, int64_t at, MutableBytes into,
+static StetOutcome drives_read(Text path, Node node, int64_t at, MutableBytes into,
                                StetOutcome ok(int64_t result)) {
-  int fd = open(path.data, O_RDONLY | O_DIRECT | O_CLOEXEC);
-  if (fd < 0) return stet_fail("%m");
+  int fd = open_node(path, node, O_RDONLY | O_DIRECT);
+  if (fd < 0) return fail_to_open();
   StetOutcome outcome = read_sectors(fd, at, into, ok);
   close(fd);
   return outcome;
 }
 
-static StetOutcome drives_Drive_open(Text path, StetOutcome ok(Drive *result)) {
-  struct stat found;
-  if (stat(path.data, &found) != 0) return stet_fail("%m");
-
+static StetOutcome drives_Drive_open(Text path, Node node, StetOutcome ok(Drive *result)) {
   // O_DIRECT leaves no backlog in Linux's cache for a cancel to wait on. The file system that an
   // image is on may not have it.
-  int fd = open(path.data, O_WRONLY | O_EXCL | O_CLOEXEC | (S_ISBLK(found.st_mode) ? O_DIRECT : 0));
-  if (fd < 0) return stet_fail("%m");
+  int fd = open_node(path, node, O_WRONLY | O_EXCL | (node.major != 0 ? O_DIRECT : 0));
+  if (fd < 0) return fail_to_open();
 
   Drive *drive = malloc(sizeof *drive);
   if (!drive) abort();

@@ -5,13 +5,13 @@ import io
 pub data FakeDrives { image: Path }
 
 pub FakeDrives is Drives {
-  fn is_held(self, _path: Str) -> Drives.is_held { :ok(false) }
+  fn is_held(self, _path: Str, _node: Node) -> Drives.is_held { :ok(false) }
 
-  fn read(self, _path: Str, _at: Size, edit _into: [u8]) -> Drives.read {
+  fn read(self, _path: Str, _node: Node, _at: Size, edit _into: [u8]) -> Drives.read {
     panic("an image isn't a block device")
   }
 
-  fn open(self, path: Str) -> Drives.open {
+  fn open(self, path: Str, _node: Node) -> Drives.open {
     image = io.real_path(@image) catch e { return :failed(as_library_error(e)) }
     if path != image {
       return :failed(glue.LibraryError { message: "no such drive" })

@@ -5,22 +5,26 @@ import glue
 // A drive that's open to write. Linux lets nobody mount it until this is closed or dropped.
 pub foreign type Drive
 
+// What a path led to when it was looked at: a block device's number, or else an image file's file
+// system and inode. An operation that's given one fails if its path opens anything else.
+pub data Node { major: Int = 0, minor: Int = 0, file_system: Int = 0, inode: Int = 0 }
+
 pub port Drives {
   // Whether Linux has given the drive or a partition of it to anyone, as it does for a mount of any
   // kind, in any container.
-  is_held(path: Str) readonly within forever -> ok(Bool) | failed(glue.LibraryError)
+  is_held(path: Str, node: Node) readonly within forever -> ok(Bool) | failed(glue.LibraryError)
     require not path.has(0)
 
   // Reads from a block device itself, and not from Linux's cache. It returns how many bytes it
   // read, which is fewer than `into` holds only if the drive ends first.
-  read(path: Str, at: Size, edit into: [u8]) readonly within forever
+  read(path: Str, node: Node, at: Size, edit into: [u8]) readonly within forever
     -> ok(Size) | failed(glue.LibraryError)
     require not path.has(0)
     guarded claim if result is :ok(count) { count <= into.size }
 
   // Fails if the drive is held. The program's limits don't reach into C, so the caller has to check
   // where `path` leads.
-  Drive.open(path: Str) within forever -> ok(Drive) | failed(glue.LibraryError)
+  Drive.open(path: Str, node: Node) within forever -> ok(Drive) | failed(glue.LibraryError)
     require not path.has(0)
 
   // Sets `size` bytes to `byte`, from the offset `at`. Both have to be whole sectors.

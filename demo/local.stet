@@ -10,17 +10,59 @@ import io
 import net
 import settings
 import tasks
+import unix
 import ../linux
-import ./drives { Drive, Drives }
+import ./drives { Drive, Drives, Node }
 
 const block_bytes = 4 << 20
 
 // `root` is the folder that has dev, sys and proc in it. On a real server, that's /.
-pub type LocalHardware { root: Path, kernel: linux.Kernel, hosts: List<settings.Peer> }
+//
+// Once it has found a drive under a path, it keeps that path to that drive for as long as it lasts.
+// So to check another drive in the same bay, make a new one.
+pub type LocalHardware {
+  root: Path,
+  kernel: linux.Kernel,
+  hosts: List<settings.Peer>,
+  number: Size,  // It stands for this provider in `Sightings`.
+}
 
 pub fn LocalHardware.new(take root: Path, take hosts: List<settings.Peer>) -> LocalHardware {
   kernel = linux.Kernel { sys: grants.readable("{root}/sys"), proc: grants.readable("{root}/proc") }
-  LocalHardware { root, kernel, hosts }
+  LocalHardware { root, kernel, hosts, number: Sightings.add_provider() }
+}
+
+// What tells a drive from every other. `name` is the kernel's.
+data Identity { node: Node, name: Text, sequence_number: Text? }
+
+type Sighting = only(Identity) | several
+
+// What each provider has found under each path. A provider can't keep this itself, since its
+// methods wait.
+type Register { providers: Size = 0, paths: Map<(Size, DevicePath), Sighting> = Map() }
+
+locked port Sightings = Register { add_provider, has, add }
+
+default Sightings = Register {}
+
+fn Register.add_provider(edit self) -> Size {
+  @providers += 1
+  @providers
+}
+
+fn Register.has(self, provider: Size, path: DevicePath) -> Bool { @paths.has((provider, path)) }
+
+// Returns whether this is the only drive that the path has ever led to.
+fn Register.add(edit self, provider: Size, path: DevicePath, drive: Identity) -> Bool {
+  edit sighting = @paths.get_or_insert((provider, path), :only(drive))
+  if sighting != :only(drive) { sighting = :several }
+  sighting is :only(_)
+}
+
+data Swapped {}
+
+Swapped is Shown {
+  fn text(self) -> Text { "the path now leads to another drive" }
 }
 
 // The name by which checks declare this host.
@@ -32,12 +74,13 @@ pub fn name_of(peer: settings.Peer) -> ManagementHost {
 // through `cores.without_blocking`. drives.c's calls run on other threads already.
 pub LocalHardware is Hardware {
   fn size(self, device: DevicePath) -> Hardware.size {
-    cores.without_blocking(() => @kernel.size(@kernel_name(device))) catch e { :failed("{e}") }
+    found = @keep_to_drive(device) catch e { return :failed("{e}") }
+    cores.without_blocking(() => @kernel.size(found.name)) catch e { :failed("{e}") }
   }
 
   fn read(self, device: DevicePath, at: Size, size: Size) -> Hardware.read {
     claim if result is :ok(_) {
-      every Drives.read(_, _, _) returned answer { answer is :ok(_) }
+      every Drives.read(_, _, _, _) returned answer { answer is :ok(_) }
     }
 
     :ok(@read_up_to(device, at, size) catch e { return :failed("{e}") })
@@ -48,19 +91,8 @@ pub LocalHardware is Hardware {
       linux.Kernel.mount_state returned :unmounted and Drives.is_held returned :ok(false)
     }
 
-    // /sys and /proc can say how a drive is used, and know its other paths, but miss some uses.
-    listed = cores.without_blocking(() => @kernel.mount_state(@kernel_name(drive))) catch e {
-      return if e is cores.Interrupted(_) { :canceled } else { :unknown("{e}") }
-    }
-
-    if listed is not :unmounted { return listed }
-
-    match Drives.is_held(@real_path(drive) catch e { return :unknown("{e}") }) {
-      :ok(false) => :unmounted
-      :ok(true) => :mounted("something holds it, such as a mount in another container")
-      :failed(e) => :unknown(e.message)
-      :malformed => :malformed
-      :timed_out | :canceled => :canceled
+    @ask_about_mounts(drive) catch e {
+      if e is cores.Interrupted(_) { :canceled } else { :unknown("{e}") }
     }
   }
 
@@ -82,7 +114,11 @@ pub LocalHardware is Hardware {
         and (every Drives.sync(_) returned answer { answer is :ok(_) })
     }
 
-    file = match take Drive.open(@real_path(drive) catch e { return :failed("{e}") }) {
+    opening = @open_to_write(drive) catch e {
+      return if e is cores.Interrupted(_) { :canceled } else { :failed("{e}") }
+    }
+
+    file = match take opening {
       :ok(opened) => opened
       :failed(e) => return :failed(e.message)
       :malformed => return :malformed
@@ -114,7 +150,46 @@ fn LocalHardware.find_drive(self, path: DevicePath) -> Topology.drive_of {
 
   found = file_details.metadata(@path_in_dev(Str(path)), true) else return :no_drive
   if found.kind is not :block_device | :file { return :no_drive }
-  @kernel.drive_of(@kernel_name(path))
+  @kernel.drive_of(@kernel_name(path, @metadata(path)))
+}
+
+// Finds the drive that a path leads to, and fails if it has ever led to another. The path could
+// change at any moment, so whatever is then opened has to be compared with the drive's node. Call
+// this again afterward too, since another drive may have taken over that very node.
+fn LocalHardware.keep_to_drive(self, device: DevicePath) -> Identity {
+  drive = cores.without_blocking(() => {
+    found = @metadata(device)
+    name = @kernel_name(device, found)
+    Identity { node: node_of(found), name, sequence_number: @kernel.sequence_number(name) }
+  })
+
+  if not Sightings.add(@number, device, drive) { fail Swapped {} }
+  drive
+}
+
+fn LocalHardware.open_to_write(self, drive: DevicePath) -> Drives.open {
+  found = @keep_to_drive(drive)
+  opening = Drive.open(@real_path(drive), found.node)
+  _ = @keep_to_drive(drive)
+  opening
+}
+
+fn LocalHardware.ask_about_mounts(self, drive: DevicePath) -> Hardware.mount_state {
+  found = @keep_to_drive(drive)
+
+  // /sys and /proc can say how a drive is used, and know its other paths, but miss some uses.
+  listed = cores.without_blocking(() => @kernel.mount_state(found.name))
+  if listed is not :unmounted { return listed }
+
+  held = Drives.is_held(@real_path(drive), found.node)
+  _ = @keep_to_drive(drive)
+  match held {
+    :ok(false) => :unmounted
+    :ok(true) => :mounted("something holds it, such as a mount in another container")
+    :failed(e) => :unknown(e.message)
+    :malformed => :malformed
+    :timed_out | :canceled => :canceled
+  }
 }
 
 fn fill_and_sync(file: Drive, size: Size, byte: u8) -> Hardware.overwrite {
@@ -174,11 +249,22 @@ fn below(folder: Path, prefix: Str, device: Str) -> Path {
   folder.inside(rest) else panic("a device path has no detours")
 }
 
+fn LocalHardware.metadata(self, device: DevicePath) -> unix.Metadata {
+  path = @path_in_dev(Str(device))
+  file_details.metadata(path, true) else fail io.error(path, :missing)
+}
+
+fn node_of(file: unix.Metadata) -> Node {
+  match file.kind {
+    :block_device => Node { major: file.major, minor: file.minor }
+    else => Node { file_system: file.device, inode: file.inode }
+  }
+}
+
 // A drive can have many names in /dev, so this goes by its number. An image file has no number, and
 // stands in for the drive that it's named after.
-fn LocalHardware.kernel_name(self, device: DevicePath) -> Text {
+fn LocalHardware.kernel_name(self, device: DevicePath, found: unix.Metadata) -> Text {
   path = @path_in_dev(Str(device))
-  found = file_details.metadata(path, true) else fail io.error(path, :missing)
   link = match found.kind {
     :block_device => @path("/sys/dev/block/{found.major}:{found.minor}")
     :file => path
@@ -198,14 +284,38 @@ fn LocalHardware.read_up_to(
   require block > 0
   claim if succeeds { result.size <= size }
 
+  // A scan or a wipe finds its drive before it reads. Any other file is free to be replaced.
+  if not Sightings.has(@number, device) { return @read_node(device, none, at, size, block) }
+
+  bytes = @read_node(device, @keep_to_drive(device).node, at, size, block)
+  _ = @keep_to_drive(device)
+  bytes
+}
+
+fn LocalHardware.read_node(
+  self,
+  device: DevicePath,
+  expected: Node?,
+  at: Size,
+  size: Size,
+  block: u32,
+) -> List<u8> {
+  require block > 0
+  claim if succeeds { result.size <= size }
+
   path = @path(Str(device))
   if file_details.metadata(path, true) is some(found) and found.kind is :block_device {
     drive = @real_path(device)
-    return read_blocks(size, block, (start, into) => read_drive(drive, at + start, edit into))
+    node = expected else node_of(found)
+    return read_blocks(size, block, (start, into) => read_drive(drive, node, at + start, edit into))
   }
 
   cores.without_blocking(() => {
     file = io.open(path)
+    if expected is some(node) and node != node_of(file_details.metadata_of(file)) {
+      fail Swapped {}
+    }
+
     read_blocks(size, block, (start, into) => file.read_at(at + start, edit into))
   })
 }
@@ -230,8 +340,8 @@ fn read_blocks<E>(size: Size, block: u32, read: fn(Size, edit [u8]) -> Size fail
 }
 
 // Stet's own read could be answered from Linux's cache, and so pass a drive that has since died.
-fn read_drive(path: Str, at: Size, edit into: [u8]) -> Size {
-  match Drives.read(path, at, edit into) {
+fn read_drive(path: Str, node: Node, at: Size, edit into: [u8]) -> Size {
+  match Drives.read(path, node, at, edit into) {
     :ok(count) => count
     :failed(e) => fail e
     :malformed | :timed_out | :canceled => fail NoAnswer {}

@@ -21,11 +21,11 @@ test "a block device is known by its number, whatever it's called" {
     "../../block/sda",
   )
   hardware = LocalHardware.new("server", [])
-  expect hardware.kernel_name("/dev/sdb") == "sdb"
+  expect hardware.kernel_name("/dev/sdb", hardware.metadata("/dev/sdb")) == "sdb"
 
   file = file_details.metadata("server/dev/sdb", true) else panic("it was just written")
   FileInfo.stat.answer_next(:ok(unix.Metadata { ..file, kind: :block_device, major: 8, minor: 0 }))
-  expect hardware.kernel_name("/dev/sdb") == "sda"
+  expect hardware.kernel_name("/dev/sdb", hardware.metadata("/dev/sdb")) == "sda"
 
   FileInfo.stat.answer_next(:ok(unix.Metadata { ..file, kind: :char_device, major: 8, minor: 0 }))
   expect hardware.mount_state("/dev/sdb") is :unknown(_)
@@ -178,4 +178,59 @@ test "a block device's drive is found by its number, and is unknown if /sys does
   }
 
   expect LocalHardware.new("server", []).drive_of("/dev/sdb") == drive
+}
+
+const link: DevicePath = "/dev/link"
+
+// Each drive has just its own name in it.
+fn point_link_at(drive: Str) {
+  if not Fs.files.has("server/dev/{drive}") { Fs.write_file("server/dev/{drive}", drive) }
+  Fs.write_file("server/sys/class/block/{drive}/size", "1\n")
+  dev = io.Folder.open_to_edit("server/dev")
+  file_details.make_symlink_below(dev, "new", drive)
+  io.rename("server/dev/new", "server/dev/link")
+}
+
+test "a path that has led to another drive stays refused, but not by a new provider" {
+  hardware = LocalHardware.new("server", [])
+  point_link_at("sdb")
+  expect hardware.size(link) == :ok(512)
+  for drive in ["sdc", "sdb"] {
+    point_link_at(drive)
+    expect hardware.size(link) == :failed("{Swapped {}}")
+    expect hardware.read(link, 0, 9) == :failed("{Swapped {}}")
+    expect hardware.overwrite(link, 1, 0) == :failed("{Swapped {}}") and Drives.open never called
+    expect hardware.mount_state(link) == :unknown("{Swapped {}}")
+    expect hardware.size(DevicePath("/dev/{drive}")) == :ok(512)
+    expect LocalHardware.new("server", []).size(link) == :ok(512)
+  }
+}
+
+test "a path that has only been read or placed may lead somewhere new" {
+  hardware = LocalHardware.new("server", [])
+  for drive in ["sdb", "sdc"] {
+    point_link_at(drive)
+    _ = hardware.drive_of(link)
+    expect hardware.read(link, 0, 9) == :ok(copy drive.bytes)
+  }
+}
+
+test "callers that find a path at once never get two drives' bytes" {
+  hardware = LocalHardware.new("server", [])
+  point_link_at("sdb")
+  (answers, _) = simulate(
+    only: [],
+    () => tasks.all(
+      () => tasks.map_index(2, _ => {
+        _ = hardware.size(link)
+        hardware.read(link, 0, 9)
+      }),
+      () => {
+        _ = tasks.sleep(0s)
+        point_link_at("sdc")
+      },
+    ),
+  )
+
+  expect not (answers.has(:ok(copy "sdb".bytes)) and answers.has(:ok(copy "sdc".bytes)))
 }

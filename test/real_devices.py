@@ -14,7 +14,7 @@ import subprocess
 import tempfile
 from pathlib import Path
 
-from lab import build_faults
+from lab import build_faults, start_paused
 
 PACKAGE = Path.cwd()
 DRIVE_BYTES = (9 << 20) + 4096  # Not a whole number of chunks.
@@ -195,6 +195,22 @@ def a_wipe_lets_go_of_its_drive_before_the_next_starts(app):
         expect(app, "wipe-twice", drive, "true")
 
 
+def a_wipe_keeps_to_its_drive_when_its_link_moves(app):
+    fault = build_faults(app)
+    for call, number in [("open", 2), ("sync", 1), ("read", 6)]:
+        with loop_device(app) as (drive, _), loop_device(app) as (other, other_image), \
+                tempfile.TemporaryDirectory(dir="/dev") as folder:
+            link = Path(folder, "link")
+            link.symlink_to(f"../{Path(drive).name}")
+            process = start_paused([app / "main", "wipe", link],
+                                   fault(drive=drive, call=call, number=number))
+            link.unlink()
+            link.symlink_to(f"../{Path(other).name}")
+            outcome = process.communicate(timeout=60)[0]
+            assert re.fullmatch("failed: .+: the path now leads to another drive\n", outcome), outcome
+            assert other_image.read_bytes() == b"Z" * DRIVE_BYTES
+
+
 def bytes_moved(drive):
     """What has been read from the drive itself and written to it, by the kernel's count."""
     counts = Path("/sys/block", Path(drive).name, "stat").read_text().split()
@@ -239,6 +255,7 @@ with tempfile.TemporaryDirectory() as folder:
         a_drive_is_written_only_while_nobody_holds_any_of_it(app)
         a_drive_and_its_partition_are_on_one_drive(app)
         a_wipe_lets_go_of_its_drive_before_the_next_starts(app)
+        a_wipe_keeps_to_its_drive_when_its_link_moves(app)
         a_second_scan_reaches_the_drive(app)
         both_rounds_of_a_wipe_reach_the_drive(app)
     else:
