@@ -10,6 +10,7 @@ import os
 import random
 import re
 import shutil
+import stat
 import subprocess
 import tempfile
 from pathlib import Path
@@ -105,16 +106,22 @@ def has_loop_devices():
 
 
 @contextlib.contextmanager
+def loop_on(path, options=()):
+    attach = ["losetup", "--find", "--show", *options, path]
+    drive = subprocess.check_output(attach, text=True).strip()
+    with open(drive, "rb"):
+        # Linux puts this off until the drive is closed, so it's freed however the script ends.
+        subprocess.run(["losetup", "--detach", drive], check=True)
+        yield drive
+
+
+@contextlib.contextmanager
 def loop_device(app, size=DRIVE_BYTES, options=()):
     """Gives the path of a drive that's full of old data, and the file that it's kept in."""
     with tempfile.NamedTemporaryFile(dir=app) as file:
         image = Path(file.name)
         image.write_bytes(b"Z" * size)
-        attach = ["losetup", "--find", "--show", *options, image]
-        drive = subprocess.check_output(attach, text=True).strip()
-        with open(drive, "rb"):
-            # Linux puts this off until the drive is closed, so it's freed however the script ends.
-            subprocess.run(["losetup", "--detach", drive], check=True)
+        with loop_on(image, options) as drive:
             yield drive, image
 
 
@@ -181,6 +188,33 @@ def a_drive_is_written_only_while_nobody_holds_any_of_it(app):
                 expect(app, "wipe", drive, f"skipped: {drive} is in use: .+")
             assert image.read_bytes() == b"Z" * DRIVE_BYTES
             expect(app, "write", drive, "done")
+
+
+@contextlib.contextmanager
+def second_node(device, name):
+    with tempfile.TemporaryDirectory(dir="/dev") as folder:
+        os.mknod(Path(folder, name), stat.S_IFBLK | 0o600, os.stat(device).st_rdev)
+        yield Path(folder, name)
+
+
+def a_drive_under_a_loop_device_on_a_second_node_is_skipped(app):
+    for is_deleted in [False, True]:
+        with loop_device(app) as (drive, image), \
+                second_node(drive, Path(drive).name if is_deleted else "data") as node, \
+                loop_on(node) as loop, hold(loop):
+            if is_deleted:
+                node.unlink()
+            expect(app, "wipe", drive,
+                   f"skipped: {drive} is in use: {Path(drive).name} is held by {Path(loop).name}")
+            assert image.read_bytes() == b"Z" * DRIVE_BYTES
+
+
+def a_loop_device_on_a_deleted_file_stops_no_wipe(app):
+    with loop_device(app) as (drive, _):
+        (app / "gone").write_bytes(bytes(4096))
+        with loop_on(app / "gone"):
+            (app / "gone").unlink()
+            expect(app, "wipe", drive, f"passed: {DRIVE_BYTES} bytes wiped and read back")
 
 
 def a_drive_and_its_partition_are_on_one_drive(app):
@@ -253,6 +287,8 @@ with tempfile.TemporaryDirectory() as folder:
         a_drive_that_refuses_writes_fails(app)
         a_drive_that_is_mounted_out_of_sight_is_skipped(app)
         a_drive_is_written_only_while_nobody_holds_any_of_it(app)
+        a_drive_under_a_loop_device_on_a_second_node_is_skipped(app)
+        a_loop_device_on_a_deleted_file_stops_no_wipe(app)
         a_drive_and_its_partition_are_on_one_drive(app)
         a_wipe_lets_go_of_its_drive_before_the_next_starts(app)
         a_wipe_keeps_to_its_drive_when_its_link_moves(app)
