@@ -5,7 +5,9 @@ Its drives are loop devices on temporary files. Those need root, and are left ou
 """
 
 import contextlib
+import errno
 import hashlib
+import itertools
 import os
 import random
 import re
@@ -217,6 +219,38 @@ def a_loop_device_on_a_deleted_file_stops_no_wipe(app):
             expect(app, "wipe", drive, f"passed: {DRIVE_BYTES} bytes wiped and read back")
 
 
+def a_loop_device_stops_a_wipe_just_if_it_may_be_on_that_drive(app):
+    """Names mean nothing. If the loop device can't be opened and its file is gone, nobody can tell."""
+    fault = build_faults(app)
+    for case in itertools.product(["drive", "partition", "other drive", "file"],
+                                  ["data", "{}", "{} (deleted)"], [False, True], [False, True]):
+        backing, name, is_deleted, is_shut = case
+        with contextlib.ExitStack() as stack:
+            drive, image = stack.enter_context(loop_device(app, 16384, ["--partscan"]))
+            other, _ = stack.enter_context(loop_device(app, 16384))
+            subprocess.run(["addpart", drive, "1", "8", "8"], check=True)
+            device = {"drive": drive, "partition": f"{drive}p1"}.get(backing, other)
+            if not os.path.exists(device):
+                continue  # This /dev doesn't get new devices.
+            node = stack.enter_context(second_node(device, name.format(Path(drive).name)))
+            if backing == "file":
+                node.unlink()
+                node.write_bytes(bytes(16384))
+            loop = stack.enter_context(loop_on(node))
+            if is_deleted:
+                node.unlink()
+
+            if is_shut and (is_deleted or name.endswith("(deleted)")):
+                outcome = f"skipped: can't tell whether {drive} is mounted: .*{Path(loop).name}.*"
+            elif backing in ["drive", "partition"]:
+                outcome = f"skipped: {drive} is in use: {Path(device).name} is held by {Path(loop).name}"
+            else:
+                outcome = "passed: 16384 bytes wiped and read back"
+            shut = fault(drive=loop, call="open", number=1, error=errno.EACCES) if is_shut else None
+            expect(app, "wipe", drive, outcome, shut)
+            assert image.read_bytes() == (b"\0" if outcome.startswith("passed") else b"Z") * 16384, case
+
+
 def a_drive_and_its_partition_are_on_one_drive(app):
     with loop_device(app, options=["--partscan"]) as (drive, _):
         subprocess.run(["addpart", drive, "1", "2048", "2048"], check=True)
@@ -289,6 +323,7 @@ with tempfile.TemporaryDirectory() as folder:
         a_drive_is_written_only_while_nobody_holds_any_of_it(app)
         a_drive_under_a_loop_device_on_a_second_node_is_skipped(app)
         a_loop_device_on_a_deleted_file_stops_no_wipe(app)
+        a_loop_device_stops_a_wipe_just_if_it_may_be_on_that_drive(app)
         a_drive_and_its_partition_are_on_one_drive(app)
         a_wipe_lets_go_of_its_drive_before_the_next_starts(app)
         a_wipe_keeps_to_its_drive_when_its_link_moves(app)
