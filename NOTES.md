@@ -23,6 +23,7 @@ None.
 
 ## Other rules
 - A drive also counts as mounted if one of its partitions is, if it's swap, if it holds a mounted file system's journal, or if it's part of a RAID array, a volume group or the like.
+- A drive under a loop device counts as mounted, whether or not the loop device is in use. The demo's provider asks each loop device what it's on. If it can't open one, it looks at that one's file, and if that's been deleted or can't be found, every wipe is skipped. For an image on a made-up server, only the file's name counts.
 - A drive that a program merely has open isn't mounted, and is wiped.
 - The wipe is the only check that writes. A team can't make another.
 - A provider may use trusted C. The package itself has none.

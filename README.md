@@ -248,7 +248,7 @@ The proofs leave these out:
 - That a run still returns when a check panics, hangs, runs out of memory or is canceled, that it says which, and that nothing else cuts a check short.
 - That the demo and the first example above print their report after Ctrl-C, the terminate signal or a hangup, and that the demo goes on under `nohup`.
 - That the memory check fails on a stuck bit or a dead address line. The tests plant those, since to a proof memory always reads back right.
-- Finding out whether a drive is mounted. `linux.Kernel` counts partitions, swap, RAID, volume groups, loop devices, other drives' journals and a second path to the same drive, and answers "unknown" while there's any ZFS pool. That's tested on made-up /sys and /proc trees. It misses some mounts, such as FAT in another container, so a provider mustn't rely on it alone. The demo's also opens the drive exclusively, which Linux refuses for any mount. Neither sees a program that merely has the raw drive open, or a second path to a drive that has no worldwide id. Through a second path, only the uses that `linux.Kernel` counts are seen.
+- Finding out whether a drive is mounted. `linux.Kernel` counts partitions, swap, RAID, volume groups, loop devices, other drives' journals and a second path to the same drive, and answers "unknown" while there's any ZFS pool. That's tested on made-up /sys and /proc trees. It misses some mounts, such as FAT in another container, so a provider mustn't rely on it alone. By itself it only knows a loop device's drive by the name of its file. The demo's also asks each loop device what it's on, which is tested as root, and opens the drive exclusively, which Linux refuses for any mount. Neither sees a program that merely has the raw drive open, or a second path to a drive that has no worldwide id. Through a second path, only the uses that `linux.Kernel` counts are seen. A loop device that can't be opened is judged by what's now at its file's path, which may be wrong if it was set up in another container.
 - The rest of the demo's provider, including drives.c, which drive it opens, and that a cancel stops a write. It's tested on a fake disk, image files and loopback sockets, and as root on loop devices. [faults.c](test/faults.c) gives it a bad sector, and fails each open, read, write and sync of a scan and a wipe in turn. It hasn't read or written a physical drive.
 
 No report is returned if the whole process dies, as it does by SIGKILL or a second Ctrl-C, or if the provider is stuck in a system call that never returns. So for a memory test near the machine's size, set STET_MEMORY, which fails the check before Linux kills the process.

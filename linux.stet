@@ -16,6 +16,17 @@ type Volume { name: Text, folder: Text, number: Text }
 // One line of /proc/self/mountinfo.
 type Mount { number: Text, place: Text, kind: Text, source: Text, options: Text }
 
+// A loop device that's set up. `file` is the path that it was given, which may since have been
+// deleted, and whose name says nothing sure about what it is.
+pub data LoopDevice { name: Text, file: Text, is_deleted: Bool }
+
+// What a loop device is really on. The text in `device` is a number such as "8:1", and that in
+// `unknown` says why nobody can tell.
+pub type Backing = device(Text) | file | unknown(Text)
+
+// These are by the loop device's name.
+pub type Backings = Map<Text, Backing>
+
 type CannotTell { why: Text }
 
 // The size of a drive or a partition.
@@ -31,11 +42,15 @@ pub fn Kernel.size(self, name: Str) -> Hardware.size uses files.read {
 
 // Whether a whole drive, or any of its partitions, is in use under any of its names. Some mounts
 // don't show in /sys or /proc, so also open the drive exclusively, as demo/local.stet does.
-pub fn Kernel.mount_state(self, name: Str) -> Hardware.mount_state uses files.read {
+//
+// Nor does /sys say what a loop device is on, so find that out for each of `loop_devices()`. One
+// that isn't in `backings` is only judged by its file's name.
+pub fn Kernel.mount_state(self, name: Str, backings: Backings = Map()) -> Hardware.mount_state
+    uses files.read {
   // A drive is never called idle on the strength of a file that couldn't be read.
   claim if result is :unmounted { was_all_read() }
 
-  use = @find_use(name) catch problem {
+  use = @find_use(name, backings) catch problem {
     return match problem {
       CannotTell(doubt) => :unknown(doubt.why)
       io.Error(error) => :unknown("{error}")
@@ -43,6 +58,21 @@ pub fn Kernel.mount_state(self, name: Str) -> Hardware.mount_state uses files.re
   }
 
   if use is some(how) { :mounted(how) } else { :unmounted }
+}
+
+pub fn Kernel.loop_devices(self) -> List<LoopDevice> fails io.Error uses files.read {
+  var devices = List<LoopDevice>()
+  for name in @sys.list_names("block") {
+    listing = "block/{name}/loop/backing_file"
+    if not @sys.exists(listing) { continue }
+
+    text = @sys.read(listing).utf8_lossy()
+    shown = text.trim_suffix("\n")
+    file = shown.trim_suffix(" (deleted)")
+    devices.push(LoopDevice { name, file, is_deleted: file != shown })
+  }
+
+  devices
 }
 
 // The drive that a drive or a partition belongs to. Two with the same size and worldwide id are
@@ -87,11 +117,19 @@ fn Kernel.identity(self, name: Str) -> Text? {
   "{@sys.read_text("block/{drive}/size")} {@sys.read(id_file).utf8_lossy()}"
 }
 
-fn Kernel.find_use(self, drive: Str) -> Text? {
+fn Kernel.find_use(self, drive: Str, backings: Backings) -> Text? {
   mounts = @mounts()
+  loops = @loop_devices()
   for volume in @names_of(drive).flat_map(name => @volumes(name)) {
-    use = mount_of(volume, mounts) else @unlisted_mount_of(volume) else @holder_of(volume)
+    use = mount_of(volume, mounts)
+      else @unlisted_mount_of(volume)
+      else @holder_of(volume)
+      else loop_on(volume, loops, backings)
     if use is some(how) { return "{volume.name} {how}" }
+  }
+
+  for name, backing in backings {
+    if backing is :unknown(why) { fail CannotTell { why: "{name} may be on it: {why}" } }
   }
 
   if mounts.any(mount => mount.kind == "zfs") or @has_zfs_pool() {
@@ -199,17 +237,10 @@ fn Kernel.unlisted_mount_of(self, volume: Volume) -> Text? {
   none
 }
 
-// Finds a RAID array, a logical or encrypted volume, a loop device or swap that's built on it.
+// Finds a RAID array, a logical or encrypted volume, or swap that's built on it.
 fn Kernel.holder_of(self, volume: Volume) -> Text? {
   if @sys.list_names("{volume.folder}/holders").first() is some(holder) {
     return "is held by {holder}"
-  }
-
-  for device in @sys.list_names("block") {
-    file = "block/{device}/loop/backing_file"
-    if @sys.exists(file) and is_named(@sys.read(file).utf8_lossy().trim(), volume) {
-      return "is held by {device}"
-    }
   }
 
   // A kernel that was built without swap has no such file.
@@ -219,4 +250,13 @@ fn Kernel.holder_of(self, volume: Volume) -> Text? {
   }
 
   none
+}
+
+fn loop_on(volume: Volume, loops: [LoopDevice], backings: Backings) -> Text? {
+  found = try loops.first_where(device => match backings.get(device.name) {
+    some(backing) => backing == :device(volume.number)
+    none => is_named(device.file, volume)
+  })
+
+  "is held by {found.name}"
 }

@@ -61,6 +61,7 @@ test "a use that isn't in the mount table is found" {
     ("sys/block/sdb/holders/md0", "", "sdb is held by md0"),
     ("sys/block/sdb/sdb1/holders/dm-0", "", "sdb1 is held by dm-0"),
     ("sys/block/loop0/loop/backing_file", "/dev/sdb\n", "sdb is held by loop0"),
+    ("sys/block/loop0/loop/backing_file", "/dev/sdb (deleted)\n", "sdb is held by loop0"),
     ("proc/swaps", "Filename Type\n/dev/sdb1   partition\t8388604\t0\t-2\n", "sdb1 is swap"),
   )
 
@@ -88,6 +89,25 @@ test "a drive is found in any one of several Btrfs file systems, loop devices or
 
   Fs.write_file(file, contents)
   expect kernel().mount_state("sdb") == :mounted(how)
+}
+
+test "what a loop device is really on counts, and then its file's name doesn't" {
+  Fs.write_file(
+    "sys/block/loop0/loop/backing_file",
+    each("/a/data\n", "/a/sdb\n", "/sdb (deleted)\n"),
+  )
+  identify("sdb", :scsi, "naa.2")
+  identify("sdaa", :scsi, "naa.2")
+  (backing, state) = each<(Backing, Hardware.mount_state)>(
+    (:device("8:16"), :mounted("sdb is held by loop0")),
+    (:device("8:17"), :mounted("sdb1 is held by loop0")),
+    (:device("65:160"), :mounted("sdaa is held by loop0")),
+    (:device("8:1"), :unmounted),
+    (:file, :unmounted),
+    (:unknown("no node"), :unknown("loop0 may be on it: no node")),
+  )
+
+  expect kernel().mount_state("sdb", Map.of_pairs([("loop0", backing)])) == state
 }
 
 test "a drive that holds another drive's journal or log is in use" {

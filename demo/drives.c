@@ -3,6 +3,8 @@
 #include <errno.h>
 #include <fcntl.h>
 #include <linux/fs.h>
+#include <linux/loop.h>
+#include <stdio.h>
 #include <stdlib.h>
 #include <string.h>
 #include <sys/ioctl.h>
@@ -42,6 +44,30 @@ static StetOutcome drives_is_held(Text path, Node node, StetOutcome ok(bool resu
   if (fd < 0) return errno == EBUSY ? ok(true) : fail_to_open();
   close(fd);
   return ok(false);
+}
+
+// An ordinary file has 0 for its number.
+static Text number_text(dev_t device) {
+  char text[32] = "";
+  if (device != 0) snprintf(text, sizeof text, "%u:%u", major(device), minor(device));
+  return stet_string(text);
+}
+
+static StetOutcome drives_number_under(Text path, Node node, StetOutcome ok(Text result)) {
+  int fd = open_node(path, node, O_RDONLY);
+  if (fd < 0) return fail_to_open();
+  struct loop_info64 loop;
+  StetOutcome outcome =
+    ioctl(fd, LOOP_GET_STATUS64, &loop) == 0 ? ok(number_text(loop.lo_rdevice)) : stet_fail("%m");
+  close(fd);
+  return outcome;
+}
+
+static StetOutcome drives_number_at(Text path, StetOutcome ok(Text result)) {
+  struct stat file;
+  if (stat(path.data, &file) != 0) return stet_fail("%m");
+  if (!S_ISBLK(file.st_mode) && !S_ISREG(file.st_mode)) return stet_fail("it's no drive or file");
+  return ok(number_text(file.st_rdev));
 }
 
 // O_DIRECT reads only whole sectors, so this reads those that the bytes are in.

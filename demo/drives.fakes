@@ -7,6 +7,14 @@ pub data FakeDrives { image: Path }
 pub FakeDrives is Drives {
   fn is_held(self, _path: Str, _node: Node) -> Drives.is_held { :ok(false) }
 
+  fn number_under(self, _path: Str, _node: Node) -> Drives.number_under {
+    panic("an image isn't a block device")
+  }
+
+  fn number_at(self, _path: Str) -> Drives.number_at {
+    :failed(glue.LibraryError { message: "no such file" })
+  }
+
   fn read(self, _path: Str, _node: Node, _at: Size, edit _into: [u8]) -> Drives.read {
     panic("an image isn't a block device")
   }

@@ -15,6 +15,16 @@ pub port Drives {
   is_held(path: Str, node: Node) readonly within forever -> ok(Bool) | failed(glue.LibraryError)
     require not path.has(0)
 
+  // The number of the block device that a loop device is on, as in "8:1". It's empty if that's on
+  // an ordinary file.
+  number_under(path: Str, node: Node) readonly within forever
+    -> ok(Text) | failed(glue.LibraryError)
+    require not path.has(0)
+
+  // The same, of what's at this path. That can be anywhere, and it isn't opened.
+  number_at(path: Str) readonly within forever -> ok(Text) | failed(glue.LibraryError)
+    require not path.has(0)
+
   // Reads from a block device itself, and not from Linux's cache. It returns how many bytes it
   // read, which is fewer than `into` holds only if the drive ends first.
   read(path: Str, node: Node, at: Size, edit into: [u8]) readonly within forever

@@ -5,6 +5,7 @@
 import acceptance { DevicePath, Hardware, ManagementHost, Topology }
 import cores
 import file_details
+import glue
 import grants
 import io
 import net
@@ -177,8 +178,16 @@ fn LocalHardware.open_to_write(self, drive: DevicePath) -> Drives.open {
 fn LocalHardware.ask_about_mounts(self, drive: DevicePath) -> Hardware.mount_state {
   found = @keep_to_drive(drive)
 
+  // An image has no number for a loop device to be on, so there only names count.
+  var backings = linux.Backings()
+  if found.node.major != 0 {
+    for device in cores.without_blocking(() => @kernel.loop_devices()) {
+      backings[device.name] = @backing_of(device)
+    }
+  }
+
   // /sys and /proc can say how a drive is used, and know its other paths, but miss some uses.
-  listed = cores.without_blocking(() => @kernel.mount_state(found.name))
+  listed = cores.without_blocking(() => @kernel.mount_state(found.name, backings))
   if listed is not :unmounted { return listed }
 
   held = Drives.is_held(@real_path(drive), found.node)
@@ -190,6 +199,28 @@ fn LocalHardware.ask_about_mounts(self, drive: DevicePath) -> Hardware.mount_sta
     :malformed => :malformed
     :timed_out | :canceled => :canceled
   }
+}
+
+// A container may have no node for the loop device, which leaves only its file to go by.
+fn LocalHardware.backing_of(self, device: linux.LoopDevice) -> linux.Backing {
+  asked = @number_under(device.name) catch e { :failed(glue.LibraryError { message: "{e}" }) }
+  if asked is :ok(number) { return as_backing(number) }
+  if not device.is_deleted and Drives.number_at(device.file) is :ok(number) {
+    return as_backing(number)
+  }
+
+  :unknown(if asked is :failed(e) { e.message } else { "it gave no answer" })
+}
+
+fn as_backing(number: Str) -> linux.Backing {
+  if number == "" { :file } else { :device(number) }
+}
+
+fn LocalHardware.number_under(self, name: Str) -> Drives.number_under {
+  path = DevicePath("/dev/{name}")
+  found = @metadata(path)
+  if @kernel_name(path, found) != name { fail Swapped {} }
+  Drives.number_under(@real_path(path), node_of(found))
 }
 
 fn fill_and_sync(file: Drive, size: Size, byte: u8) -> Hardware.overwrite {

@@ -234,3 +234,14 @@ test "callers that find a path at once never get two drives' bytes" {
 
   expect not (answers.has(:ok(copy "sdb".bytes)) and answers.has(:ok(copy "sdc".bytes)))
 }
+
+test "a loop device with no node is judged by its file, unless that's been deleted" {
+  hardware = LocalHardware.new("server", [])
+  device = linux.LoopDevice { name: "loop0", file: "/srv/data", is_deleted: false }
+  expect hardware.backing_of(device) is :unknown(_)
+  for (number, backing) in [("8:16", linux.Backing.device("8:16")), ("", linux.Backing.file)] {
+    Drives.number_at.answer_next(:ok(number))
+    expect hardware.backing_of(linux.LoopDevice { ..device, is_deleted: true }) is :unknown(_)
+    expect hardware.backing_of(device) == backing
+  }
+}

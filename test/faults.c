@@ -78,7 +78,7 @@ int open(const char *path, int flags, ...) {
 
 // An image has no sector size of its own.
 int ioctl(int fd, unsigned long request, int *sector) {
-  if (request != BLKSSZGET) abort();
+  if (request != BLKSSZGET) return REAL(ioctl)(fd, request, sector);
   if (meets_fault("ioctl", fd)) return -1;
   if (REAL(ioctl)(fd, request, sector) != 0) *sector = 512;
   return 0;

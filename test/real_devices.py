@@ -264,8 +264,9 @@ def a_wipe_lets_go_of_its_drive_before_the_next_starts(app):
 
 
 def a_wipe_keeps_to_its_drive_when_its_link_moves(app):
+    """The third open is the one to write, since this drive is also asked what it's on."""
     fault = build_faults(app)
-    for call, number in [("open", 2), ("sync", 1), ("read", 6)]:
+    for call, number in [("open", 3), ("sync", 1), ("read", 6)]:
         with loop_device(app) as (drive, _), loop_device(app) as (other, other_image), \
                 tempfile.TemporaryDirectory(dir="/dev") as folder:
             link = Path(folder, "link")
