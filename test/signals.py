@@ -1,17 +1,18 @@
 #!/usr/bin/env python3
-"""Sends signals to the demo and to README.md's example, while faults.c has them paused in a check."""
+"""Sends signals to the demo and to README.md's example, while a check is computing or is paused."""
 
 import fcntl
 import itertools
 import os
 import re
+import subprocess
 import tempfile
 import time
 from pathlib import Path
 from signal import SIGHUP, SIGINT, SIGTERM
 
 from lab import (DRIVE_BYTES, OLD_DATA, build_faults, build_for_faults, expect, make_server, replace,
-                 start_paused, untimed, wait_for_output)
+                 start_paused, stop_ignoring_signals, untimed, wait_for_output, wait_until)
 
 CHECKS = "--scan /dev/sda --wipe /dev/sdb --wipe /dev/sdc --wipe-list /dev/sdb --wipe-list /dev/sdc"
 SCANNED = [f"scan /dev/sda: passed: {DRIVE_BYTES} bytes read", "  read /dev/sda"]
@@ -96,6 +97,43 @@ def the_demo_can_be_stopped_anywhere(demo, root, fault):
         every_way_to_stop_gives_the_same_report(demo, environment, totals)
 
 
+def signal_when(is_busy, signal, program, root, arguments):
+    command = [program, "--name", "r12-07", "--root", root, *arguments.split()]
+    process = subprocess.Popen(command, preexec_fn=stop_ignoring_signals, stdout=subprocess.PIPE,
+                               text=True)
+    wait_until(lambda: is_busy(Path(f"/proc/{process.pid}")))
+    process.send_signal(signal)
+    return process
+
+
+def mebibytes(file, field):
+    return int(re.search(rf"{field}:\s*(\d+) kB", file.read_text())[1]) >> 10
+
+
+def has_filled(size):
+    return lambda process: mebibytes(process / "status", "VmRSS") >= size
+
+
+def expect_canceled(process, running, waiting, used=()):
+    expect(process, 1, [
+        "r12-07: 0 passed, 1 failed, 1 skipped",
+        f"{running}: failed: the run was canceled before it finished",
+        *used,
+        f"{waiting}: skipped: the run was canceled before it started",
+    ])
+
+
+def a_memory_check_can_be_stopped(program, root):
+    size = min(16384, mebibytes(Path("/proc/meminfo"), "MemAvailable") * 3 // 4)
+    for signal, at_once in itertools.product([SIGTERM, SIGINT, SIGHUP], [1, 2]):
+        arguments = f"--memory {size} --bios 2.4.1 --at-once {at_once}"
+        process = signal_when(has_filled(128), signal, program, root, arguments)
+        expect_canceled(process, "memory", "firmware /sys/class/dmi/id/bios_version")
+
+    process = signal_when(has_filled(128), SIGTERM, program, root, "--memory 2048 --scan /dev/sdc")
+    expect_canceled(process, "memory", "scan /dev/sdc")
+
+
 def the_example_can_be_stopped(folder, root, fault):
     main = re.search(r"```stet\n(.*?)```", Path("README.md").read_text(), re.DOTALL)[1]
     for old, new in [("lab/acceptance/", "../"), ("lab/acceptance", "acceptance"),
@@ -116,4 +154,5 @@ with tempfile.TemporaryDirectory() as name:
     a_hangup_during_a_wipe_is_reported(demo, root, fault)
     a_run_under_nohup_goes_on(demo, root, fault)
     the_demo_can_be_stopped_anywhere(demo, root, fault)
+    a_memory_check_can_be_stopped(program, root)
     the_example_can_be_stopped(folder, root, fault)
