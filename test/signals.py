@@ -5,8 +5,10 @@ import fcntl
 import itertools
 import os
 import re
+import socket
 import subprocess
 import tempfile
+import threading
 import time
 from pathlib import Path
 from signal import SIGHUP, SIGINT, SIGTERM
@@ -134,6 +136,58 @@ def a_memory_check_can_be_stopped(program, root):
     expect_canceled(process, "memory", "scan /dev/sdc")
 
 
+# A check for each place where a team's own code runs. None of them ever stops computing.
+RUNAWAYS = """
+fn spin(seed: Int) -> Step {
+  var odd = u64(seed) | 1
+  while odd != 0 { odd *%= 3 }
+  Step.passed("never")
+}
+
+fn spin_first(machine: Machine) -> Step { spin(machine.name.size) }
+fn spin_on_size(size: Size) -> Step { spin(size) }
+fn spin_on_reply(reply: acceptance.Reply) -> Step { spin(reply.bytes.size) }
+fn spin_on_text(text: Str) -> Step { spin(text.size) }
+fn go_round(_machine: Machine) -> Step { Step.compute(go_round) }
+
+fn runaway(options: Options) -> List<Check> {
+  host = local.name_of(options.host[0])
+  step = match Str(options.bios[0]) {
+    "compute" => Step.compute(spin_first)
+    "round" => Step.compute(go_round)
+    "size" => Step.size("/dev/sda", spin_on_size)
+    "read" => Step.read("/dev/sda", 0, 1, spin_on_reply)
+    "text" => Step.read_text("/dev/sda", spin_on_text, 1 << 24)
+    else => Step.exchange(host, "", spin_on_reply)
+  }
+
+  [Check.new("runaway", step, ["/dev/sda"], [host]), standard.surface_scan("/dev/sda")]
+}
+"""
+
+
+def has_computed(process):
+    user_ticks = int((process / "stat").read_text().split()[13])
+    return user_ticks >= 0.3 * os.sysconf("SC_CLK_TCK")
+
+
+def any_step_that_never_ends_can_be_stopped(folder, root):
+    main = replace(Path("demo/main.stet").read_text(), "chosen_checks(options),", "runaway(options),")
+    program = build_for_faults(folder / "runaways", main + RUNAWAYS)
+    with socket.create_server(("127.0.0.1", 0)) as listener:
+        listener.settimeout(60)
+        host = f"127.0.0.1:{listener.getsockname()[1]}"
+        read = ["  read /dev/sda"]
+        for step, used in [("compute", []), ("round", []), ("size", read), ("read", read),
+                           ("text", read), ("exchange", [f"  dialed {host}"])]:
+            for signal, at_once in [(SIGTERM, 1), (SIGINT, 2), (SIGHUP, 2)]:
+                if step == "exchange":
+                    threading.Thread(target=lambda: listener.accept()[0].close()).start()
+                arguments = f"--bios {step} --host {host} --at-once {at_once}"
+                process = signal_when(has_computed, signal, program, root, arguments)
+                expect_canceled(process, "runaway", "scan /dev/sda", used)
+
+
 def the_example_can_be_stopped(folder, root, fault):
     main = re.search(r"```stet\n(.*?)```", Path("README.md").read_text(), re.DOTALL)[1]
     for old, new in [("lab/acceptance/", "../"), ("lab/acceptance", "acceptance"),
@@ -155,4 +209,5 @@ with tempfile.TemporaryDirectory() as name:
     a_run_under_nohup_goes_on(demo, root, fault)
     the_demo_can_be_stopped_anywhere(demo, root, fault)
     a_memory_check_can_be_stopped(program, root)
+    any_step_that_never_ends_can_be_stopped(folder, root)
     the_example_can_be_stopped(folder, root, fault)
