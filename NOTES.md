@@ -20,6 +20,7 @@ None.
 14. No check is tried more often than its number of tries allows, and its entry's count is true.
 15. A check passes only if a single try did all of its work.
 16. A scan or a wipe never passes on the work of two drives, and a wipe writes only the drive that it found unmounted.
+17. A signal during any ready-made check, or a team's own step, still gives a report with every check.
 
 ## Other rules
 - A drive also counts as mounted if one of its partitions is, if it's swap, if it holds a mounted file system's journal, or if it's part of a RAID array, a volume group or the like.
@@ -45,4 +46,4 @@ None.
 - With the demo's provider, a second path to a drive, such as its other port, counts as another drive if a link moves to it. A link or a node that's made again for the same device doesn't.
 - With the demo's provider, a drive can't be mounted while it's being written. If it's mounted between a wipe's two rounds, the wipe fails and writes no more.
 - The demo's `--at-once` and `--tries` each take a whole number from 1 up. For anything else it exits with 2, and touches no drive.
-- The demo exits with 1 after a signal has canceled a check. While its report waits for a slow reader, it ignores a hangup and the terminate signal, and Ctrl-C still ends it.
+- The demo exits with 1 after a signal has canceled a check. If the run hasn't ended 2 minutes after the signal, it dies of it. While its report waits for a slow reader, it ignores a hangup and the terminate signal, and Ctrl-C still ends it.

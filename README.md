@@ -43,7 +43,7 @@ fn judge_speed(speed: Str) -> Step {
 fn run_and_print(machine: Machine, checks: [Check]) -> Report {
   sockets.ignore_signals([:term, :hup], () => {
     (report, _) =
-      sockets.until_signal([:int, :term, :hup], 5s, () => acceptance.run(machine, checks))
+      sockets.until_signal([:int, :term, :hup], 2m, () => acceptance.run(machine, checks))
     Console.print("{report}")
     _ = Stdout.flush()  // If output was lost, the program says so as it exits.
     report
@@ -75,6 +75,8 @@ To change a limit, pass `time_limit`. For a check of your own, it starts at 10 m
 ## Signals and long runs
 
 A package can't catch signals, so copy `run_and_print` into your program. Without it, a signal ends the program with no report, even in the middle of a wipe. With it, Ctrl-C, the terminate signal or a hangup cancels the run. Each check that was running has failed, those that hadn't started are skipped, and the report is printed with all of them.
+
+That includes a memory check, and a step of your own that never stops computing. The report waits for a memory check's memory to be freed, which took 0.1 s for 16 GiB, or 1 s without huge pages. So keep the 2 minutes' grace, and raise it for a check of more than a terabyte. A provider of your own isn't stopped that way, so it mustn't compute for long without a wait.
 
 A dropped login sends a hangup, so start a long run under `nohup`, which lets it go on. Send the report to a file, since a terminal that has hung up can't show it.
 
@@ -159,7 +161,7 @@ fn main() -> u8 {
   with Hardware, Topology = local.LocalHardware.new("/", []) {
     // Signals are handled as in `run_and_print`, above.
     sockets.ignore_signals([:term, :hup], () => {
-      (report, _) = sockets.until_signal([:int, :term, :hup], 5s, () => {
+      (report, _) = sockets.until_signal([:int, :term, :hup], 2m, () => {
         acceptance.run_at_once(machine, checks, 3)
       })
 
@@ -181,7 +183,7 @@ These are the limits:
 
 - **Paths are matched to drives only once,** before the first check. A drive that's plugged in later, or a link that changes, doesn't change which checks clash, even when a check is tried again.
 - **A RAID array or a volume isn't matched to the drives under it,** so their checks may overlap. Nor is a character device such as /dev/sg0 or /dev/nvme0 matched to its drive. To keep such checks apart, declare the drive as well, or mark them to run alone.
-- **A step that computes for long holds up every other check,** since all steps run on one core. The others' timings and time limits go on counting meanwhile, so give such a check `runs_alone: true`. That core also compares what each wipe reads back, which limits the total speed of many fast drives.
+- **A step that computes for long slows every other check,** since all steps share one core, and another long step may have to wait until it's done. The others' timings and time limits go on counting meanwhile, so give such a check `runs_alone: true`. That core also compares what each wipe reads back, which limits the total speed of many fast drives.
 - **Each running check has its own buffers,** several MiB for a scan or a wipe. Running tens of thousands at once can use up the process's memory, and lose the report.
 
 ## The demo
@@ -246,9 +248,9 @@ The proofs leave these out:
 - Finding which drive a path is on, on made-up /dev and /sys trees, and as root on loop devices.
 - That the demo's other checks go on while a drive is slow to open, read, write, sync or close.
 - That a run still returns when a check panics, hangs, runs out of memory or is canceled, that it says which, and that nothing else cuts a check short.
-- That the demo and the first example above print their report after Ctrl-C, the terminate signal or a hangup, and that the demo goes on under `nohup`.
+- That the demo and the first example above print their report after Ctrl-C, the terminate signal or a hangup, and that the demo goes on under `nohup`. That includes a signal during a memory check, and during each kind of step that never stops computing.
 - That the memory check fails on a stuck bit or a dead address line. The tests plant those, since to a proof memory always reads back right.
 - Finding out whether a drive is mounted. `linux.Kernel` counts partitions, swap, RAID, volume groups, loop devices, other drives' journals and a second path to the same drive, and answers "unknown" while there's any ZFS pool. That's tested on made-up /sys and /proc trees. It misses some mounts, such as FAT in another container, so a provider mustn't rely on it alone. By itself it only knows a loop device's drive by the name of its file. The demo's also asks each loop device what it's on, which is tested as root, and opens the drive exclusively, which Linux refuses for any mount. Neither sees a program that merely has the raw drive open, or a second path to a drive that has no worldwide id. Through a second path, only the uses that `linux.Kernel` counts are seen. A loop device that can't be opened is judged by what's now at its file's path, which may be wrong if it was set up in another container.
 - The rest of the demo's provider, including drives.c, which drive it opens, and that a cancel stops a write. It's tested on a fake disk, image files and loopback sockets, and as root on loop devices. [faults.c](test/faults.c) gives it a bad sector, and fails each open, read, write and sync of a scan and a wipe in turn. It hasn't read or written a physical drive.
 
-No report is returned if the whole process dies, as it does by SIGKILL or a second Ctrl-C, or if the provider is stuck in a system call that never returns. So for a memory test near the machine's size, set STET_MEMORY, which fails the check before Linux kills the process.
+No report is returned if the whole process dies, as it does by SIGKILL or a second Ctrl-C, or if the provider is stuck in a system call that never returns, or is still computing when a signal's grace runs out. So for a memory test near the machine's size, set STET_MEMORY, which fails the check before Linux kills the process.

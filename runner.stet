@@ -2,7 +2,7 @@
 
 part of acceptance
 
-// How long a step may go on computing after its time limit or a cancel, before it's stopped.
+// How long a provider may go on computing after a time limit or a cancel, before it's stopped.
 const grace_period = 1s
 
 const wait_between_tries = 5s
@@ -198,14 +198,20 @@ fn try_once(machine: Machine, check: Check) -> Ending {
         :glitch(error.failure)
       }
       Interrupted(_) => :interrupted
-      tasks.StopReport(stop) => match stop.reason {
-        :canceled | :cpu => :interrupted
-        :shutdown => :final(:failed(:canceled))
-        :memory => :final(:failed(:out_of_memory))
-        :panic => :final(:failed(:panicked))
+      tasks.StopReport(stop) => match failure_for(stop.reason) {
+        some(failure) => :final(:failed(failure))
+        none => :interrupted
       }
     }
   }
+}
+
+// It's none if the work was interrupted.
+table failure_for(reason: tasks.StopReason) -> Failure? {
+  :canceled or :cpu => none
+  :shutdown         => :canceled
+  :memory           => :out_of_memory
+  :panic            => :panicked
 }
 
 fn interruption(check: Check) -> Failure {
@@ -275,16 +281,16 @@ fn follow_steps(machine: Machine, check: Check) -> Outcome {
         prove if outcome is :passed(_) { check.passes_on(History { answers }.answers) }
         return outcome
       }
-      :compute(then) => then(machine)
+      :compute(then) => compute_step(() => then(machine))
       :size(device, then) => {
         size = device_size(check, device)
         spec answer = :size(device, size)
-        then(size)
+        compute_step(() => then(size))
       }
       :read(device, at, size, then) => {
         reply = read_device(check, device, at, size)
         spec answer = :read(device, at, reply)
-        then(reply)
+        compute_step(() => then(reply))
       }
       :overwrite(drive, size, byte, then) => {
         overwrite(check, drive, size, byte)
@@ -294,12 +300,21 @@ fn follow_steps(machine: Machine, check: Check) -> Outcome {
       :exchange(host, request, repeats, then) => {
         reply = exchange(check, host, request, repeats)
         spec answer = :exchanged(host, reply)
-        then(reply)
+        compute_step(() => then(reply))
       }
     }
 
     proof one_more_answer(check.first_step, answers, answer)
     spec answers += [answer]
+  }
+}
+
+// Runs a check's own code. That can't wait, and a signal only arrives at a wait, so it's given time
+// slices, and is stopped at the end of one.
+fn compute_step(then: concurrent fn() -> Step) -> Step {
+  tasks.isolated_yielding(tasks.Limits {}, forever, then) catch tasks.StopReport(stop) {
+    if failure_for(stop.reason) is some(failure) { fail failure }
+    fail Interrupted {}
   }
 }
 

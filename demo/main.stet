@@ -60,10 +60,11 @@ fn chosen_checks(options: Options) -> List<Check> {
 }
 
 // A signal cancels the run, which still returns its report. The end of a login may send a second
-// signal, so those are ignored until the report is out.
+// signal, so those are ignored until the report is out. A large memory check is slow to give its
+// memory back, which the 2 minutes allow for.
 fn run_and_print(machine: Machine, checks: [Check], at_once: AtOnce) -> Report {
   sockets.ignore_signals([:term, :hup], () => {
-    (report, _) = sockets.until_signal([:int, :term, :hup], 5s, () => {
+    (report, _) = sockets.until_signal([:int, :term, :hup], 2m, () => {
       acceptance.run_at_once(machine, checks, at_once)
     })
 

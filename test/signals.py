@@ -99,10 +99,10 @@ def the_demo_can_be_stopped_anywhere(demo, root, fault):
         every_way_to_stop_gives_the_same_report(demo, environment, totals)
 
 
-def signal_when(is_busy, signal, program, root, arguments):
+def signal_when(is_busy, signal, program, root, arguments, environment=None):
     command = [program, "--name", "r12-07", "--root", root, *arguments.split()]
-    process = subprocess.Popen(command, preexec_fn=stop_ignoring_signals, stdout=subprocess.PIPE,
-                               text=True)
+    process = subprocess.Popen(command, env=environment, preexec_fn=stop_ignoring_signals,
+                               stdout=subprocess.PIPE, text=True)
     wait_until(lambda: is_busy(Path(f"/proc/{process.pid}")))
     process.send_signal(signal)
     return process
@@ -171,9 +171,10 @@ def has_computed(process):
     return user_ticks >= 0.3 * os.sysconf("SC_CLK_TCK")
 
 
-def any_step_that_never_ends_can_be_stopped(folder, root):
+def any_step_that_never_ends_can_be_stopped(folder, root, fault):
     main = replace(Path("demo/main.stet").read_text(), "chosen_checks(options),", "runaway(options),")
     program = build_for_faults(folder / "runaways", main + RUNAWAYS)
+    no_fault = fault(drive=root / "dev/sda")
     with socket.create_server(("127.0.0.1", 0)) as listener:
         listener.settimeout(60)
         host = f"127.0.0.1:{listener.getsockname()[1]}"
@@ -184,7 +185,7 @@ def any_step_that_never_ends_can_be_stopped(folder, root):
                 if step == "exchange":
                     threading.Thread(target=lambda: listener.accept()[0].close()).start()
                 arguments = f"--bios {step} --host {host} --at-once {at_once}"
-                process = signal_when(has_computed, signal, program, root, arguments)
+                process = signal_when(has_computed, signal, program, root, arguments, no_fault)
                 expect_canceled(process, "runaway", "scan /dev/sda", used)
 
 
@@ -209,5 +210,5 @@ with tempfile.TemporaryDirectory() as name:
     a_run_under_nohup_goes_on(demo, root, fault)
     the_demo_can_be_stopped_anywhere(demo, root, fault)
     a_memory_check_can_be_stopped(program, root)
-    any_step_that_never_ends_can_be_stopped(folder, root)
+    any_step_that_never_ends_can_be_stopped(folder, root, fault)
     the_example_can_be_stopped(folder, root, fault)
