@@ -308,6 +308,35 @@ def both_rounds_of_a_wipe_reach_the_drive(app):
                 assert image.read_bytes() == bytes(size)
 
 
+@contextlib.contextmanager
+def blank_drives(app, count, gibibytes):
+    with contextlib.ExitStack() as stack:
+        images = [stack.enter_context(tempfile.NamedTemporaryFile(dir=app)) for _ in range(count)]
+        for image in images:
+            image.truncate(int(gibibytes * (1 << 30)))
+        yield [stack.enter_context(loop_on(image.name)) for image in images]
+
+
+def run_demo(app, verb, drives, limit=None):
+    """Checks all of the drives at once, and returns the resources that the demo used."""
+    command = [app / "demo", "--name", "r12-07", "--root", "/", "--at-once", str(len(drives))]
+    for drive in drives:
+        command += [f"--{verb}", drive, "--wipe-list", drive]
+    environment = {**os.environ, "STET_MEMORY": limit} if limit else None
+    with subprocess.Popen(command, env=environment, stdout=subprocess.PIPE, text=True) as process:
+        report = process.stdout.read()
+        _, status, usage = os.wait4(process.pid, 0)
+    assert status == 0 and report.startswith(f"r12-07: {len(drives)} passed, 0 failed"), report
+    return usage
+
+
+def large_drives_pass_under_a_memory_limit(app):
+    for verb, count, gibibytes, limit in [("scan", 1, 8, "128M"), ("wipe", 1, 1, "128M"),
+                                          ("scan", 6, 2, "512M")]:
+        with blank_drives(app, count, gibibytes) as drives:
+            run_demo(app, verb, drives, limit)
+
+
 with tempfile.TemporaryDirectory() as folder:
     app = Path(folder)
     build(app)
@@ -330,5 +359,7 @@ with tempfile.TemporaryDirectory() as folder:
         a_wipe_keeps_to_its_drive_when_its_link_moves(app)
         a_second_scan_reaches_the_drive(app)
         both_rounds_of_a_wipe_reach_the_drive(app)
+        subprocess.run(["stet", "build", "demo/main.stet", "-o", app / "demo"], check=True)
+        large_drives_pass_under_a_memory_limit(app)
     else:
         print("No drive was tested, since this user can't make a loop device.")
