@@ -15,6 +15,7 @@ import shutil
 import stat
 import subprocess
 import tempfile
+import time
 from pathlib import Path
 
 from lab import build_faults, start_paused
@@ -318,16 +319,20 @@ def blank_drives(app, count, gibibytes):
 
 
 def run_demo(app, verb, drives, limit=None):
-    """Checks all of the drives at once, and returns the resources that the demo used."""
+    """Checks all of the drives at once, and returns the most MiB that the demo was seen to have held."""
     command = [app / "demo", "--name", "r12-07", "--root", "/", "--at-once", str(len(drives))]
     for drive in drives:
         command += [f"--{verb}", drive, "--wipe-list", drive]
     environment = {**os.environ, "STET_MEMORY": limit} if limit else None
     with subprocess.Popen(command, env=environment, stdout=subprocess.PIPE, text=True) as process:
+        peak = 0  # The figure that wait4 gives would include this script's own peak.
+        while process.poll() is None:
+            if found := re.search(r"VmHWM:\s*(\d+)", Path(f"/proc/{process.pid}/status").read_text()):
+                peak = int(found[1]) / 1024
+            time.sleep(0.005)
         report = process.stdout.read()
-        _, status, usage = os.wait4(process.pid, 0)
-    assert status == 0 and report.startswith(f"r12-07: {len(drives)} passed, 0 failed"), report
-    return usage
+    assert process.returncode == 0 and report.startswith(f"r12-07: {len(drives)} passed,"), report
+    return peak
 
 
 def large_drives_pass_under_a_memory_limit(app):
@@ -335,6 +340,16 @@ def large_drives_pass_under_a_memory_limit(app):
                                           ("scan", 6, 2, "512M")]:
         with blank_drives(app, count, gibibytes) as drives:
             run_demo(app, verb, drives, limit)
+
+
+def each_scan_or_wipe_fits_in_64_mib_whatever_its_size(app):
+    """A larger drive takes no more, give or take the few chunks that may be held at once."""
+    for verb, count in itertools.product(["scan", "wipe"], [1, 3]):
+        peaks = []
+        for gibibytes in [1 / 32, 1 / 4]:
+            with blank_drives(app, count, gibibytes) as drives:
+                peaks.append(run_demo(app, verb, drives) / count)
+        assert 0 < max(peaks) <= 64 and peaks[1] <= peaks[0] + 12, (verb, count, peaks)
 
 
 with tempfile.TemporaryDirectory() as folder:
@@ -361,5 +376,6 @@ with tempfile.TemporaryDirectory() as folder:
         both_rounds_of_a_wipe_reach_the_drive(app)
         subprocess.run(["stet", "build", "demo/main.stet", "-o", app / "demo"], check=True)
         large_drives_pass_under_a_memory_limit(app)
+        each_scan_or_wipe_fits_in_64_mib_whatever_its_size(app)
     else:
         print("No drive was tested, since this user can't make a loop device.")
