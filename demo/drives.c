@@ -8,6 +8,7 @@
 #include <stdlib.h>
 #include <string.h>
 #include <sys/ioctl.h>
+#include <sys/mman.h>
 #include <sys/stat.h>
 #include <sys/sysmacros.h>
 #include <unistd.h>
@@ -70,6 +71,15 @@ static StetOutcome drives_number_at(Text path, StetOutcome ok(Text result)) {
   return ok(number_text(file.st_rdev));
 }
 
+// Memory that's aligned for O_DIRECT, or NULL. It's freed by munmap. Memory from posix_memalign
+// isn't given back, since glibc's heaps get too broken up to reuse it.
+static uint8_t *map_memory(int64_t size) {
+  void *memory = mmap(NULL, size, PROT_READ | PROT_WRITE, MAP_PRIVATE | MAP_ANONYMOUS, -1, 0);
+  if (memory == MAP_FAILED) return NULL;
+  madvise(memory, size, MADV_HUGEPAGE);  // It's only slower if this is refused.
+  return memory;
+}
+
 // O_DIRECT reads only whole sectors, so this reads those that the bytes are in.
 static StetOutcome read_sectors(int fd, int64_t at, MutableBytes into,
                                 StetOutcome ok(int64_t result)) {
@@ -77,20 +87,20 @@ static StetOutcome read_sectors(int fd, int64_t at, MutableBytes into,
   if (ioctl(fd, BLKSSZGET, &sector) != 0) return stet_fail("%m");
   int64_t skipped = at % sector, end = skipped + into.size;
   int64_t size = (end + sector - 1) / sector * sector;
-  uint8_t *block;
-  if (posix_memalign((void **)&block, sector, size) != 0) return stet_fail("out of memory");
+  uint8_t *memory = map_memory(size);
+  if (!memory) return stet_fail("out of memory");
 
   // A short read may be a bad spot and not the end, which the next one tells.
   int64_t filled = 0, count = 1;
   while (filled < size && count > 0) {
-    count = pread(fd, block + filled, size - filled, at - skipped + filled);
+    count = pread(fd, memory + filled, size - filled, at - skipped + filled);
     if (count > 0) filled += count;
   }
 
   int64_t wanted = filled <= skipped ? 0 : (filled < end ? filled : end) - skipped;
-  memcpy(into.data, block + skipped, wanted);
+  memcpy(into.data, memory + skipped, wanted);
   StetOutcome outcome = count < 0 ? stet_fail("%m") : ok(wanted);
-  free(block);
+  munmap(memory, size);
   return outcome;
 }
 
@@ -117,14 +127,14 @@ static StetOutcome drives_Drive_open(Text path, Node node, StetOutcome ok(Drive 
 
 static StetOutcome drives_Drive_fill(Drive *self, int64_t at, int64_t size, uint8_t byte,
                                      StetOutcome ok(void)) {
-  void *block;  // O_DIRECT needs it to be aligned.
-  if (posix_memalign(&block, sysconf(_SC_PAGESIZE), size) != 0) return stet_fail("out of memory");
-  memset(block, byte, size);
-  ssize_t written = pwrite(self->fd, block, size, at);
+  uint8_t *memory = map_memory(size);
+  if (!memory) return stet_fail("out of memory");
+  memset(memory, byte, size);
+  ssize_t written = pwrite(self->fd, memory, size, at);
   StetOutcome outcome = written == size ? ok()
     : written < 0 ? stet_fail("%m")
     : stet_fail("the drive stopped taking bytes at %lld", (long long)(at + written));
-  free(block);
+  munmap(memory, size);
   return outcome;
 }
 
