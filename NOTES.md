@@ -21,6 +21,8 @@ None.
 15. A check passes only if a single try did all of its work.
 16. A scan or a wipe never passes on the work of two drives, and a wipe writes only the drive that it found unmounted.
 17. A signal during any ready-made check, or a team's own step, still gives a report with every check.
+18. Each running scan or wipe fits in 64 MiB, whatever the drive's size.
+19. A scan or a wipe reads every byte from the drive itself, and not from a cache.
 
 ## Other rules
 - A drive also counts as mounted if one of its partitions is, if it's swap, if it holds a mounted file system's journal, or if it's part of a RAID array, a volume group or the like.

@@ -18,6 +18,8 @@ The package opens no device and no connection itself. Your program does, by prov
       may read /dev, /sys, /proc
       may connect to mgmt.lab.example:5201
 
+Copy all three again when you update the package, since they're what keeps a wipe to its drive and finds the loop devices on it.
+
 drives.c reads and writes the drives, since Stet can't write to a block device, or read one past Linux's cache. So you need `cc` to build, and have to ship the folder NAME.foreign along with the program. Your limits don't apply to that C code, so to rule out writes, ban the wipe as shown below.
 
 ## Running checks
@@ -175,7 +177,7 @@ fn main() -> u8 {
 
 Two checks *clash* if they declare the same path or host, if they declare paths on the same drive, or if either must run alone. The memory and throughput checks must, and so must one of yours that's made with `runs_alone: true`. Whenever there's room, the earliest waiting check starts, of those that clash with no running check and no earlier waiting one. Its timing and time limit count from then. The report is still in the order that you gave.
 
-Before the first check, the port `Topology` is asked which drive each declared path is on. The demo's provider knows links, partitions, and a second path with the same size and worldwide id. If you copied it before it had `Topology`, copy its three files again. A provider of your own needs one more method, `drive_of` in [hardware.stet](hardware.stet). Several checks call it at once, so none of its methods may block the core, or they won't overlap. A path that's missing or is no drive clashes only by its spelling. If the provider can't tell, or hasn't answered in 10 seconds, each check that declares the path runs alone. Two names for one drive still differ for the wipe list, and for what a check may touch.
+Before the first check, the port `Topology` is asked which drive each declared path is on. The demo's provider knows links, partitions, and a second path with the same size and worldwide id. A provider of your own needs one more method, `drive_of` in [hardware.stet](hardware.stet). Several checks call it at once, so none of its methods may block the core, or they won't overlap. A path that's missing or is no drive clashes only by its spelling. If the provider can't tell, or hasn't answered in 10 seconds, each check that declares the path runs alone. Two names for one drive still differ for the wipe list, and for what a check may touch.
 
 In a test, `FakeDevice { ..FakeDevice.drive(8), location: :drive("/dev/sda") }` is on the same drive as the fake at /dev/sda, though it has its own contents and mount. `location: :unknown` is one that the hardware can't place.
 
@@ -183,8 +185,9 @@ These are the limits:
 
 - **Paths are matched to drives only once,** before the first check. A drive that's plugged in later, or a link that changes, doesn't change which checks clash, even when a check is tried again.
 - **A RAID array or a volume isn't matched to the drives under it,** so their checks may overlap. Nor is a character device such as /dev/sg0 or /dev/nvme0 matched to its drive. To keep such checks apart, declare the drive as well, or mark them to run alone.
-- **A step that computes for long slows every other check,** since all steps share one core, and another long step may have to wait until it's done. The others' timings and time limits go on counting meanwhile, so give such a check `runs_alone: true`. That core also compares what each wipe reads back, which limits the total speed of many fast drives.
-- **Each running check has its own buffers,** several MiB for a scan or a wipe. Running tens of thousands at once can use up the process's memory, and lose the report.
+- **A step that computes for long slows every other check,** since all steps share one core, and another long step may have to wait until it's done. The others' timings and time limits go on counting meanwhile, so give such a check `runs_alone: true`.
+- **All scans together read about 2 GB/s at most,** since that core handles every byte. That was measured with the demo's provider, on 6 and on 16 loop devices in a virtual machine with 4 cores, where one scan alone read about 1 GB/s. Divide the drives' total size by that rate, or by what you measure, and set `time_limit` well above the result. Sixteen 20 TB drives need about 45 hours. A wipe reads its drive twice and also compares each byte on that core, so it takes more than twice as long.
+- **Each running check has its own buffers,** and a scan or a wipe fits in 64 MiB whatever its drive's size. The whole demo peaked at 14 MiB for a scan of 8 GiB or a wipe of 1 GiB, 43 MiB for 6 scans at once, and 81 MiB for 16. Running thousands at once can use up the process's memory, and lose the report.
 
 ## The demo
 
@@ -246,6 +249,7 @@ The proofs leave these out:
 - That `run_at_once` as a whole keeps clashing checks in order and keeps to its number, that the earliest check goes first, and that checks which don't clash overlap. Its starts are compared with a plain model's on generated checks. The 10 seconds are tested too.
 - That a scan or a wipe keeps to its drive, with the demo's provider. A link is moved, a node is replaced and a drive is swapped at each of their calls on the drive, and between tries.
 - Finding which drive a path is on, on made-up /dev and /sys trees, and as root on loop devices.
+- That a scan or a wipe fits in 64 MiB, as root on loop devices of up to 8 GiB. Their speed was only measured by hand.
 - That the demo's other checks go on while a drive is slow to open, read, write, sync or close.
 - That a run still returns when a check panics, hangs, runs out of memory or is canceled, that it says which, and that nothing else cuts a check short.
 - That the demo and the first example above print their report after Ctrl-C, the terminate signal or a hangup, and that the demo goes on under `nohup`. That includes a signal during a memory check, and during each kind of step that never stops computing.

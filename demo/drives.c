@@ -15,6 +15,7 @@
 #include "stet.h"
 
 struct Drive { int fd; };
+struct Block { Bytes bytes; void *memory; int64_t mapped; };
 
 static bool is_node(struct stat file, Node node) {
   if (S_ISBLK(file.st_mode)) return file.st_rdev == makedev(node.major, node.minor);
@@ -81,11 +82,10 @@ static uint8_t *map_memory(int64_t size) {
 }
 
 // O_DIRECT reads only whole sectors, so this reads those that the bytes are in.
-static StetOutcome read_sectors(int fd, int64_t at, MutableBytes into,
-                                StetOutcome ok(int64_t result)) {
+static StetOutcome read_sectors(int fd, int64_t at, int64_t most, StetOutcome ok(Block *result)) {
   int sector;
   if (ioctl(fd, BLKSSZGET, &sector) != 0) return stet_fail("%m");
-  int64_t skipped = at % sector, end = skipped + into.size;
+  int64_t skipped = at % sector, end = skipped + most;
   int64_t size = (end + sector - 1) / sector * sector;
   uint8_t *memory = map_memory(size);
   if (!memory) return stet_fail("out of memory");
@@ -97,20 +97,37 @@ static StetOutcome read_sectors(int fd, int64_t at, MutableBytes into,
     if (count > 0) filled += count;
   }
 
+  if (count < 0) {
+    StetOutcome failure = stet_fail("%m");
+    munmap(memory, size);
+    return failure;
+  }
+
   int64_t wanted = filled <= skipped ? 0 : (filled < end ? filled : end) - skipped;
-  memcpy(into.data, memory + skipped, wanted);
-  StetOutcome outcome = count < 0 ? stet_fail("%m") : ok(wanted);
-  munmap(memory, size);
+  Block *block = malloc(sizeof *block);
+  if (!block) abort();
+  *block = (Block){{memory + skipped, wanted}, memory, size};
+  return ok(block);
+}
+
+static StetOutcome drives_read(Text path, Node node, int64_t at, int64_t size,
+                               StetOutcome ok(Block *result)) {
+  int fd = open_node(path, node, O_RDONLY | O_DIRECT);
+  if (fd < 0) return fail_to_open();
+  StetOutcome outcome = read_sectors(fd, at, size, ok);
+  close(fd);
   return outcome;
 }
 
-static StetOutcome drives_read(Text path, Node node, int64_t at, MutableBytes into,
-                               StetOutcome ok(int64_t result)) {
-  int fd = open_node(path, node, O_RDONLY | O_DIRECT);
-  if (fd < 0) return fail_to_open();
-  StetOutcome outcome = read_sectors(fd, at, into, ok);
-  close(fd);
-  return outcome;
+static Bytes drives_Block_part(Block *self, int64_t at, int64_t size) {
+  int64_t left = (int64_t)self->bytes.size - at;
+  if (left <= 0) return (Bytes){self->bytes.data, 0};
+  return (Bytes){self->bytes.data + at, size < left ? size : left};
+}
+
+static void drives_free_Block(Block *self) {
+  munmap(self->memory, self->mapped);
+  free(self);
 }
 
 static StetOutcome drives_Drive_open(Text path, Node node, StetOutcome ok(Drive *result)) {

@@ -15,9 +15,11 @@ pub FakeDrives is Drives {
     :failed(glue.LibraryError { message: "no such file" })
   }
 
-  fn read(self, _path: Str, _node: Node, _at: Size, edit _into: [u8]) -> Drives.read {
+  fn read(self, _path: Str, _node: Node, _at: Size, _size: Size) -> Drives.read {
     panic("an image isn't a block device")
   }
+
+  fn part(self, _block: Block, _at: Size, _size: Size) -> List<u8> { panic("none was read") }
 
   fn open(self, path: Str, _node: Node) -> Drives.open {
     image = io.real_path(@image) catch e { return :failed(as_library_error(e)) }

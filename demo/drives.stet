@@ -5,6 +5,10 @@ import glue
 // A drive that's open to write. Linux lets nobody mount it until this is closed or dropped.
 pub foreign type Drive
 
+// Bytes that have been read, and are still on drives.c's side. Bytes that cross in a call which
+// waits, or in an `edit` buffer, take six times as long as they do in small parts of one of these.
+pub foreign type Block
+
 // What a path led to when it was looked at: a block device's number, or else an image file's file
 // system and inode. An operation that's given one fails if its path opens anything else.
 pub data Node { major: Int = 0, minor: Int = 0, file_system: Int = 0, inode: Int = 0 }
@@ -25,12 +29,15 @@ pub port Drives {
   number_at(path: Str) readonly within forever -> ok(Text) | failed(glue.LibraryError)
     require not path.has(0)
 
-  // Reads from a block device itself, and not from Linux's cache. It returns how many bytes it
-  // read, which is fewer than `into` holds only if the drive ends first.
-  read(path: Str, node: Node, at: Size, edit into: [u8]) readonly within forever
-    -> ok(Size) | failed(glue.LibraryError)
+  // Reads from a block device itself, and not from Linux's cache. It gives fewer than `size`
+  // bytes only if the drive ends first.
+  read(path: Str, node: Node, at: Size, size: Size) readonly within forever
+    -> ok(Block) | failed(glue.LibraryError)
     require not path.has(0)
-    guarded claim if result is :ok(count) { count <= into.size }
+
+  // Gives `size` bytes from the offset `at`, or fewer if the block ends first.
+  Block.part(self, at: Size, size: Size) readonly -> List<u8>
+    guarded claim result.size <= size
 
   // Fails if the drive is held. The program's limits don't reach into C, so the caller has to check
   // where `path` leads.

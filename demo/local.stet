@@ -17,6 +17,9 @@ import ./drives { Drive, Drives, Node }
 
 const block_bytes = 4 << 20
 
+// This much stays in the processor's cache as it's copied from drives.c.
+const part_bytes = 128 << 10
+
 // `root` is the folder that has dev, sys and proc in it. On a real server, that's /.
 //
 // Once it has found a drive under a path, it keeps that path to that drive for as long as it lasts.
@@ -115,10 +118,7 @@ pub LocalHardware is Hardware {
         and (every Drives.sync(_) returned answer { answer is :ok(_) })
     }
 
-    opening = @open_to_write(drive) catch e {
-      return if e is cores.Interrupted(_) { :canceled } else { :failed("{e}") }
-    }
-
+    opening = @open_to_write(drive) catch e { return :failed("{e}") }
     file = match take opening {
       :ok(opened) => opened
       :failed(e) => return :failed(e.message)
@@ -158,12 +158,10 @@ fn LocalHardware.find_drive(self, path: DevicePath) -> Topology.drive_of {
 // change at any moment, so whatever is then opened has to be compared with the drive's node. Call
 // this again afterward too, since another drive may have taken over that very node.
 fn LocalHardware.keep_to_drive(self, device: DevicePath) -> Identity {
-  drive = cores.without_blocking(() => {
-    found = @metadata(device)
-    name = @kernel_name(device, found)
-    Identity { node: node_of(found), name, sequence_number: @kernel.sequence_number(name) }
-  })
-
+  // Linux answers these from memory, and sending them to another thread would halve a scan's speed.
+  found = @metadata(device)
+  name = @kernel_name(device, found)
+  drive = Identity { node: node_of(found), name, sequence_number: @kernel.sequence_number(name) }
   if not Sightings.add(@number, device, drive) { fail Swapped {} }
   drive
 }
@@ -338,7 +336,11 @@ fn LocalHardware.read_node(
   if file_details.metadata(path, true) is some(found) and found.kind is :block_device {
     drive = @real_path(device)
     node = expected else node_of(found)
-    return read_blocks(size, block, (start, into) => read_drive(drive, node, at + start, edit into))
+    return read_blocks(
+      size,
+      block,
+      (start, count, bytes) => read_drive(drive, node, at + start, count, edit bytes),
+    )
   }
 
   cores.without_blocking(() => {
@@ -347,35 +349,49 @@ fn LocalHardware.read_node(
       fail Swapped {}
     }
 
-    read_blocks(size, block, (start, into) => file.read_at(at + start, edit into))
+    read_blocks(
+      size,
+      block,
+      (start, count, bytes) => read_file(file, at + start, count, edit bytes),
+    )
   })
 }
 
-// A device or a file in /proc doesn't say how long it is, so room is made a block at a time.
-fn read_blocks<E>(size: Size, block: u32, read: fn(Size, edit [u8]) -> Size fails E) -> List<u8>
+// A device or a file in /proc doesn't say how long it is, so it's read a block at a time. `add`
+// is given the block's offset and size, and adds what there is of it to the list.
+fn read_blocks<E>(size: Size, block: u32, add: fn(Size, Size, edit List<u8>) fails E) -> List<u8>
     fails E {
   require block > 0
   claim if succeeds { result.size <= size }
 
   var bytes = List<u8>()
   for start in 0..size by Int(block) {
-    bytes.grow_by(min(size - start, block), 0)
-    count = read(start, edit bytes[start..])
-    if start + count < bytes.size {
-      bytes.truncate(start + count)
-      break
-    }
+    count = min(size - start, block)
+    add(start, count, edit bytes)
+    if bytes.size < start + count { break }
   }
 
   bytes
 }
 
+fn read_file(file: io.File, at: Size, size: Size, edit bytes: List<u8>) {
+  start = bytes.size
+  bytes.grow_by(size, 0)
+  count = file.read_at(at, edit bytes[start..])
+  bytes.truncate(start + count)
+}
+
 // Stet's own read could be answered from Linux's cache, and so pass a drive that has since died.
-fn read_drive(path: Str, node: Node, at: Size, edit into: [u8]) -> Size {
-  match Drives.read(path, node, at, edit into) {
-    :ok(count) => count
+fn read_drive(path: Str, node: Node, at: Size, size: Size, edit bytes: List<u8>) {
+  block = match take Drives.read(path, node, at, size) {
+    :ok(read) => read
     :failed(e) => fail e
     :malformed | :timed_out | :canceled => fail NoAnswer {}
+  }
+
+  bytes.reserve(size)
+  for start in 0..size by part_bytes {
+    bytes.extend(block.part(start, min(size - start, part_bytes)))
   }
 }
 
