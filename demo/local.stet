@@ -5,7 +5,6 @@
 import acceptance { DevicePath, Hardware, ManagementHost, Topology }
 import cores
 import file_details
-import glue
 import grants
 import io
 import net
@@ -151,7 +150,7 @@ fn LocalHardware.find_drive(self, path: DevicePath) -> Topology.drive_of {
 
   found = file_details.metadata(@path_in_dev(Str(path)), true) else return :no_drive
   if found.kind is not :block_device | :file { return :no_drive }
-  @kernel.drive_of(@kernel_name(path, @metadata(path)))
+  @kernel.drive_of(@kernel_name(path, found))
 }
 
 // Finds the drive that a path leads to, and fails if it has ever led to another. The path could
@@ -201,24 +200,29 @@ fn LocalHardware.ask_about_mounts(self, drive: DevicePath) -> Hardware.mount_sta
 
 // A container may have no node for the loop device, which leaves only its file to go by.
 fn LocalHardware.backing_of(self, device: linux.LoopDevice) -> linux.Backing {
-  asked = @number_under(device.name) catch e { :failed(glue.LibraryError { message: "{e}" }) }
-  if asked is :ok(number) { return as_backing(number) }
-  if not device.is_deleted and Drives.number_at(device.file) is :ok(number) {
-    return as_backing(number)
-  }
+  asked = as_backing(@number_under(device.name)) catch e { :unknown("{e}") }
+  if asked is not :unknown(_) or device.is_deleted { return asked }
 
-  :unknown(if asked is :failed(e) { e.message } else { "it gave no answer" })
+  match Drives.number_at(device.file) {
+    :ok(number) => as_backing(number)
+    :failed(_) | :malformed | :timed_out | :canceled => asked
+  }
 }
 
 fn as_backing(number: Str) -> linux.Backing {
   if number == "" { :file } else { :device(number) }
 }
 
-fn LocalHardware.number_under(self, name: Str) -> Drives.number_under {
+fn LocalHardware.number_under(self, name: Str) -> Text {
   path = DevicePath("/dev/{name}")
   found = @metadata(path)
   if @kernel_name(path, found) != name { fail Swapped {} }
-  Drives.number_under(@real_path(path), node_of(found))
+
+  match take Drives.number_under(@real_path(path), node_of(found)) {
+    :ok(number) => number
+    :failed(e) => fail e
+    :malformed | :timed_out | :canceled => fail NoAnswer {}
+  }
 }
 
 fn fill_and_sync(file: Drive, size: Size, byte: u8) -> Hardware.overwrite {

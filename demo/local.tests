@@ -173,10 +173,7 @@ test "a block device's drive is found by its number, and is unknown if /sys does
   file_details.make_symlink_below(sys, "dev/block/8:1", "../../block/sda/sda1")
   file = file_details.metadata("server/dev/sdb", true) else panic("it was just written")
   (minor, drive) = each((1, Topology.drive_of.drive("sda")), (2, Topology.drive_of.unknown))
-  for _ in 0..2 {
-    FileInfo.stat.answer_next(:ok(unix.Metadata { ..file, kind: :block_device, major: 8, minor }))
-  }
-
+  FileInfo.stat.answer_next(:ok(unix.Metadata { ..file, kind: :block_device, major: 8, minor }))
   expect LocalHardware.new("server", []).drive_of("/dev/sdb") == drive
 }
 
