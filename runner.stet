@@ -250,6 +250,12 @@ fn follow_steps(machine: Machine, check: Check) -> Outcome {
   claim before Journal.note_dial(host) { check.dials.has(host) }
   claim were_notes_followed()
 
+  // It's told first, so it misses nothing wherever the steps are stopped.
+  claim before Hardware.size(device) { Journal.note_read(device) called }
+  claim before Hardware.read(device, _, _) { Journal.note_read(device) called }
+  claim before Hardware.overwrite(drive, _, _) { Journal.note_write(drive) called }
+  claim before Hardware.exchange(host, _, _) { Journal.note_dial(host) called }
+
   // A check can't pass if a device or a host failed it.
   claim if succeeds { has_hardware_answered() }
   claim if fails Failure(_) { has_hardware_answered() }
@@ -312,6 +318,8 @@ fn follow_steps(machine: Machine, check: Check) -> Outcome {
 // Runs a check's own code. That can't wait, and a signal only arrives at a wait, so it's given time
 // slices, and is stopped at the end of one.
 fn compute_step(then: concurrent fn() -> Step) -> Step {
+  claim if succeeds { identical(result, then()) }
+
   tasks.isolated_yielding(tasks.Limits {}, forever, then) catch tasks.StopReport(stop) {
     if failure_for(stop.reason) is some(failure) { fail failure }
     fail Interrupted {}

@@ -387,6 +387,8 @@ fn read_file(file: io.File, at: Size, size: Size, edit bytes: List<u8>) {
 
 // Stet's own read could be answered from Linux's cache, and so pass a drive that has since died.
 fn read_drive(path: Str, node: Node, at: Size, size: Size, edit bytes: List<u8>) {
+  claim bytes.size <= (old bytes).size + size
+
   block = match take Drives.read(path, node, at, size) {
     :ok(read) => read
     :failed(e) => fail e
