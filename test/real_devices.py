@@ -315,7 +315,8 @@ def blank_drives(app, count, gibibytes):
         images = [stack.enter_context(tempfile.NamedTemporaryFile(dir=app)) for _ in range(count)]
         for image in images:
             image.truncate(int(gibibytes * (1 << 30)))
-        yield [stack.enter_context(loop_on(image.name)) for image in images]
+        # Otherwise Linux would fill its cache with the images' zeros, which takes far longer.
+        yield [stack.enter_context(loop_on(image.name, ["--direct-io=on"])) for image in images]
 
 
 def run_demo(app, verb, drives, limit=None):
