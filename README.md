@@ -135,7 +135,7 @@ To ban the wipe, put this in your program's `limits` block. A program that calls
 
 ## When a path moves to another drive
 
-A scan or a wipe keeps to the drive that it first found, in every try. If a link moves, or another drive takes the first one's place, the check fails or is skipped with `the path now leads to another drive`, and writes nothing there. A write that's under way goes on to the end of its round, on the first drive.
+A scan or a wipe keeps to the drive that it first found, in every try. If a link moves, or another drive takes the first one's place, the check fails or is skipped with `the path now leads to another drive`, and writes nothing there. A write that's under way goes on to its end, on the first drive.
 
 That's the provider's job, and one of your own has to do it too. The demo's remembers the drive from when it's first asked about a path's size or mounts, and compares it before and after each read, and each time that it opens the drive. Once a path has led to another drive, it refuses that path to every later check, so make a new `LocalHardware` after you change drives. It can't notice these:
 
