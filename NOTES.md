@@ -4,25 +4,19 @@
 None.
 
 ## Rules that must always hold
-1. No drive is written unless it's on the machine's wipe list.
-2. No drive is written if it was mounted when its check started, or if nobody could tell. That check is skipped, and says why.
-3. Nothing is written unless the team has opted in to the wipe.
-4. No check touches a path or a host that it didn't declare.
-5. Every chosen check is in the report once, as passed, failed or skipped, even if it crashes, hangs or is canceled.
-6. The report lists exactly the paths and hosts that each check used.
-7. A check that didn't finish its work never passes. For a scan or a wipe, that's every byte of the drive.
-8. A hangup never costs the report of a run that the terminate signal would have reported.
-9. A printed report has one line of totals, one for each check and one for each target listed, whatever a device, a host or a check said.
-10. A scan or a wipe never passes if one of its reads, writes or syncs failed, in any try.
-11. Of two checks that clash, the later one in the list never starts until the earlier has ended.
-12. No more checks run at once than the number allows.
-13. Every rule here holds at any number of checks at once.
-14. No check is tried more often than its number of tries allows, and its entry's count is true.
-15. A check passes only if a single try did all of its work.
-16. A scan or a wipe never passes on the work of two drives, and a wipe writes only the drive that it found unmounted.
-17. A signal during any ready-made check, or a team's own step, still gives a report with every check.
-18. Each running scan or wipe fits in 64 MiB, whatever the drive's size.
-19. A scan or a wipe reads every byte from the drive itself, and not from a cache.
+Each holds at any number of checks at once.
+
+1. A drive is written only if the team has opted in to the wipe, and the drive is on the machine's wipe list.
+2. A wipe writes only the drive that it found unmounted when it started. If that drive was mounted, or nobody could tell, the wipe is skipped and says why.
+3. No check touches a path or a host that it didn't declare.
+4. Every chosen check is in the report once, as passed, failed or skipped, even if it crashes, hangs or is canceled. That includes a hangup, the terminate signal or Ctrl-C during any ready-made check or a team's own step.
+5. The report lists exactly the paths and hosts that each check used.
+6. A printed report has one line of totals, one for each check and one for each target listed, whatever a device, a host or a check said.
+7. A check passes only if a single try did all of its work. For a scan or a wipe, that's every byte of one and the same drive, read from the drive itself and not from a cache.
+8. A scan or a wipe never passes if one of its reads, writes or syncs failed, in any try.
+9. No more checks run at once than the number allows. Of two that clash, the later one in the list never starts until the earlier has ended.
+10. No check is tried more often than its number of tries allows, and its entry's count is true.
+11. Each running scan or wipe fits in 64 MiB, whatever the drive's size.
 
 ## Other rules
 - A drive also counts as mounted if one of its partitions is, if it's swap, if it holds a mounted file system's journal, or if it's part of a RAID array, a volume group or the like.
@@ -39,7 +33,7 @@ None.
 - A provider's malformed answer counts as the device's or the host's error, so it can lead to another try.
 - Each try of a wipe asks about mounts afresh, and is skipped as the first would be. So a wipe doesn't wait for a drive that isn't there yet, since nobody can tell whether that's mounted.
 - If the time limit or a cancel comes just as a wait between tries ends, no further try begins or is counted.
-- An error that comes after a cancel or the time limit is reported as that, and isn't blamed on the device or the host.
+- A provider's `:failed` answer that comes after a cancel or the time limit is reported as that, and isn't blamed on the device or the host. That doesn't hold for a malformed answer.
 - `all_passed` is false if any check was skipped, or if there were none.
 - A scan or a wipe stops at its first bad spot, and fails on a drive whose size is 0.
 - The throughput check fails if the host counts more bytes than were sent, as well as fewer.
