@@ -156,7 +156,7 @@ test "a check can write only the drive that it declared it would wipe" {
 }
 
 // Like a provider that's built on io or net, which fail in their own words when they're stopped.
-type Stalling {}
+type Stalling { is_reply_malformed: Bool = false }
 
 fn stall() -> Text {
   _ = tasks.sleep(24h)
@@ -173,11 +173,13 @@ Stalling is Hardware {
   }
 
   fn exchange(self, _host: ManagementHost, _request: [u8], _repeats: Size) -> Hardware.exchange {
-    :failed(stall())
+    details = stall()
+    if @is_reply_malformed { :malformed } else { :failed(details) }
   }
 }
 
-test "a cancel or the time limit is never blamed on a target" with Hardware = Stalling {} {
+test "an error after a cancel or the time limit isn't blamed on a target"
+    with Hardware = Stalling {} {
   sda: DevicePath = "/dev/sda"
   check = each(
     Check.new("size", Step.size(sda, measure), reads: [sda]),
@@ -190,4 +192,17 @@ test "a cancel or the time limit is never blamed on a target" with Hardware = St
   machine = Machine { name: "r12-07", wipe_list: [sda] }
   report = tasks.limit_waits(cancel_after, () => run(machine, [check]))
   expect report.entries[0].outcome == :failed(failure)
+}
+
+// The next two are among README.md's limits.
+test "a provider's own timeout or cancel counts as the check's time limit, and is final" {
+  Hardware.exchange.answer_next(each(:timed_out, :canceled))
+  entry = entry_for(ping(["mgmt:7"]).with_tries(3))
+  expect entry.outcome == :failed(:timed_out(10m)) and entry.tries == 1
+}
+
+test "a malformed answer after a cancel or the time limit is blamed on its target"
+    with Hardware = Stalling { is_reply_malformed: true } {
+  expect tasks.limit_waits(each(1m, 1h), () => outcomes([ping(["mgmt:7"])]))
+    == [:failed(:host_error("mgmt:7", broken_answer))]
 }

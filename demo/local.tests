@@ -80,17 +80,33 @@ test "a drive that isn't there has no size or bytes, and isn't unmounted" {
   expect hardware.mount_state("/dev/sdb") is :unknown(_)
 }
 
-test "a drive that /sys shows as idle is unmounted only if Linux says that nobody holds it" {
+fn add_idle_drive() {
   add_drive(1)
   Fs.write_file("server/sys/block/sdb/dev", "8:16\n")
   Fs.write_file("server/proc/self/mountinfo", "25 1 8:1 / / rw - ext4 /dev/root rw\n")
   io.make_folders("server/sys/block/sdb/holders")
+}
+
+test "a drive that /sys shows as idle is unmounted only if Linux says that nobody holds it" {
+  add_idle_drive()
   hardware = LocalHardware.new("server", [])
   expect hardware.mount_state("/dev/sdb") == :unmounted
   Drives.is_held.answer_next(:ok(true))
   expect hardware.mount_state("/dev/sdb") is :mounted(_)
   Drives.is_held.answer_next(:failed(glue.LibraryError { message: "Permission denied" }))
   expect hardware.mount_state("/dev/sdb") == :unknown("Permission denied")
+}
+
+test "a question about mounts that drives.c doesn't answer is malformed or canceled" {
+  add_idle_drive()
+  (answer, state) = each<(Drives.is_held, Hardware.mount_state)>(
+    (:malformed, :malformed),
+    (:timed_out, :canceled),
+    (:canceled, :canceled),
+  )
+
+  Drives.is_held.answer_next(answer)
+  expect LocalHardware.new("server", []).mount_state("/dev/sdb") == state
 }
 
 fn add_drive(size: Size) { Fs.write_file("server/dev/sdb", List.filled(size, u8(0x5a))) }
@@ -116,6 +132,32 @@ test "a write isn't done if the drive refuses it or its sync, or isn't there" {
   }
 
   expect hardware.overwrite("/dev/sdb", 8, 0) is :failed(_)
+}
+
+type WriteCall = open | fill | sync
+
+test "a write that drives.c doesn't answer is malformed or canceled, and closes what it opened" {
+  add_drive(8)
+  (opened, filled, synced, written) = each<(
+    Drives.open,
+    Drives.fill,
+    Drives.sync,
+    Hardware.overwrite,
+  )>(
+    (:malformed, :malformed, :malformed, :malformed),
+    (:timed_out, :timed_out, :timed_out, :canceled),
+    (:canceled, :canceled, :canceled, :canceled),
+  )
+
+  call = each(WriteCall.all)
+  match call {
+    :open => Drives.open.answer_next(opened)
+    :fill => Drives.fill.answer_next(filled)
+    :sync => Drives.sync.answer_next(synced)
+  }
+
+  expect LocalHardware.new("server", []).overwrite("/dev/sdb", 8, 0) == written
+  expect Drives.close.calls.size == if call is :open { 0 } else { 1 }
 }
 
 test "a cancel stops a write before its next block" {

@@ -214,6 +214,24 @@ test "a try that panics is counted, and is the last" {
   expect entries[0].used == Targets { read: [sda], dialed: [mgmt] }
 }
 
+fn crash_at_size(_size: Size) -> Step { panic("no such size") }
+fn crash_at_reply(_reply: Reply) -> Step { panic("no such reply") }
+
+test "a panic in the very function that's given an answer is final, and its target is listed" {
+  sim.allow_panics(1)
+  Hardware.devices[sda] = FakeDevice.drive(8)
+  Hardware.hosts[mgmt] = FakeHost {}
+  (step, used) = each(
+    (Step.size(sda, crash_at_size), Targets { read: [sda] }),
+    (Step.read(sda, 0, 1, crash_at_reply), Targets { read: [sda] }),
+    (Step.exchange(mgmt, "ping", crash_at_reply), Targets { dialed: [mgmt] }),
+  )
+
+  entries = run([Check.new("crash", step, [sda], [mgmt]).with_tries(3), fans()], each(1, 2))
+  expect entries.map(summary) == [(:failed(:panicked), 0s, 1), (:passed("6 fans"), 0s, 1)]
+  expect entries[0].used == used
+}
+
 test "a try that hangs has only the time that's left" {
   Hardware.hosts[mgmt] = FakeHost { delay: 24h }
   Hardware.exchange.answer_next(:failed("connection refused"))
