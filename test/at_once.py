@@ -1,15 +1,12 @@
 #!/usr/bin/env python3
 """Runs the demo with --at-once, while some of its drives are held up."""
 
-import re
 import signal
-import subprocess
-import tempfile
 import time
-from pathlib import Path
 
-from lab import (DRIVE_BYTES, OLD_DATA, build_faults, build_for_faults, expect, make_server, replace,
-                 start, start_paused, start_with_slow_file, wait_for_output, wait_until)
+from builds import build_demo, build_example_for_faults, build_for_faults, new_folder, readme_block
+from lab import (DRIVE_BYTES, OLD_DATA, expect, fault, make_server, start, start_paused,
+                 start_with_slow_file, wait_for_output, wait_until)
 
 THREE = ["/dev/sda", "/dev/sdb", "/dev/sdc"]
 ZEROS = bytes(DRIVE_BYTES)
@@ -19,7 +16,7 @@ class Server:
     """A new made-up server, whose drives are all idle."""
 
     def __init__(self):
-        self.root = Path(tempfile.mkdtemp(dir=folder))
+        self.root = new_folder()
         make_server(self.root)
         self.write("/proc/self/mountinfo", b"25 1 0:30 / / rw - tmpfs tmpfs rw\n")
 
@@ -159,12 +156,7 @@ def a_second_path_to_a_drive_waits_for_the_first():
 
 def the_example_wipes_three_drives_at_once():
     server = Server()
-    section = Path("README.md").read_text().split("## Running checks side by side")[1]
-    main = re.search(r"```stet\n(.*?)```", section, re.DOTALL)[1]
-    for old, new in [("lab/acceptance/", "../"), ("lab/acceptance", "acceptance"),
-                     ('new("/"', f'new("{server.root}"')]:
-        main = replace(main, old, new)
-    example = build_for_faults(folder / "example", main)
+    example = build_example_for_faults(readme_block("Running checks side by side"), server.root)
     images = ":".join(str(server.file(drive)) for drive in THREE)
     process = start_paused([example], fault(drive=images, call="write", number=1), pauses=3)
     expect_wiped(process, [f"/dev/disk/by-id/ata-{index}" for index in range(3)])
@@ -177,18 +169,13 @@ def a_bad_number_is_refused():
     assert all(server.file(drive).read_bytes() == OLD_DATA for drive in THREE)
 
 
-with tempfile.TemporaryDirectory() as name:
-    folder = Path(name)
-    fault = build_faults(folder)
-    demo = build_for_faults(folder / "demo", Path("demo/main.stet").read_text())
-    plain_demo = folder / "plain"
-    subprocess.run(["stet", "build", "demo/main.stet", "-o", plain_demo], check=True)
-    the_other_wipes_go_on_while_one_is_held_up()
-    the_other_wipes_go_on_while_a_file_is_slow_to_open()
-    a_whole_shelf_of_drives_is_written_at_once()
-    a_path_whose_drive_is_never_found_can_be_canceled_or_waited_out()
-    a_hangup_ends_both_running_wipes()
-    a_drive_and_a_link_to_it_are_wiped_in_turn()
-    a_second_path_to_a_drive_waits_for_the_first()
-    the_example_wipes_three_drives_at_once()
-    a_bad_number_is_refused()
+demo, plain_demo = build_for_faults(), build_demo()
+the_other_wipes_go_on_while_one_is_held_up()
+the_other_wipes_go_on_while_a_file_is_slow_to_open()
+a_whole_shelf_of_drives_is_written_at_once()
+a_path_whose_drive_is_never_found_can_be_canceled_or_waited_out()
+a_hangup_ends_both_running_wipes()
+a_drive_and_a_link_to_it_are_wiped_in_turn()
+a_second_path_to_a_drive_waits_for_the_first()
+the_example_wipes_three_drives_at_once()
+a_bad_number_is_refused()

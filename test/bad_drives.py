@@ -3,15 +3,19 @@
 
 import errno
 import os
-import tempfile
-from pathlib import Path
 
-from lab import DRIVE_BYTES, OLD_DATA, build_faults, build_for_faults, expect, make_server, start
+from builds import build_for_faults, new_folder
+from lab import DRIVE_BYTES, OLD_DATA, expect, fault, make_server, start
 
 SCAN = "--scan /dev/sdb"
 WIPE = "--wipe /dev/sdb --wipe-list /dev/sdb"
 ONE_FAILED = "r12-07: 0 passed, 1 failed, 0 skipped"
 CHUNK_BYTES = 4 << 20
+
+
+def run(arguments, **settings):
+    image.write_bytes(OLD_DATA)
+    return start(demo, root, arguments, fault(drive=image, **settings))
 
 
 def cannot_read(at):
@@ -22,7 +26,7 @@ def expect_failed_scan(process, error):
     expect(process, 1, [ONE_FAILED, f"scan /dev/sdb: failed: /dev/sdb: {error}", "  read /dev/sdb"])
 
 
-def a_bad_sector_fails_a_scan(run):
+def a_bad_sector_fails_a_scan():
     for bad_at, read_at in [(0, 0), (5 << 20, 4194304), (DRIVE_BYTES - 512, 8388608)]:
         for manner in [{}, {"short": 1}]:
             expect_failed_scan(run(SCAN, bad_at=bad_at, **manner), cannot_read(read_at))
@@ -37,19 +41,19 @@ def expect_failed_wipe(process, error):
     ])
 
 
-def a_write_that_stops_short_fails_a_wipe(run):
+def a_write_that_stops_short_fails_a_wipe():
     process = run(WIPE, bad_at=5 << 20, short=1)
     expect_failed_wipe(process, "can't write: the drive stopped taking bytes at 5242880")
 
 
-def a_failed_sync_ends_a_wipe(run, image):
+def a_failed_sync_ends_a_wipe():
     for number, last_written in [(1, b"\xff"), (2, b"\0")]:
         process = run(WIPE, call="sync", number=number, error=errno.EIO)
         expect_failed_wipe(process, "can't write: Input/output error")
         assert image.read_bytes() == last_written * DRIVE_BYTES
 
 
-def any_one_failed_call_fails_its_check(run):
+def any_one_failed_call_fails_its_check():
     """Each call fails just once, so a check that went on from it would pass."""
     reads = [cannot_read(at) for at in range(0, DRIVE_BYTES, CHUNK_BYTES)]
     write = "can't write: Input/output error"
@@ -64,7 +68,7 @@ def any_one_failed_call_fails_its_check(run):
             expect_failed_wipe(run(WIPE, call=call, number=number, error=errno.EIO), error)
 
 
-def a_failed_call_is_final_whatever_tries_are_left(run):
+def a_failed_call_is_final_whatever_tries_are_left():
     """Again each call fails just once, so a second try would pass."""
     fails = {"number": 1, "error": errno.EIO}
     expect_failed_scan(run(f"{SCAN} --tries 3", call="read", **fails), cannot_read(0))
@@ -73,7 +77,7 @@ def a_failed_call_is_final_whatever_tries_are_left(run):
         expect_failed_wipe(run(f"{WIPE} --tries 3", call=call, **fails), error)
 
 
-def a_wipe_is_skipped_if_linux_will_not_say_who_holds_the_drive(run, image):
+def a_wipe_is_skipped_if_linux_will_not_say_who_holds_the_drive():
     """Its first open is the exclusive one that asks. The later ones would succeed."""
     for error in [errno.EACCES, errno.EPERM, errno.EIO, errno.ENXIO, errno.EMFILE]:
         expect(run(WIPE, call="open", number=1, error=error), 1, [
@@ -83,20 +87,12 @@ def a_wipe_is_skipped_if_linux_will_not_say_who_holds_the_drive(run, image):
         assert image.read_bytes() == OLD_DATA
 
 
-with tempfile.TemporaryDirectory() as name:
-    folder = Path(name)
-    root, image = folder / "server", folder / "server/dev/sdb"
-    make_server(root)
-    fault = build_faults(folder)
-    demo = build_for_faults(folder / "demo", Path("demo/main.stet").read_text())
-
-    def run(arguments, **settings):
-        image.write_bytes(OLD_DATA)
-        return start(demo, root, arguments, fault(drive=image, **settings))
-
-    a_bad_sector_fails_a_scan(run)
-    a_write_that_stops_short_fails_a_wipe(run)
-    a_failed_sync_ends_a_wipe(run, image)
-    any_one_failed_call_fails_its_check(run)
-    a_failed_call_is_final_whatever_tries_are_left(run)
-    a_wipe_is_skipped_if_linux_will_not_say_who_holds_the_drive(run, image)
+demo, root = build_for_faults(), new_folder()
+image = root / "dev/sdb"
+make_server(root)
+a_bad_sector_fails_a_scan()
+a_write_that_stops_short_fails_a_wipe()
+a_failed_sync_ends_a_wipe()
+any_one_failed_call_fails_its_check()
+a_failed_call_is_final_whatever_tries_are_left()
+a_wipe_is_skipped_if_linux_will_not_say_who_holds_the_drive()

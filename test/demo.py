@@ -5,11 +5,10 @@ import re
 import signal
 import socket
 import subprocess
-import tempfile
 import threading
 import time
-from pathlib import Path
 
+from builds import build_demo, new_folder
 from lab import DRIVE_BYTES, OLD_DATA, expect, make_server, start
 
 
@@ -164,16 +163,14 @@ def a_bad_number_of_tries_is_refused(demo, root):
     assert (root / "dev/sdc").read_bytes() == OLD_DATA
 
 
-with tempfile.TemporaryDirectory() as folder:
-    demo, root = Path(folder, "demo"), Path(folder, "server")
-    subprocess.run(["stet", "build", "demo/main.stet", "-o", demo], check=True)
-    make_server(root)
-    sound_server_passes(demo, root)
-    each_upload_goes_to_its_own_host(demo, root)
-    interrupted_run_reports_every_check(demo, root)
-    only_the_listed_idle_drive_is_wiped(demo, root)
-    a_version_stays_on_its_own_line(demo, root)
-    a_file_that_never_comes_is_tried_twice(demo, root)
-    a_host_that_drops_one_connection_passes(demo, root)
-    a_signal_ends_the_wait_between_tries(demo, root)
-    a_bad_number_of_tries_is_refused(demo, root)
+demo, root = build_demo(), new_folder()
+make_server(root)
+sound_server_passes(demo, root)
+each_upload_goes_to_its_own_host(demo, root)
+interrupted_run_reports_every_check(demo, root)
+only_the_listed_idle_drive_is_wiped(demo, root)
+a_version_stays_on_its_own_line(demo, root)
+a_file_that_never_comes_is_tried_twice(demo, root)
+a_host_that_drops_one_connection_passes(demo, root)
+a_signal_ends_the_wait_between_tries(demo, root)
+a_bad_number_of_tries_is_refused(demo, root)

@@ -4,12 +4,10 @@
 import os
 import re
 import subprocess
-import tempfile
-from pathlib import Path
 
-from lab import replace, untimed
+from builds import new_importer, replace
+from lab import untimed
 
-PACKAGE = Path.cwd()
 BAN = "nobody may use lab/acceptance/destructive.wipe"
 
 # Each program is this, with its own declarations and its own list of checks.
@@ -154,15 +152,9 @@ def a_step_cannot_go_round_the_runner(app):
         expect_refused(done, "A stored function can't use ports")
 
 
-with tempfile.TemporaryDirectory() as folder:
-    app = Path(folder)
-    (app / "package.stet").write_text((PACKAGE / "package.stet").read_text().splitlines(True)[0])
-    subprocess.run(["stet", "add", PACKAGE, "lab/acceptance"], cwd=app, check=True)
-    with open(app / "package.stet", "a") as entries:
-        entries.write("  may use Clock, tasks\n")
-
-    runaway_checks_are_reported(app)
-    a_runaway_check_ends_no_other(app)
-    the_wipe_can_be_banned(app)
-    there_is_no_other_way_to_write(app)
-    a_step_cannot_go_round_the_runner(app)
+app = new_importer("  may use Clock, tasks\n")
+runaway_checks_are_reported(app)
+a_runaway_check_ends_no_other(app)
+the_wipe_can_be_banned(app)
+there_is_no_other_way_to_write(app)
+a_step_cannot_go_round_the_runner(app)

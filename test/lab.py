@@ -2,6 +2,7 @@
 
 import contextlib
 import fcntl
+import functools
 import os
 import re
 import select
@@ -9,6 +10,8 @@ import shutil
 import signal
 import subprocess
 import time
+
+from builds import new_folder
 
 DRIVE_BYTES = (9 << 20) + 512  # Not a whole number of chunks.
 OLD_DATA = b"Z" * DRIVE_BYTES
@@ -37,35 +40,17 @@ def make_server(root):
     (root / "sys/class/block").symlink_to("../block")
 
 
-def replace(text, old, new):
-    assert old in text, old
-    return text.replace(old, new)
-
-
-def build_for_faults(folder, main):
-    """Builds this text in place of demo/main.stet, in a copy of the project.
-
-    The copy's provider reads an image as it would a block device, through drives.c. So faults.c can
-    reach every call on a drive, and nothing needs root.
-    """
-    shutil.copytree(".", folder, ignore=shutil.ignore_patterns(".*", "out", "tmp"))
-    provider = folder / "demo/local.stet"
-    provider.write_text(replace(provider.read_text(), "kind is :block_device", "kind is :file"))
-    (folder / "demo/main.stet").write_text(main)
-    subprocess.run(["stet", "build", "demo/main.stet", "-o", "main"], cwd=folder, check=True)
-    return folder / "main"
-
-
-def build_faults(folder):
-    """Returns a function that gives the environment for a fault, as faults.c describes."""
-    library = folder / "faults.so"
+@functools.cache
+def fault_library():
+    library = new_folder() / "faults.so"
     subprocess.run(["cc", "-shared", "-fPIC", "-o", library, "test/faults.c", "-ldl"], check=True)
+    return library
 
-    def fault(**settings):
-        named = {f"FAULT_{name.upper()}": str(value) for name, value in settings.items()}
-        return {**os.environ, "LD_PRELOAD": str(library), **named}
 
-    return fault
+def fault(**settings):
+    """The environment that gives a program a fault, as faults.c describes."""
+    named = {f"FAULT_{name.upper()}": str(value) for name, value in settings.items()}
+    return {**os.environ, "LD_PRELOAD": str(fault_library()), **named}
 
 
 def start(demo, root, arguments, environment=None):

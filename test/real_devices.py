@@ -18,19 +18,10 @@ import tempfile
 import time
 from pathlib import Path
 
-from lab import build_faults, start_paused
+from builds import build_demo, build_with_copied_provider, new_folder
+from lab import fault, start_paused
 
-PACKAGE = Path.cwd()
 DRIVE_BYTES = (9 << 20) + 4096  # Not a whole number of chunks.
-
-ENTRIES = """  may use Clock, files.read, tasks
-
-foreign drives trusted
-
-limits main.stet
-  may read /dev, /sys, /proc
-  may connect to mgmt.lab.example:5201
-"""
 
 PROGRAM = """
 import codec
@@ -84,22 +75,8 @@ fn main() {
 """
 
 
-def build(app):
-    (app / "package.stet").write_text((PACKAGE / "package.stet").read_text().splitlines(True)[0])
-    subprocess.run(["stet", "add", PACKAGE, "lab/acceptance"], cwd=app, check=True)
-    with open(app / "package.stet", "a") as entries:
-        entries.write(ENTRIES)
-    provider = (PACKAGE / "demo/local.stet").read_text()
-    provider = provider.replace("import acceptance", "import lab/acceptance")
-    (app / "local.stet").write_text(provider.replace("../linux", "lab/acceptance/linux"))
-    for name in ["drives.stet", "drives.c"]:
-        shutil.copy(PACKAGE / "demo" / name, app)
-    (app / "main.stet").write_text(PROGRAM)
-    subprocess.run(["stet", "build", "main.stet", "-o", "main"], cwd=app, check=True)
-
-
-def expect(app, verb, path, pattern, environment=None):
-    outcome = subprocess.run([app / "main", verb, path], timeout=60, check=True, text=True,
+def expect(verb, path, pattern, environment=None):
+    outcome = subprocess.run([program, verb, path], timeout=60, check=True, text=True,
                              env=environment, stdout=subprocess.PIPE).stdout.strip()
     assert re.fullmatch(pattern, outcome), outcome
 
@@ -119,52 +96,51 @@ def loop_on(path, options=()):
 
 
 @contextlib.contextmanager
-def loop_device(app, size=DRIVE_BYTES, options=()):
+def loop_device(size=DRIVE_BYTES, options=()):
     """Gives the path of a drive that's full of old data, and the file that it's kept in."""
-    with tempfile.NamedTemporaryFile(dir=app) as file:
+    with tempfile.NamedTemporaryFile(dir=folder) as file:
         image = Path(file.name)
         image.write_bytes(b"Z" * size)
         with loop_on(image, options) as drive:
             yield drive, image
 
 
-def a_character_device_can_be_read(app):
-    expect(app, "read 0 4", "/dev/zero", f"passed: {hashlib.sha256(bytes(4)).hexdigest()}")
+def a_character_device_can_be_read():
+    expect("read 0 4", "/dev/zero", f"passed: {hashlib.sha256(bytes(4)).hexdigest()}")
 
 
-def a_drive_can_be_scanned(app):
-    with loop_device(app) as (drive, _):
-        expect(app, "scan", drive, f"passed: {DRIVE_BYTES} bytes read")
+def a_drive_can_be_scanned():
+    with loop_device() as (drive, _):
+        expect("scan", drive, f"passed: {DRIVE_BYTES} bytes read")
 
 
-def a_drive_with_a_bad_sector_fails(app):
-    fault = build_faults(app)
-    with loop_device(app, 9 << 20) as (drive, _):
+def a_drive_with_a_bad_sector_fails():
+    with loop_device(9 << 20) as (drive, _):
         error = f"failed: {drive}: can't read 4194304 bytes at 4194304: Input/output error"
-        expect(app, "scan", drive, error, fault(drive=drive, bad_at=5 << 20))
+        expect("scan", drive, error, fault(drive=drive, bad_at=5 << 20))
 
 
-def any_part_of_a_drive_can_be_read(app):
+def any_part_of_a_drive_can_be_read():
     for sector_bytes in [512, 4096]:
-        with loop_device(app, options=[f"--sector-size={sector_bytes}"]) as (drive, image):
+        with loop_device(options=[f"--sector-size={sector_bytes}"]) as (drive, image):
             contents = random.Random(1).randbytes(DRIVE_BYTES)
             with open(image, "r+b") as file:
                 file.write(contents)
             for at in [0, 1, 4095, DRIVE_BYTES - 1, DRIVE_BYTES, DRIVE_BYTES + 1, 1 << 56]:
                 for size in [0, 2, 4096, (4 << 20) + 1, 1 << 56]:
                     digest = hashlib.sha256(contents[at:at + size]).hexdigest()
-                    expect(app, f"read {at} {size}", drive, f"passed: {digest}")
+                    expect(f"read {at} {size}", drive, f"passed: {digest}")
 
 
-def a_drive_can_be_wiped(app):
-    with loop_device(app) as (drive, image):
-        expect(app, "wipe", drive, f"passed: {DRIVE_BYTES} bytes wiped and read back")
+def a_drive_can_be_wiped():
+    with loop_device() as (drive, image):
+        expect("wipe", drive, f"passed: {DRIVE_BYTES} bytes wiped and read back")
         assert image.read_bytes() == bytes(DRIVE_BYTES)
 
 
-def a_drive_that_refuses_writes_fails(app):
-    with loop_device(app, options=["--read-only"]) as (drive, _):
-        expect(app, "wipe", drive, f"failed: {drive}: can't write: .+")
+def a_drive_that_refuses_writes_fails():
+    with loop_device(options=["--read-only"]) as (drive, _):
+        expect("wipe", drive, f"failed: {drive}: can't write: .+")
 
 
 def hold(device):
@@ -172,25 +148,25 @@ def hold(device):
     return os.fdopen(os.open(device, os.O_RDONLY | os.O_EXCL), "rb")
 
 
-def a_drive_that_is_mounted_out_of_sight_is_skipped(app):
-    with loop_device(app) as (drive, image), hold(drive):
-        expect(app, "wipe", drive, f"skipped: {drive} is in use: .+")
+def a_drive_that_is_mounted_out_of_sight_is_skipped():
+    with loop_device() as (drive, image), hold(drive):
+        expect("wipe", drive, f"skipped: {drive} is in use: .+")
         assert image.read_bytes() == b"Z" * DRIVE_BYTES
 
 
-def a_drive_is_written_only_while_nobody_holds_any_of_it(app):
+def a_drive_is_written_only_while_nobody_holds_any_of_it():
     """The write is also tried by itself, as if the mount had come after the check started."""
     for part in ["", "p1"]:
-        with loop_device(app, options=["--partscan"]) as (drive, image):
+        with loop_device(options=["--partscan"]) as (drive, image):
             subprocess.run(["addpart", drive, "1", "2048", "2048"], check=True)
             if not os.path.exists(drive + part):
                 print("No partition was tested, since this /dev doesn't get new devices.")
                 continue
             with hold(drive + part):
-                expect(app, "write", drive, "refused")
-                expect(app, "wipe", drive, f"skipped: {drive} is in use: .+")
+                expect("write", drive, "refused")
+                expect("wipe", drive, f"skipped: {drive} is in use: .+")
             assert image.read_bytes() == b"Z" * DRIVE_BYTES
-            expect(app, "write", drive, "done")
+            expect("write", drive, "done")
 
 
 @contextlib.contextmanager
@@ -200,35 +176,34 @@ def second_node(device, name):
         yield Path(folder, name)
 
 
-def a_drive_under_a_loop_device_on_a_second_node_is_skipped(app):
+def a_drive_under_a_loop_device_on_a_second_node_is_skipped():
     for is_deleted in [False, True]:
-        with loop_device(app) as (drive, image), \
+        with loop_device() as (drive, image), \
                 second_node(drive, Path(drive).name if is_deleted else "data") as node, \
                 loop_on(node) as loop, hold(loop):
             if is_deleted:
                 node.unlink()
-            expect(app, "wipe", drive,
+            expect("wipe", drive,
                    f"skipped: {drive} is in use: {Path(drive).name} is held by {Path(loop).name}")
             assert image.read_bytes() == b"Z" * DRIVE_BYTES
 
 
-def a_loop_device_on_a_deleted_file_stops_no_wipe(app):
-    with loop_device(app) as (drive, _):
-        (app / "gone").write_bytes(bytes(4096))
-        with loop_on(app / "gone"):
-            (app / "gone").unlink()
-            expect(app, "wipe", drive, f"passed: {DRIVE_BYTES} bytes wiped and read back")
+def a_loop_device_on_a_deleted_file_stops_no_wipe():
+    with loop_device() as (drive, _):
+        (folder / "gone").write_bytes(bytes(4096))
+        with loop_on(folder / "gone"):
+            (folder / "gone").unlink()
+            expect("wipe", drive, f"passed: {DRIVE_BYTES} bytes wiped and read back")
 
 
-def a_loop_device_stops_a_wipe_just_if_it_may_be_on_that_drive(app):
+def a_loop_device_stops_a_wipe_just_if_it_may_be_on_that_drive():
     """Names mean nothing. If the loop device can't be opened and its file is gone, nobody can tell."""
-    fault = build_faults(app)
     for case in itertools.product(["drive", "partition", "other drive", "file"],
                                   ["data", "{}", "{} (deleted)"], [False, True], [False, True]):
         backing, name, is_deleted, is_shut = case
         with contextlib.ExitStack() as stack:
-            drive, image = stack.enter_context(loop_device(app, 16384, ["--partscan"]))
-            other, _ = stack.enter_context(loop_device(app, 16384))
+            drive, image = stack.enter_context(loop_device(16384, ["--partscan"]))
+            other, _ = stack.enter_context(loop_device(16384))
             subprocess.run(["addpart", drive, "1", "8", "8"], check=True)
             device = {"drive": drive, "partition": f"{drive}p1"}.get(backing, other)
             if not os.path.exists(device):
@@ -248,31 +223,30 @@ def a_loop_device_stops_a_wipe_just_if_it_may_be_on_that_drive(app):
             else:
                 outcome = "passed: 16384 bytes wiped and read back"
             shut = fault(drive=loop, call="open", number=1, error=errno.EACCES) if is_shut else None
-            expect(app, "wipe", drive, outcome, shut)
+            expect("wipe", drive, outcome, shut)
             assert image.read_bytes() == (b"\0" if outcome.startswith("passed") else b"Z") * 16384, case
 
 
-def a_drive_and_its_partition_are_on_one_drive(app):
-    with loop_device(app, options=["--partscan"]) as (drive, _):
+def a_drive_and_its_partition_are_on_one_drive():
+    with loop_device(options=["--partscan"]) as (drive, _):
         subprocess.run(["addpart", drive, "1", "2048", "2048"], check=True)
         for path in filter(os.path.exists, [drive, f"{drive}p1"]):
-            expect(app, "place", path, f"on {Path(drive).name}")
+            expect("place", path, f"on {Path(drive).name}")
 
 
-def a_wipe_lets_go_of_its_drive_before_the_next_starts(app):
-    with loop_device(app) as (drive, _):
-        expect(app, "wipe-twice", drive, "true")
+def a_wipe_lets_go_of_its_drive_before_the_next_starts():
+    with loop_device() as (drive, _):
+        expect("wipe-twice", drive, "true")
 
 
-def a_wipe_keeps_to_its_drive_when_its_link_moves(app):
+def a_wipe_keeps_to_its_drive_when_its_link_moves():
     """The third open is the one to write, since this drive is also asked what it's on."""
-    fault = build_faults(app)
     for call, number in [("open", 3), ("sync", 1), ("read", 6)]:
-        with loop_device(app) as (drive, _), loop_device(app) as (other, other_image), \
+        with loop_device() as (drive, _), loop_device() as (other, other_image), \
                 tempfile.TemporaryDirectory(dir="/dev") as folder:
             link = Path(folder, "link")
             link.symlink_to(f"../{Path(drive).name}")
-            process = start_paused([app / "main", "wipe", link],
+            process = start_paused([program, "wipe", link],
                                    fault(drive=drive, call=call, number=number))
             link.unlink()
             link.symlink_to(f"../{Path(other).name}")
@@ -287,41 +261,41 @@ def bytes_moved(drive):
     return int(counts[2]) * 512, int(counts[6]) * 512
 
 
-def a_second_scan_reaches_the_drive(app):
+def a_second_scan_reaches_the_drive():
     """This script has the drive open, as a mount would, so Linux keeps what it has cached."""
-    with loop_device(app) as (drive, _):
+    with loop_device() as (drive, _):
         for _ in range(2):
             read_before = bytes_moved(drive)[0]
-            expect(app, "scan", drive, f"passed: {DRIVE_BYTES} bytes read")
+            expect("scan", drive, f"passed: {DRIVE_BYTES} bytes read")
             read = bytes_moved(drive)[0] - read_before
             assert read >= DRIVE_BYTES, read
 
 
-def both_rounds_of_a_wipe_reach_the_drive(app):
+def both_rounds_of_a_wipe_reach_the_drive():
     """This script has the drive open, as a monitor might, so Linux keeps what it has cached."""
     for sector_bytes in [512, 4096]:
         for size in [sector_bytes, 4 << 20, (4 << 20) + sector_bytes]:
-            with loop_device(app, size, [f"--sector-size={sector_bytes}"]) as (drive, image):
+            with loop_device(size, [f"--sector-size={sector_bytes}"]) as (drive, image):
                 read_before, written_before = bytes_moved(drive)
-                expect(app, "wipe", drive, f"passed: {size} bytes wiped and read back")
+                expect("wipe", drive, f"passed: {size} bytes wiped and read back")
                 read, written = bytes_moved(drive)
                 assert read - read_before >= 2 * size and written - written_before == 2 * size
                 assert image.read_bytes() == bytes(size)
 
 
 @contextlib.contextmanager
-def blank_drives(app, count, gibibytes):
+def blank_drives(count, gibibytes):
     with contextlib.ExitStack() as stack:
-        images = [stack.enter_context(tempfile.NamedTemporaryFile(dir=app)) for _ in range(count)]
+        images = [stack.enter_context(tempfile.NamedTemporaryFile(dir=folder)) for _ in range(count)]
         for image in images:
             image.truncate(int(gibibytes * (1 << 30)))
         # Otherwise Linux would fill its cache with the images' zeros, which takes far longer.
         yield [stack.enter_context(loop_on(image.name, ["--direct-io=on"])) for image in images]
 
 
-def run_demo(app, verb, drives, limit=None):
+def run_demo(verb, drives, limit=None):
     """Checks all of the drives at once, and returns the most MiB that the demo was seen to have held."""
-    command = [app / "demo", "--name", "r12-07", "--root", "/", "--at-once", str(len(drives))]
+    command = [demo, "--name", "r12-07", "--root", "/", "--at-once", str(len(drives))]
     for drive in drives:
         command += [f"--{verb}", drive, "--wipe-list", drive]
     environment = {**os.environ, "STET_MEMORY": limit} if limit else None
@@ -336,47 +310,45 @@ def run_demo(app, verb, drives, limit=None):
     return peak
 
 
-def large_drives_pass_under_a_memory_limit(app):
+def large_drives_pass_under_a_memory_limit():
     for verb, count, gibibytes, limit in [("scan", 1, 8, "128M"), ("wipe", 1, 1, "128M"),
                                           ("scan", 6, 2, "512M")]:
-        with blank_drives(app, count, gibibytes) as drives:
-            run_demo(app, verb, drives, limit)
+        with blank_drives(count, gibibytes) as drives:
+            run_demo(verb, drives, limit)
 
 
-def each_scan_or_wipe_fits_in_64_mib_whatever_its_size(app):
+def each_scan_or_wipe_fits_in_64_mib_whatever_its_size():
     """A larger drive takes no more, give or take the few chunks that may be held at once."""
     for verb, count in itertools.product(["scan", "wipe"], [1, 3]):
         peaks = []
         for gibibytes in [1 / 32, 1 / 4]:
-            with blank_drives(app, count, gibibytes) as drives:
-                peaks.append(run_demo(app, verb, drives) / count)
+            with blank_drives(count, gibibytes) as drives:
+                peaks.append(run_demo(verb, drives) / count)
         assert 0 < max(peaks) <= 64 and peaks[1] <= peaks[0] + 12, (verb, count, peaks)
 
 
-with tempfile.TemporaryDirectory() as folder:
-    app = Path(folder)
-    build(app)
-    a_character_device_can_be_read(app)
-    for no_drive in ["/dev/zero", "/dev/no-such-drive", "/proc/version"]:
-        expect(app, "place", no_drive, "no drive")
-    if has_loop_devices():
-        a_drive_can_be_scanned(app)
-        a_drive_with_a_bad_sector_fails(app)
-        any_part_of_a_drive_can_be_read(app)
-        a_drive_can_be_wiped(app)
-        a_drive_that_refuses_writes_fails(app)
-        a_drive_that_is_mounted_out_of_sight_is_skipped(app)
-        a_drive_is_written_only_while_nobody_holds_any_of_it(app)
-        a_drive_under_a_loop_device_on_a_second_node_is_skipped(app)
-        a_loop_device_on_a_deleted_file_stops_no_wipe(app)
-        a_loop_device_stops_a_wipe_just_if_it_may_be_on_that_drive(app)
-        a_drive_and_its_partition_are_on_one_drive(app)
-        a_wipe_lets_go_of_its_drive_before_the_next_starts(app)
-        a_wipe_keeps_to_its_drive_when_its_link_moves(app)
-        a_second_scan_reaches_the_drive(app)
-        both_rounds_of_a_wipe_reach_the_drive(app)
-        subprocess.run(["stet", "build", "demo/main.stet", "-o", app / "demo"], check=True)
-        large_drives_pass_under_a_memory_limit(app)
-        each_scan_or_wipe_fits_in_64_mib_whatever_its_size(app)
-    else:
-        print("No drive was tested, since this user can't make a loop device.")
+program, folder = build_with_copied_provider(PROGRAM), new_folder()
+a_character_device_can_be_read()
+for no_drive in ["/dev/zero", "/dev/no-such-drive", "/proc/version"]:
+    expect("place", no_drive, "no drive")
+if has_loop_devices():
+    a_drive_can_be_scanned()
+    a_drive_with_a_bad_sector_fails()
+    any_part_of_a_drive_can_be_read()
+    a_drive_can_be_wiped()
+    a_drive_that_refuses_writes_fails()
+    a_drive_that_is_mounted_out_of_sight_is_skipped()
+    a_drive_is_written_only_while_nobody_holds_any_of_it()
+    a_drive_under_a_loop_device_on_a_second_node_is_skipped()
+    a_loop_device_on_a_deleted_file_stops_no_wipe()
+    a_loop_device_stops_a_wipe_just_if_it_may_be_on_that_drive()
+    a_drive_and_its_partition_are_on_one_drive()
+    a_wipe_lets_go_of_its_drive_before_the_next_starts()
+    a_wipe_keeps_to_its_drive_when_its_link_moves()
+    a_second_scan_reaches_the_drive()
+    both_rounds_of_a_wipe_reach_the_drive()
+    demo = build_demo()
+    large_drives_pass_under_a_memory_limit()
+    each_scan_or_wipe_fits_in_64_mib_whatever_its_size()
+else:
+    print("No drive was tested, since this user can't make a loop device.")

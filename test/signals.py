@@ -7,20 +7,21 @@ import os
 import re
 import socket
 import subprocess
-import tempfile
 import threading
 import time
 from pathlib import Path
 from signal import SIGHUP, SIGINT, SIGTERM
 
-from lab import (DRIVE_BYTES, OLD_DATA, build_faults, build_for_faults, expect, make_server, replace,
-                 start_paused, stop_ignoring_signals, untimed, wait_for_output, wait_until)
+from builds import (DEMO_MAIN, build_example_for_faults, build_for_faults, new_folder, readme_block,
+                    replace)
+from lab import (DRIVE_BYTES, OLD_DATA, expect, fault, make_server, start_paused,
+                 stop_ignoring_signals, untimed, wait_for_output, wait_until)
 
 CHECKS = "--scan /dev/sda --wipe /dev/sdb --wipe /dev/sdc --wipe-list /dev/sdb --wipe-list /dev/sdc"
 SCANNED = [f"scan /dev/sda: passed: {DRIVE_BYTES} bytes read", "  read /dev/sda"]
 
 
-def a_hangup_during_a_wipe_is_reported(demo, root, fault):
+def a_hangup_during_a_wipe_is_reported(demo, root):
     process = start_paused(demo, fault(drive=root / "dev/sdb", call="write", number=2))
     process.send_signal(SIGHUP)
     wait_for_output(process.stdout)
@@ -35,7 +36,7 @@ def a_hangup_during_a_wipe_is_reported(demo, root, fault):
     assert (root / "dev/sdc").read_bytes() == OLD_DATA
 
 
-def a_run_under_nohup_goes_on(demo, root, fault):
+def a_run_under_nohup_goes_on(demo, root):
     process = start_paused(["nohup", *demo], fault(drive=root / "dev/sdb", call="write", number=2))
     process.send_signal(SIGHUP)
     time.sleep(0.2)  # Time for a cancel, if there were one.
@@ -88,7 +89,7 @@ def every_way_to_stop_gives_the_same_report(command, environment, totals):
         assert report_after_two(*pair, command, environment) == report, pair
 
 
-def the_demo_can_be_stopped_anywhere(demo, root, fault):
+def the_demo_can_be_stopped_anywhere(demo, root):
     for drive, call, number, totals in [
         ("sda", "read", 2, "0 passed, 1 failed, 2 skipped"),
         ("sdb", "write", 1, "1 passed, 1 failed, 1 skipped"),
@@ -171,9 +172,9 @@ def has_computed(process):
     return user_ticks >= 0.3 * os.sysconf("SC_CLK_TCK")
 
 
-def any_step_that_never_ends_can_be_stopped(folder, root, fault):
+def any_step_that_never_ends_can_be_stopped(root):
     main = replace(Path("demo/main.stet").read_text(), "chosen_checks(options),", "runaway(options),")
-    program = build_for_faults(folder / "runaways", main + RUNAWAYS)
+    program = build_for_faults(main + RUNAWAYS)
     no_fault = fault(drive=root / "dev/sda")
     with socket.create_server(("127.0.0.1", 0)) as listener:
         listener.settimeout(60)
@@ -189,26 +190,19 @@ def any_step_that_never_ends_can_be_stopped(folder, root, fault):
                 expect_canceled(process, "runaway", "scan /dev/sda", used)
 
 
-def the_example_can_be_stopped(folder, root, fault):
-    main = re.search(r"```stet\n(.*?)```", Path("README.md").read_text(), re.DOTALL)[1]
-    for old, new in [("lab/acceptance/", "../"), ("lab/acceptance", "acceptance"),
-                     ('new("/"', f'new("{root}"'), ("memory(1024)", "memory(1)")]:
-        main = replace(main, old, new)
-    example = build_for_faults(folder / "example", main)
+def the_example_can_be_stopped(root):
+    main = replace(readme_block("Running checks"), "memory(1024)", "memory(1)")
+    example = build_example_for_faults(main, root)
     environment = fault(drive=root / "dev/sda", call="read", number=1)
     every_way_to_stop_gives_the_same_report([example], environment, "1 passed, 1 failed, 1 skipped")
 
 
-with tempfile.TemporaryDirectory() as name:
-    folder = Path(name)
-    root = folder / "server"
-    make_server(root)
-    fault = build_faults(folder)
-    program = build_for_faults(folder / "demo", Path("demo/main.stet").read_text())
-    demo = [program, "--name", "r12-07", "--root", root, *CHECKS.split()]
-    a_hangup_during_a_wipe_is_reported(demo, root, fault)
-    a_run_under_nohup_goes_on(demo, root, fault)
-    the_demo_can_be_stopped_anywhere(demo, root, fault)
-    a_memory_check_can_be_stopped(program, root)
-    any_step_that_never_ends_can_be_stopped(folder, root, fault)
-    the_example_can_be_stopped(folder, root, fault)
+program, root = build_for_faults(), new_folder()
+make_server(root)
+demo = [program, "--name", "r12-07", "--root", root, *CHECKS.split()]
+a_hangup_during_a_wipe_is_reported(demo, root)
+a_run_under_nohup_goes_on(demo, root)
+the_demo_can_be_stopped_anywhere(demo, root)
+a_memory_check_can_be_stopped(program, root)
+any_step_that_never_ends_can_be_stopped(root)
+the_example_can_be_stopped(root)

@@ -3,13 +3,11 @@
 
 import os
 import shutil
-import subprocess
-import tempfile
 import time
-from pathlib import Path
 
-from lab import (DRIVE_BYTES, OLD_DATA, build_faults, build_for_faults, expect, make_server, start,
-                 start_paused, start_with_slow_file)
+from builds import build_demo, build_for_faults, new_folder
+from lab import (DRIVE_BYTES, OLD_DATA, expect, fault, make_server, start, start_paused,
+                 start_with_slow_file)
 
 LINK = "/dev/disk/by-id/ata-1"
 SCAN = f"--scan {LINK}"
@@ -19,7 +17,7 @@ SWAPPED = "the path now leads to another drive"
 
 
 def new_server():
-    root = Path(tempfile.mkdtemp(dir=folder))
+    root = new_folder()
     make_server(root)
     return root
 
@@ -140,16 +138,11 @@ def a_link_that_is_made_again_for_the_same_drive_has_not_moved():
     assert process.returncode == 0 and (root / "dev/sdb").read_bytes() == bytes(DRIVE_BYTES), report
 
 
-with tempfile.TemporaryDirectory() as name:
-    folder = Path(name)
-    fault = build_faults(folder)
-    demo = build_for_faults(folder / "demo", Path("demo/main.stet").read_text())
-    plain_demo = folder / "plain"
-    subprocess.run(["stet", "build", "demo/main.stet", "-o", plain_demo], check=True)
-    a_wipe_is_skipped_if_its_link_moves_during_the_question_about_mounts()
-    a_bad_drive_fails_its_scan_if_its_link_moves_to_a_sound_one()
-    a_path_that_comes_late_has_not_moved()
-    no_swap_at_any_call_gets_a_pass_or_reaches_the_other_drive()
-    a_swap_that_lasts_for_just_one_open_is_noticed()
-    a_later_try_keeps_to_the_drive_that_the_first_found()
-    a_link_that_is_made_again_for_the_same_drive_has_not_moved()
+demo, plain_demo = build_for_faults(), build_demo()
+a_wipe_is_skipped_if_its_link_moves_during_the_question_about_mounts()
+a_bad_drive_fails_its_scan_if_its_link_moves_to_a_sound_one()
+a_path_that_comes_late_has_not_moved()
+no_swap_at_any_call_gets_a_pass_or_reaches_the_other_drive()
+a_swap_that_lasts_for_just_one_open_is_noticed()
+a_later_try_keeps_to_the_drive_that_the_first_found()
+a_link_that_is_made_again_for_the_same_drive_has_not_moved()
