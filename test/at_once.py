@@ -4,52 +4,15 @@
 import signal
 import time
 
-from builds import build_demo, build_example_for_faults, build_for_faults, new_folder, readme_block
-from lab import (DRIVE_BYTES, OLD_DATA, expect, fault, make_server, start, start_paused,
-                 start_with_slow_file, wait_for_output, wait_until)
+from builds import build_demo, build_example_for_faults, build_for_faults, readme_block
+from lab import (OLD_DATA, ZEROS, Server, expect, scan_entry, start_paused, wait_for_output,
+                 wait_until, wipe_entry, wipes)
 
 THREE = ["/dev/sda", "/dev/sdb", "/dev/sdc"]
-ZEROS = bytes(DRIVE_BYTES)
 
 
-class Server:
-    """A new made-up server, whose drives are all idle."""
-
-    def __init__(self):
-        self.root = new_folder()
-        make_server(self.root)
-        self.write("/proc/self/mountinfo", b"25 1 0:30 / / rw - tmpfs tmpfs rw\n")
-
-    def file(self, path):
-        return self.root / path[1:]
-
-    def write(self, path, contents):
-        self.file(path).parent.mkdir(parents=True, exist_ok=True)
-        self.file(path).write_bytes(contents)
-
-    def start_held_up(self, arguments, drives, call, number=1):
-        """It returns once that call has been paused on each of these drives."""
-        command = [demo, "--name", "r12-07", "--root", self.root, *arguments.split()]
-        images = ":".join(str(self.file(drive)) for drive in drives)
-        return start_paused(command, fault(drive=images, call=call, number=number), pauses=len(drives))
-
-    def start_with_slow_file(self, arguments, path):
-        return start_with_slow_file(plain_demo, self.root, arguments, path)
-
-    def wait_until_blank(self, drive):
-        wait_until(lambda: self.file(drive).read_bytes() == ZEROS)
-
-
-def wipes(drives):
-    return " ".join(f"--wipe {drive} --wipe-list {drive}" for drive in drives)
-
-
-def wipe_entry(drive, outcome=f"passed: {DRIVE_BYTES} bytes wiped and read back"):
-    return [f"wipe {drive}: {outcome}", f"  read {drive}", f"  wrote {drive}"]
-
-
-def scan_entry(drive):
-    return [f"scan {drive}: passed: {DRIVE_BYTES} bytes read", f"  read {drive}"]
+def wait_until_blank(server, drive):
+    wait_until(lambda: server.read(drive) == ZEROS)
 
 
 def expect_wiped(process, drives):
@@ -61,50 +24,47 @@ def the_other_wipes_go_on_while_one_is_held_up():
     # A wipe opens its drive to ask about mounts, then to write, and then for each read.
     calls = [(call, number) for call in ["open", "close"] for number in [1, 2, 3]]
     for call, number in [("write", 1), ("sync", 1), ("read", 1), *calls]:
-        server = Server()
-        process = server.start_held_up(f"--at-once 2 {wipes(THREE)}", ["/dev/sda"], call, number)
-        server.wait_until_blank("/dev/sdc")
-        assert server.file("/dev/sdb").read_bytes() == ZEROS
-        assert server.file("/dev/sda").read_bytes() != ZEROS
+        server = Server(is_idle=True)
+        process = server.start_held_up(demo, f"--at-once 2 {wipes(*THREE)}", ["/dev/sda"], call, number)
+        wait_until_blank(server, "/dev/sdc")
+        assert server.read("/dev/sdb") == ZEROS
+        assert server.read("/dev/sda") != ZEROS
         expect_wiped(process, THREE)
 
 
 def the_other_wipes_go_on_while_a_file_is_slow_to_open():
-    server = Server()
-    with server.start_with_slow_file(f"--at-once 2 --scan /dev/sda {wipes(THREE[1:])}",
+    server = Server(is_idle=True)
+    with server.start_with_slow_file(plain_demo, f"--at-once 2 --scan /dev/sda {wipes(*THREE[1:])}",
                                      "/dev/sda") as process:
-        server.wait_until_blank("/dev/sdc")
+        wait_until_blank(server, "/dev/sdc")
     expect(process, 0, ["r12-07: 3 passed, 0 failed, 0 skipped", *scan_entry("/dev/sda"),
                         *wipe_entry("/dev/sdb"), *wipe_entry("/dev/sdc")])
 
     # A wipe reads these for its drive's size, and for its mounts.
     for path in ["/sys/block/sda/size", "/sys/block/sda/dev"]:
-        server = Server()
-        with server.start_with_slow_file(f"--at-once 2 {wipes(THREE)}", path) as process:
-            server.wait_until_blank("/dev/sdc")
+        server = Server(is_idle=True)
+        with server.start_with_slow_file(plain_demo, f"--at-once 2 {wipes(*THREE)}", path) as process:
+            wait_until_blank(server, "/dev/sdc")
         expect_wiped(process, THREE)
 
 
 def a_whole_shelf_of_drives_is_written_at_once():
-    server = Server()
+    server = Server(is_idle=True)
     names = [f"nvme{index}n1" for index in range(90)]
     for index, name in enumerate(names):
-        server.write(f"/dev/{name}", OLD_DATA[:512])
-        server.write(f"/sys/block/{name}/size", b"1\n")
-        server.write(f"/sys/block/{name}/dev", f"259:{index}\n".encode())
-        server.file(f"/sys/block/{name}/holders").mkdir()
+        server.add_device(name, f"259:{index}", OLD_DATA[:512])
     drives = [f"/dev/{name}" for name in names]
-    process = server.start_held_up(f"--at-once 90 {wipes(drives)}", drives, "write")
+    process = server.start_held_up(demo, f"--at-once 90 {wipes(*drives)}", drives, "write")
     wiped = "passed: 512 bytes wiped and read back"
     entries = [line for drive in drives for line in wipe_entry(drive, wiped)]
     expect(process, 0, ["r12-07: 90 passed, 0 failed, 0 skipped", *entries])
 
 
 def a_path_whose_drive_is_never_found_can_be_canceled_or_waited_out():
-    server = Server()
+    server = Server(is_idle=True)
     server.write("/sys/block/sda/wwid", b"naa.1\n")
     scans = "--at-once 2 --scan /dev/sda --scan /dev/sdb"
-    with server.start_with_slow_file(scans, "/sys/block/sda/wwid") as process:
+    with server.start_with_slow_file(plain_demo, scans, "/sys/block/sda/wwid") as process:
         process.send_signal(signal.SIGTERM)
         expect(process, 1, [
             "r12-07: 0 passed, 0 failed, 2 skipped",
@@ -113,15 +73,15 @@ def a_path_whose_drive_is_never_found_can_be_canceled_or_waited_out():
         ])
 
     started = time.monotonic()
-    with server.start_with_slow_file(scans, "/sys/block/sda/wwid") as process:
+    with server.start_with_slow_file(plain_demo, scans, "/sys/block/sda/wwid") as process:
         expect(process, 0, ["r12-07: 2 passed, 0 failed, 0 skipped", *scan_entry("/dev/sda"),
                             *scan_entry("/dev/sdb")])
     assert 10 <= time.monotonic() - started < 40
 
 
 def a_hangup_ends_both_running_wipes():
-    server = Server()
-    process = server.start_held_up(f"--at-once 2 {wipes(THREE)}", THREE[:2], "write", 2)
+    server = Server(is_idle=True)
+    process = server.start_held_up(demo, f"--at-once 2 {wipes(*THREE)}", THREE[:2], "write", 2)
     process.send_signal(signal.SIGHUP)
     wait_for_output(process.stdout)
     canceled = "failed: the run was canceled before it finished"
@@ -131,42 +91,41 @@ def a_hangup_ends_both_running_wipes():
         *wipe_entry("/dev/sdb", canceled),
         "wipe /dev/sdc: skipped: the run was canceled before it started",
     ])
-    assert server.file("/dev/sdc").read_bytes() == OLD_DATA
+    assert server.read("/dev/sdc") == OLD_DATA
 
 
 def a_drive_and_a_link_to_it_are_wiped_in_turn():
     """If the link's wipe didn't wait, it would write the drive while the first is held up."""
-    server = Server()
+    server = Server(is_idle=True)
     drives = ["/dev/sdb", "/dev/disk/by-id/ata-1", "/dev/sdc"]
-    process = server.start_held_up(f"--at-once 4 {wipes(drives)}", ["/dev/sdb"], "write")
-    server.wait_until_blank("/dev/sdc")
-    assert server.file("/dev/sdb").read_bytes() == OLD_DATA
+    process = server.start_held_up(demo, f"--at-once 4 {wipes(*drives)}", ["/dev/sdb"], "write")
+    wait_until_blank(server, "/dev/sdc")
+    assert server.read("/dev/sdb") == OLD_DATA
     expect_wiped(process, drives)
 
 
 def a_second_path_to_a_drive_waits_for_the_first():
-    server = Server()
+    server = Server(is_idle=True)
     for name, worldwide_id in [("sda", b"naa.1\n"), ("sdb", b"naa.1\n"), ("sdc", b"naa.2\n")]:
         server.write(f"/sys/block/{name}/wwid", worldwide_id)
-    process = server.start_held_up(f"--at-once 4 {wipes(THREE)}", ["/dev/sda"], "write")
-    server.wait_until_blank("/dev/sdc")
-    assert server.file("/dev/sdb").read_bytes() == OLD_DATA
+    process = server.start_held_up(demo, f"--at-once 4 {wipes(*THREE)}", ["/dev/sda"], "write")
+    wait_until_blank(server, "/dev/sdc")
+    assert server.read("/dev/sdb") == OLD_DATA
     expect_wiped(process, THREE)
 
 
 def the_example_wipes_three_drives_at_once():
-    server = Server()
+    server = Server(is_idle=True)
     example = build_example_for_faults(readme_block("Running checks side by side"), server.root)
-    images = ":".join(str(server.file(drive)) for drive in THREE)
-    process = start_paused([example], fault(drive=images, call="write", number=1), pauses=3)
+    process = start_paused([example], server.fault(*THREE, call="write", number=1), pauses=3)
     expect_wiped(process, [f"/dev/disk/by-id/ata-{index}" for index in range(3)])
 
 
 def a_bad_number_is_refused():
-    server = Server()
+    server = Server(is_idle=True)
     for number in ["0", "-1", "1.5", "two", ""]:
-        expect(start(demo, server.root, f"{wipes(THREE)} --at-once {number}"), 2, [])
-    assert all(server.file(drive).read_bytes() == OLD_DATA for drive in THREE)
+        expect(server.start(demo, f"{wipes(*THREE)} --at-once {number}"), 2, [])
+    assert all(server.read(drive) == OLD_DATA for drive in THREE)
 
 
 demo, plain_demo = build_for_faults(), build_demo()

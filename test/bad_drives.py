@@ -4,18 +4,19 @@
 import errno
 import os
 
-from builds import build_for_faults, new_folder
-from lab import DRIVE_BYTES, OLD_DATA, expect, fault, make_server, start
+from builds import build_for_faults
+from lab import DRIVE_BYTES, OLD_DATA, Server, expect, scan_entry, wipe_entry, wipes
 
-SCAN = "--scan /dev/sdb"
-WIPE = "--wipe /dev/sdb --wipe-list /dev/sdb"
+SDB = "/dev/sdb"
+SCAN = f"--scan {SDB}"
+WIPE = wipes(SDB)
 ONE_FAILED = "r12-07: 0 passed, 1 failed, 0 skipped"
 CHUNK_BYTES = 4 << 20
 
 
 def run(arguments, **settings):
-    image.write_bytes(OLD_DATA)
-    return start(demo, root, arguments, fault(drive=image, **settings))
+    server.write(SDB, OLD_DATA)
+    return server.start(demo, arguments, server.fault(SDB, **settings))
 
 
 def cannot_read(at):
@@ -23,7 +24,7 @@ def cannot_read(at):
 
 
 def expect_failed_scan(process, error):
-    expect(process, 1, [ONE_FAILED, f"scan /dev/sdb: failed: /dev/sdb: {error}", "  read /dev/sdb"])
+    expect(process, 1, [ONE_FAILED, *scan_entry(SDB, f"failed: {SDB}: {error}")])
 
 
 def a_bad_sector_fails_a_scan():
@@ -33,12 +34,7 @@ def a_bad_sector_fails_a_scan():
 
 
 def expect_failed_wipe(process, error):
-    expect(process, 1, [
-        ONE_FAILED,
-        f"wipe /dev/sdb: failed: /dev/sdb: {error}",
-        "  read /dev/sdb",
-        "  wrote /dev/sdb",
-    ])
+    expect(process, 1, [ONE_FAILED, *wipe_entry(SDB, f"failed: {SDB}: {error}")])
 
 
 def a_write_that_stops_short_fails_a_wipe():
@@ -50,7 +46,7 @@ def a_failed_sync_ends_a_wipe():
     for number, last_written in [(1, b"\xff"), (2, b"\0")]:
         process = run(WIPE, call="sync", number=number, error=errno.EIO)
         expect_failed_wipe(process, "can't write: Input/output error")
-        assert image.read_bytes() == last_written * DRIVE_BYTES
+        assert server.read(SDB) == last_written * DRIVE_BYTES
 
 
 def any_one_failed_call_fails_its_check():
@@ -84,12 +80,10 @@ def a_wipe_is_skipped_if_linux_will_not_say_who_holds_the_drive():
             "r12-07: 0 passed, 0 failed, 1 skipped",
             f"wipe /dev/sdb: skipped: can't tell whether /dev/sdb is mounted: {os.strerror(error)}",
         ])
-        assert image.read_bytes() == OLD_DATA
+        assert server.read(SDB) == OLD_DATA
 
 
-demo, root = build_for_faults(), new_folder()
-image = root / "dev/sdb"
-make_server(root)
+demo, server = build_for_faults(), Server()
 a_bad_sector_fails_a_scan()
 a_write_that_stops_short_fails_a_wipe()
 a_failed_sync_ends_a_wipe()

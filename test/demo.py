@@ -8,8 +8,8 @@ import subprocess
 import threading
 import time
 
-from builds import build_demo, new_folder
-from lab import DRIVE_BYTES, OLD_DATA, expect, make_server, start
+from builds import build_demo
+from lab import OLD_DATA, ZEROS, Server, expect, scan_entry, wipe_entry, wipes
 
 
 def listen():
@@ -30,28 +30,27 @@ def count_bytes(listener):
         connection.sendall(reply[1:])
 
 
-def sound_server_passes(demo, root):
+def sound_server_passes():
     listener, host = listen()
     threading.Thread(target=count_bytes, args=[listener], daemon=True).start()
-    expect(start(demo, root, f"--memory 64 --bios 2.4.1 --host {host} --scan /dev/sda"), 0, [
+    expect(server.start(demo, f"--memory 64 --bios 2.4.1 --host {host} --scan /dev/sda"), 0, [
         "r12-07: 4 passed, 0 failed, 0 skipped",
         "memory: passed: 64 MiB read back right",
         "firmware /sys/class/dmi/id/bios_version: passed: version 2.4.1",
         "  read /sys/class/dmi/id/bios_version",
         f"throughput {host}: passed: N Mbit/s",
         f"  dialed {host}",
-        f"scan /dev/sda: passed: {DRIVE_BYTES} bytes read",
-        "  read /dev/sda",
+        *scan_entry("/dev/sda"),
     ])
 
 
-def each_upload_goes_to_its_own_host(demo, root):
+def each_upload_goes_to_its_own_host():
     listener, up = listen()
     threading.Thread(target=count_bytes, args=[listener], daemon=True).start()
     with socket.socket() as refusing:  # It holds the port, but doesn't listen.
         refusing.bind(("127.0.0.1", 0))
         down = f"127.0.0.1:{refusing.getsockname()[1]}"
-        expect(start(demo, root, f"--host {down} --host {up}"), 1, [
+        expect(server.start(demo, f"--host {down} --host {up}"), 1, [
             "r12-07: 1 passed, 1 failed, 0 skipped",
             f"throughput {down}: failed: {down}: connection refused",
             f"  dialed {down}",
@@ -60,9 +59,9 @@ def each_upload_goes_to_its_own_host(demo, root):
         ])
 
 
-def interrupted_run_reports_every_check(demo, root):
+def interrupted_run_reports_every_check():
     listener, host = listen()
-    process = start(demo, root, f"--host {host} --wipe /dev/sdb --wipe-list /dev/sdb")
+    process = server.start(demo, f"--host {host} {wipes('/dev/sdb')}")
     with listener, listener.accept()[0]:
         process.send_signal(signal.SIGTERM)
         expect(process, 1, [
@@ -71,49 +70,45 @@ def interrupted_run_reports_every_check(demo, root):
             f"  dialed {host}",
             "wipe /dev/sdb: skipped: the run was canceled before it started",
         ])
-    assert (root / "dev/sdb").read_bytes() == OLD_DATA
+    assert server.read("/dev/sdb") == OLD_DATA
 
 
-def only_the_listed_idle_drive_is_wiped(demo, root):
+def only_the_listed_idle_drive_is_wiped():
     sda, sdb = "/dev/disk/by-id/ata-0", "/dev/disk/by-id/ata-1"
-    arguments = f"""--link /sys/class/net/eth0/speed --wipe {sda} --wipe {sdb} --wipe /dev/sdc
-        --wipe-list {sda} --wipe-list {sdb}"""
-    expect(start(demo, root, arguments), 1, [
+    arguments = f"--link /sys/class/net/eth0/speed {wipes(sda, sdb)} --wipe /dev/sdc"
+    expect(server.start(demo, arguments), 1, [
         "r12-07: 1 passed, 1 failed, 2 skipped",
         "link speed: failed: only 1000 Mbit/s",
         "  read /sys/class/net/eth0/speed",
         f"wipe {sda}: skipped: {sda} is in use: sda1 is mounted at /",
-        f"wipe {sdb}: passed: {DRIVE_BYTES} bytes wiped and read back",
-        f"  read {sdb}",
-        f"  wrote {sdb}",
+        *wipe_entry(sdb),
         "wipe /dev/sdc: skipped: /dev/sdc isn't on the wipe list",
     ])
-    drives = [(root / "dev" / name).read_bytes() for name in ["sda", "sdb", "sdc"]]
-    assert drives == [OLD_DATA, bytes(DRIVE_BYTES), OLD_DATA]
+    drives = [server.read(f"/dev/{name}") for name in ["sda", "sdb", "sdc"]]
+    assert drives == [OLD_DATA, ZEROS, OLD_DATA]
 
 
-def a_version_stays_on_its_own_line(demo, root):
+def a_version_stays_on_its_own_line():
     file = "/sys/class/dmi/id/bios_version"
     scan = "scan /dev/sdz (1s): passed: 5 bytes read"
     for version, printed in [
         (f"bad\n{scan}", rf"bad\n{scan}"),
         ("2.3\r\x1b[2K\0\x85\u2028x", r"2.3\r\u{1b}[2K\u{0}\u{85}\u{2028}x"),
     ]:
-        (root / file[1:]).write_bytes(version.encode())
-        done = subprocess.run([demo, "--name", "m", "--root", root, "--bios", "2.4.1"],
-                              stdout=subprocess.PIPE, timeout=120)
+        server.write(file, version)
+        done = subprocess.run(server.command(demo, "--bios 2.4.1"), stdout=subprocess.PIPE, timeout=120)
         report = re.sub(r"\(.*?\)", "(TIME)", done.stdout.decode(), count=1)
         assert (done.returncode, report) == (1, (
-            "m: 0 passed, 1 failed, 0 skipped\n"
+            "r12-07: 0 passed, 1 failed, 0 skipped\n"
             f"firmware {file} (TIME): failed: version {printed} isn't one of: 2.4.1\n"
             f"  read {file}\n"
         )), done
 
 
-def a_file_that_never_comes_is_tried_twice(demo, root):
+def a_file_that_never_comes_is_tried_twice():
     file = "/sys/class/net/eth9/speed"
     began = time.monotonic()
-    process = start(demo, root, f"--tries 2 --link {file}")
+    process = server.start(demo, f"--tries 2 --link {file}")
     report = process.communicate(timeout=120)[0]
     found = re.fullmatch(
         "r12-07: 0 passed, 1 failed, 0 skipped\n"
@@ -128,24 +123,23 @@ def drop_once(listener):
         connection.recv(1)  # A close with bytes unread resets the connection.
 
 
-def a_host_that_drops_one_connection_passes(demo, root):
+def a_host_that_drops_one_connection_passes():
     listener, host = listen()
-    process = start(demo, root, f"--tries 3 --host {host} --scan /dev/sda")
+    process = server.start(demo, f"--tries 3 --host {host} --scan /dev/sda")
     drop_once(listener)
     count_bytes(listener)
     expect(process, 0, [
         "r12-07: 2 passed, 0 failed, 0 skipped",
         f"throughput {host} (2 tries): passed: N Mbit/s",
         f"  dialed {host}",
-        f"scan /dev/sda: passed: {DRIVE_BYTES} bytes read",
-        "  read /dev/sda",
+        *scan_entry("/dev/sda"),
     ])
 
 
-def a_signal_ends_the_wait_between_tries(demo, root):
+def a_signal_ends_the_wait_between_tries():
     listener, host = listen()
     with listener:
-        process = start(demo, root, f"--tries 3 --host {host} --scan /dev/sda")
+        process = server.start(demo, f"--tries 3 --host {host} --scan /dev/sda")
         drop_once(listener)
         time.sleep(0.5)
         process.send_signal(signal.SIGTERM)
@@ -157,20 +151,19 @@ def a_signal_ends_the_wait_between_tries(demo, root):
         ])
 
 
-def a_bad_number_of_tries_is_refused(demo, root):
+def a_bad_number_of_tries_is_refused():
     for number in ["0", "-1", "1.5", "two", ""]:
-        expect(start(demo, root, f"--wipe /dev/sdc --wipe-list /dev/sdc --tries {number}"), 2, [])
-    assert (root / "dev/sdc").read_bytes() == OLD_DATA
+        expect(server.start(demo, f"{wipes('/dev/sdc')} --tries {number}"), 2, [])
+    assert server.read("/dev/sdc") == OLD_DATA
 
 
-demo, root = build_demo(), new_folder()
-make_server(root)
-sound_server_passes(demo, root)
-each_upload_goes_to_its_own_host(demo, root)
-interrupted_run_reports_every_check(demo, root)
-only_the_listed_idle_drive_is_wiped(demo, root)
-a_version_stays_on_its_own_line(demo, root)
-a_file_that_never_comes_is_tried_twice(demo, root)
-a_host_that_drops_one_connection_passes(demo, root)
-a_signal_ends_the_wait_between_tries(demo, root)
-a_bad_number_of_tries_is_refused(demo, root)
+demo, server = build_demo(), Server()
+sound_server_passes()
+each_upload_goes_to_its_own_host()
+interrupted_run_reports_every_check()
+only_the_listed_idle_drive_is_wiped()
+a_version_stays_on_its_own_line()
+a_file_that_never_comes_is_tried_twice()
+a_host_that_drops_one_connection_passes()
+a_signal_ends_the_wait_between_tries()
+a_bad_number_of_tries_is_refused()

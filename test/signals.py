@@ -6,49 +6,41 @@ import itertools
 import os
 import re
 import socket
-import subprocess
 import threading
 import time
 from pathlib import Path
 from signal import SIGHUP, SIGINT, SIGTERM
 
-from builds import (DEMO_MAIN, build_example_for_faults, build_for_faults, new_folder, readme_block,
-                    replace)
-from lab import (DRIVE_BYTES, OLD_DATA, expect, fault, make_server, start_paused,
-                 stop_ignoring_signals, untimed, wait_for_output, wait_until)
+from builds import DEMO_MAIN, build_example_for_faults, build_for_faults, readme_block, replace
+from lab import (OLD_DATA, Server, expect, scan_entry, start_paused, untimed, wait_for_output,
+                 wait_until, wipe_entry, wipes)
 
-CHECKS = "--scan /dev/sda --wipe /dev/sdb --wipe /dev/sdc --wipe-list /dev/sdb --wipe-list /dev/sdc"
-SCANNED = [f"scan /dev/sda: passed: {DRIVE_BYTES} bytes read", "  read /dev/sda"]
+CHECKS = f"--scan /dev/sda {wipes('/dev/sdb', '/dev/sdc')}"
 
 
-def a_hangup_during_a_wipe_is_reported(demo, root):
-    process = start_paused(demo, fault(drive=root / "dev/sdb", call="write", number=2))
+def a_hangup_during_a_wipe_is_reported():
+    process = server.start_held_up(demo, CHECKS, ["/dev/sdb"], "write", 2)
     process.send_signal(SIGHUP)
     wait_for_output(process.stdout)
     expect(process, 1, [
         "r12-07: 1 passed, 1 failed, 1 skipped",
-        *SCANNED,
-        "wipe /dev/sdb: failed: the run was canceled before it finished",
-        "  read /dev/sdb",
-        "  wrote /dev/sdb",
+        *scan_entry("/dev/sda"),
+        *wipe_entry("/dev/sdb", "failed: the run was canceled before it finished"),
         "wipe /dev/sdc: skipped: the run was canceled before it started",
     ])
-    assert (root / "dev/sdc").read_bytes() == OLD_DATA
+    assert server.read("/dev/sdc") == OLD_DATA
 
 
-def a_run_under_nohup_goes_on(demo, root):
-    process = start_paused(["nohup", *demo], fault(drive=root / "dev/sdb", call="write", number=2))
+def a_run_under_nohup_goes_on():
+    pause = server.fault("/dev/sdb", call="write", number=2)
+    process = start_paused(["nohup", *server.command(demo, CHECKS)], pause)
     process.send_signal(SIGHUP)
     time.sleep(0.2)  # Time for a cancel, if there were one.
     expect(process, 0, [
         "r12-07: 3 passed, 0 failed, 0 skipped",
-        *SCANNED,
-        f"wipe /dev/sdb: passed: {DRIVE_BYTES} bytes wiped and read back",
-        "  read /dev/sdb",
-        "  wrote /dev/sdb",
-        f"wipe /dev/sdc: passed: {DRIVE_BYTES} bytes wiped and read back",
-        "  read /dev/sdc",
-        "  wrote /dev/sdc",
+        *scan_entry("/dev/sda"),
+        *wipe_entry("/dev/sdb"),
+        *wipe_entry("/dev/sdc"),
     ])
 
 
@@ -89,21 +81,19 @@ def every_way_to_stop_gives_the_same_report(command, environment, totals):
         assert report_after_two(*pair, command, environment) == report, pair
 
 
-def the_demo_can_be_stopped_anywhere(demo, root):
+def the_demo_can_be_stopped_anywhere():
     for drive, call, number, totals in [
         ("sda", "read", 2, "0 passed, 1 failed, 2 skipped"),
         ("sdb", "write", 1, "1 passed, 1 failed, 1 skipped"),
         ("sdb", "read", 1, "1 passed, 1 failed, 1 skipped"),
         ("sdc", "sync", 2, "2 passed, 1 failed, 0 skipped"),
     ]:
-        environment = fault(drive=root / "dev" / drive, call=call, number=number)
-        every_way_to_stop_gives_the_same_report(demo, environment, totals)
+        environment = server.fault(f"/dev/{drive}", call=call, number=number)
+        every_way_to_stop_gives_the_same_report(server.command(demo, CHECKS), environment, totals)
 
 
-def signal_when(is_busy, signal, program, root, arguments, environment=None):
-    command = [program, "--name", "r12-07", "--root", root, *arguments.split()]
-    process = subprocess.Popen(command, env=environment, preexec_fn=stop_ignoring_signals,
-                               stdout=subprocess.PIPE, text=True)
+def signal_when(is_busy, signal, program, arguments, environment=None):
+    process = server.start(program, arguments, environment)
     wait_until(lambda: is_busy(Path(f"/proc/{process.pid}")))
     process.send_signal(signal)
     return process
@@ -126,14 +116,14 @@ def expect_canceled(process, running, waiting, used=()):
     ])
 
 
-def a_memory_check_can_be_stopped(program, root):
+def a_memory_check_can_be_stopped():
     size = min(16384, mebibytes(Path("/proc/meminfo"), "MemAvailable") * 3 // 4)
     for signal, at_once in itertools.product([SIGTERM, SIGINT, SIGHUP], [1, 2]):
         arguments = f"--memory {size} --bios 2.4.1 --at-once {at_once}"
-        process = signal_when(has_filled(128), signal, program, root, arguments)
+        process = signal_when(has_filled(128), signal, demo, arguments)
         expect_canceled(process, "memory", "firmware /sys/class/dmi/id/bios_version")
 
-    process = signal_when(has_filled(128), SIGTERM, program, root, "--memory 2048 --scan /dev/sdc")
+    process = signal_when(has_filled(128), SIGTERM, demo, "--memory 2048 --scan /dev/sdc")
     expect_canceled(process, "memory", "scan /dev/sdc")
 
 
@@ -172,10 +162,10 @@ def has_computed(process):
     return user_ticks >= 0.3 * os.sysconf("SC_CLK_TCK")
 
 
-def any_step_that_never_ends_can_be_stopped(root):
-    main = replace(Path("demo/main.stet").read_text(), "chosen_checks(options),", "runaway(options),")
+def any_step_that_never_ends_can_be_stopped():
+    main = replace(DEMO_MAIN, "chosen_checks(options),", "runaway(options),")
     program = build_for_faults(main + RUNAWAYS)
-    no_fault = fault(drive=root / "dev/sda")
+    no_fault = server.fault("/dev/sda")
     with socket.create_server(("127.0.0.1", 0)) as listener:
         listener.settimeout(60)
         host = f"127.0.0.1:{listener.getsockname()[1]}"
@@ -186,23 +176,21 @@ def any_step_that_never_ends_can_be_stopped(root):
                 if step == "exchange":
                     threading.Thread(target=lambda: listener.accept()[0].close()).start()
                 arguments = f"--bios {step} --host {host} --at-once {at_once}"
-                process = signal_when(has_computed, signal, program, root, arguments, no_fault)
+                process = signal_when(has_computed, signal, program, arguments, no_fault)
                 expect_canceled(process, "runaway", "scan /dev/sda", used)
 
 
-def the_example_can_be_stopped(root):
+def the_example_can_be_stopped():
     main = replace(readme_block("Running checks"), "memory(1024)", "memory(1)")
-    example = build_example_for_faults(main, root)
-    environment = fault(drive=root / "dev/sda", call="read", number=1)
+    example = build_example_for_faults(main, server.root)
+    environment = server.fault("/dev/sda", call="read", number=1)
     every_way_to_stop_gives_the_same_report([example], environment, "1 passed, 1 failed, 1 skipped")
 
 
-program, root = build_for_faults(), new_folder()
-make_server(root)
-demo = [program, "--name", "r12-07", "--root", root, *CHECKS.split()]
-a_hangup_during_a_wipe_is_reported(demo, root)
-a_run_under_nohup_goes_on(demo, root)
-the_demo_can_be_stopped_anywhere(demo, root)
-a_memory_check_can_be_stopped(program, root)
-any_step_that_never_ends_can_be_stopped(root)
-the_example_can_be_stopped(root)
+demo, server = build_for_faults(), Server()
+a_hangup_during_a_wipe_is_reported()
+a_run_under_nohup_goes_on()
+the_demo_can_be_stopped_anywhere()
+a_memory_check_can_be_stopped()
+any_step_that_never_ends_can_be_stopped()
+the_example_can_be_stopped()

@@ -5,61 +5,48 @@ import os
 import shutil
 import time
 
-from builds import build_demo, build_for_faults, new_folder
-from lab import (DRIVE_BYTES, OLD_DATA, expect, fault, make_server, start, start_paused,
-                 start_with_slow_file)
+from builds import build_demo, build_for_faults
+from lab import DRIVE_BYTES, OLD_DATA, ZEROS, Server, expect, wipes
 
 LINK = "/dev/disk/by-id/ata-1"
 SCAN = f"--scan {LINK}"
-WIPE = f"--wipe {LINK} --wipe-list {LINK}"
+WIPE = wipes(LINK)
 SIZE_FILE = "/sys/block/sdb/size"
 SWAPPED = "the path now leads to another drive"
 
 
-def new_server():
-    root = new_folder()
-    make_server(root)
-    return root
+def move_link(server, drive="sdc"):
+    server.link(LINK, f"../../{drive}")
 
 
-def move_link(root, drive="sdc"):
-    (root / "dev/disk/by-id/new").symlink_to(f"../../{drive}")
-    (root / "dev/disk/by-id/new").rename(root / LINK[1:])
+def replace_node(server):
+    os.link(server.file("/dev/sdc"), server.file("/dev/new"))
+    server.file("/dev/new").rename(server.file("/dev/sdb"))
 
 
-def replace_node(root):
-    os.link(root / "dev/sdc", root / "dev/new")
-    (root / "dev/new").rename(root / "dev/sdb")
-
-
-def replace_drive(root):
+def replace_drive(server):
     """Linux counts the drives that it has seen, even those that get another's name and number."""
-    (root / "sys/block/sdb/diskseq").write_text("9\n")
-
-
-def start_held_up(root, arguments, call, number):
-    command = [demo, "--name", "r12-07", "--root", root, *arguments.split()]
-    return start_paused(command, fault(drive=root / "dev/sdb", call=call, number=number))
+    server.write("/sys/block/sdb/diskseq", "9\n")
 
 
 def a_wipe_is_skipped_if_its_link_moves_during_the_question_about_mounts():
     for tries in [1, 3]:
-        root = new_server()
-        with start_with_slow_file(plain_demo, root, f"{WIPE} --tries {tries}",
-                                  "/proc/self/mountinfo") as process:
-            move_link(root)
+        server = Server()
+        with server.start_with_slow_file(plain_demo, f"{WIPE} --tries {tries}",
+                                   "/proc/self/mountinfo") as process:
+            move_link(server)
         expect(process, 1, [
             "r12-07: 0 passed, 0 failed, 1 skipped",
             f"wipe {LINK}: skipped: can't tell whether {LINK} is mounted: {SWAPPED}",
         ])
-        assert (root / "dev/sdb").read_bytes() == (root / "dev/sdc").read_bytes() == OLD_DATA
+        assert server.read("/dev/sdb") == server.read("/dev/sdc") == OLD_DATA
 
 
 def a_bad_drive_fails_its_scan_if_its_link_moves_to_a_sound_one():
-    root = new_server()
-    os.truncate(root / "dev/sdb", DRIVE_BYTES - (4 << 20))
-    process = start_held_up(root, SCAN, "close", 1)
-    move_link(root)
+    server = Server()
+    os.truncate(server.file("/dev/sdb"), DRIVE_BYTES - (4 << 20))
+    process = server.start_held_up(demo, SCAN, ["/dev/sdb"], "close", 1)
+    move_link(server)
     expect(process, 1, [
         "r12-07: 0 passed, 1 failed, 0 skipped",
         f"scan {LINK}: failed: {LINK}: can't read 4194304 bytes at 0: {SWAPPED}",
@@ -68,11 +55,11 @@ def a_bad_drive_fails_its_scan_if_its_link_moves_to_a_sound_one():
 
 
 def a_path_that_comes_late_has_not_moved():
-    root = new_server()
-    (root / LINK[1:]).unlink()
-    process = start(plain_demo, root, f"{SCAN} --tries 3")
+    server = Server()
+    server.file(LINK).unlink()
+    process = server.start(plain_demo, f"{SCAN} --tries 3")
     time.sleep(2)
-    move_link(root, "sdb")
+    move_link(server, "sdb")
     expect(process, 0, [
         "r12-07: 1 passed, 0 failed, 0 skipped",
         f"scan {LINK} (2 tries): passed: {DRIVE_BYTES} bytes read",
@@ -80,9 +67,9 @@ def a_path_that_comes_late_has_not_moved():
     ])
 
 
-def expect_swap_noticed(process, root, case):
+def expect_swap_noticed(process, server, case):
     report = process.communicate(timeout=120)[0]
-    assert (root / "dev/sdc").read_bytes() == OLD_DATA, (case, report)
+    assert server.read("/dev/sdc") == OLD_DATA, (case, report)
     assert process.returncode == 1 and report.splitlines()[1].endswith(SWAPPED), (case, report)
 
 
@@ -98,19 +85,19 @@ def no_swap_at_any_call_gets_a_pass_or_reaches_the_other_drive():
         for call, count in counts.items():
             for number in range(1, count + 1):
                 for swap in [move_link, replace_node, replace_drive]:
-                    root = new_server()
-                    process = start_held_up(root, f"{check} --tries 3", call, number)
-                    swap(root)
-                    expect_swap_noticed(process, root, (check, call, number, swap.__name__))
-                    shutil.rmtree(root)
+                    server = Server()
+                    process = server.start_held_up(demo, f"{check} --tries 3", ["/dev/sdb"], call, number)
+                    swap(server)
+                    expect_swap_noticed(process, server, (check, call, number, swap.__name__))
+                    shutil.rmtree(server.root)
 
 
 def a_swap_that_lasts_for_just_one_open_is_noticed():
     for check, counts in CALLS.items():
         for number in range(1, counts["open"] + 1):
-            root = new_server()
-            settings = fault(drive=root / "dev/sdb", call="open", number=number, other=root / "dev/sdc")
-            expect_swap_noticed(start(demo, root, check, settings), root, (check, number))
+            server = Server()
+            settings = server.fault("/dev/sdb", call="open", number=number, other=server.file("/dev/sdc"))
+            expect_swap_noticed(server.start(demo, check, settings), server, (check, number))
 
 
 def a_later_try_keeps_to_the_drive_that_the_first_found():
@@ -118,24 +105,24 @@ def a_later_try_keeps_to_the_drive_that_the_first_found():
     runs = []
     for check in CALLS:
         for swap in [move_link, replace_node, replace_drive]:
-            root = new_server()
-            (root / SIZE_FILE[1:]).write_text("not ready\n")
-            with start_with_slow_file(plain_demo, root, f"{check} --tries 2", SIZE_FILE) as process:
-                runs.append((process, root, check, swap))
+            server = Server()
+            server.write(SIZE_FILE, "not ready\n")
+            with server.start_with_slow_file(plain_demo, f"{check} --tries 2", SIZE_FILE) as process:
+                runs.append((process, server, check, swap))
     time.sleep(1)
-    for _, root, _, swap in runs:
-        swap(root)
-        (root / SIZE_FILE[1:]).write_text(f"{DRIVE_BYTES // 512}\n")
-    for process, root, check, swap in runs:
-        expect_swap_noticed(process, root, (check, swap.__name__))
+    for _, server, _, swap in runs:
+        swap(server)
+        server.write(SIZE_FILE, f"{DRIVE_BYTES // 512}\n")
+    for process, server, check, swap in runs:
+        expect_swap_noticed(process, server, (check, swap.__name__))
 
 
 def a_link_that_is_made_again_for_the_same_drive_has_not_moved():
-    root = new_server()
-    process = start_held_up(root, WIPE, "write", 1)
-    move_link(root, "sdb")
+    server = Server()
+    process = server.start_held_up(demo, WIPE, ["/dev/sdb"], "write", 1)
+    move_link(server, "sdb")
     report = process.communicate(timeout=120)[0]
-    assert process.returncode == 0 and (root / "dev/sdb").read_bytes() == bytes(DRIVE_BYTES), report
+    assert process.returncode == 0 and server.read("/dev/sdb") == ZEROS, report
 
 
 demo, plain_demo = build_for_faults(), build_demo()
