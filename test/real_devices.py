@@ -8,6 +8,7 @@ import contextlib
 import errno
 import hashlib
 import itertools
+import math
 import os
 import random
 import re
@@ -19,10 +20,9 @@ import time
 from pathlib import Path
 
 from builds import build_demo, build_with_copied_provider, new_folder
-from lab import fault, start_paused
+from lab import DRIVE_BYTES, OLD_DATA, ZEROS, demo_command, fault, start, start_paused
 
-DRIVE_BYTES = (9 << 20) + 4096  # Not a whole number of chunks.
-
+# It does one thing to one path, and prints a line in answer.
 PROGRAM = """
 import codec
 import sha256
@@ -75,10 +75,9 @@ fn main() {
 """
 
 
-def expect(verb, path, pattern, environment=None):
-    outcome = subprocess.run([program, verb, path], timeout=60, check=True, text=True,
-                             env=environment, stdout=subprocess.PIPE).stdout.strip()
-    assert re.fullmatch(pattern, outcome), outcome
+def expect_answer(verb, path, pattern, environment=None):
+    answer = subprocess.check_output([program, verb, path], timeout=60, text=True, env=environment)
+    assert re.fullmatch(pattern, answer.strip()), answer
 
 
 def has_loop_devices():
@@ -106,41 +105,42 @@ def loop_device(size=DRIVE_BYTES, options=()):
 
 
 def a_character_device_can_be_read():
-    expect("read 0 4", "/dev/zero", f"passed: {hashlib.sha256(bytes(4)).hexdigest()}")
+    expect_answer("read 0 4", "/dev/zero", f"passed: {hashlib.sha256(bytes(4)).hexdigest()}")
 
 
 def a_drive_can_be_scanned():
     with loop_device() as (drive, _):
-        expect("scan", drive, f"passed: {DRIVE_BYTES} bytes read")
+        expect_answer("scan", drive, f"passed: {DRIVE_BYTES} bytes read")
 
 
 def a_drive_with_a_bad_sector_fails():
     with loop_device(9 << 20) as (drive, _):
         error = f"failed: {drive}: can't read 4194304 bytes at 4194304: Input/output error"
-        expect("scan", drive, error, fault(drive=drive, bad_at=5 << 20))
+        expect_answer("scan", drive, error, fault(drive=drive, bad_at=5 << 20))
 
 
 def any_part_of_a_drive_can_be_read():
     for sector_bytes in [512, 4096]:
-        with loop_device(options=[f"--sector-size={sector_bytes}"]) as (drive, image):
-            contents = random.Random(1).randbytes(DRIVE_BYTES)
+        end = math.ceil(DRIVE_BYTES / sector_bytes) * sector_bytes
+        with loop_device(end, [f"--sector-size={sector_bytes}"]) as (drive, image):
+            contents = random.Random(1).randbytes(end)
             with open(image, "r+b") as file:
                 file.write(contents)
-            for at in [0, 1, 4095, DRIVE_BYTES - 1, DRIVE_BYTES, DRIVE_BYTES + 1, 1 << 56]:
+            for at in [0, 1, 4095, end - 1, end, end + 1, 1 << 56]:
                 for size in [0, 2, 4096, (4 << 20) + 1, 1 << 56]:
                     digest = hashlib.sha256(contents[at:at + size]).hexdigest()
-                    expect(f"read {at} {size}", drive, f"passed: {digest}")
+                    expect_answer(f"read {at} {size}", drive, f"passed: {digest}")
 
 
 def a_drive_can_be_wiped():
     with loop_device() as (drive, image):
-        expect("wipe", drive, f"passed: {DRIVE_BYTES} bytes wiped and read back")
-        assert image.read_bytes() == bytes(DRIVE_BYTES)
+        expect_answer("wipe", drive, f"passed: {DRIVE_BYTES} bytes wiped and read back")
+        assert image.read_bytes() == ZEROS
 
 
 def a_drive_that_refuses_writes_fails():
     with loop_device(options=["--read-only"]) as (drive, _):
-        expect("wipe", drive, f"failed: {drive}: can't write: .+")
+        expect_answer("wipe", drive, f"failed: {drive}: can't write: .+")
 
 
 def hold(device):
@@ -150,8 +150,8 @@ def hold(device):
 
 def a_drive_that_is_mounted_out_of_sight_is_skipped():
     with loop_device() as (drive, image), hold(drive):
-        expect("wipe", drive, f"skipped: {drive} is in use: .+")
-        assert image.read_bytes() == b"Z" * DRIVE_BYTES
+        expect_answer("wipe", drive, f"skipped: {drive} is in use: .+")
+        assert image.read_bytes() == OLD_DATA
 
 
 def a_drive_is_written_only_while_nobody_holds_any_of_it():
@@ -163,10 +163,10 @@ def a_drive_is_written_only_while_nobody_holds_any_of_it():
                 print("No partition was tested, since this /dev doesn't get new devices.")
                 continue
             with hold(drive + part):
-                expect("write", drive, "refused")
-                expect("wipe", drive, f"skipped: {drive} is in use: .+")
-            assert image.read_bytes() == b"Z" * DRIVE_BYTES
-            expect("write", drive, "done")
+                expect_answer("write", drive, "refused")
+                expect_answer("wipe", drive, f"skipped: {drive} is in use: .+")
+            assert image.read_bytes() == OLD_DATA
+            expect_answer("write", drive, "done")
 
 
 @contextlib.contextmanager
@@ -183,9 +183,9 @@ def a_drive_under_a_loop_device_on_a_second_node_is_skipped():
                 loop_on(node) as loop, hold(loop):
             if is_deleted:
                 node.unlink()
-            expect("wipe", drive,
-                   f"skipped: {drive} is in use: {Path(drive).name} is held by {Path(loop).name}")
-            assert image.read_bytes() == b"Z" * DRIVE_BYTES
+            expect_answer("wipe", drive,
+                          f"skipped: {drive} is in use: {Path(drive).name} is held by {Path(loop).name}")
+            assert image.read_bytes() == OLD_DATA
 
 
 def a_loop_device_on_a_deleted_file_stops_no_wipe():
@@ -193,7 +193,7 @@ def a_loop_device_on_a_deleted_file_stops_no_wipe():
         (folder / "gone").write_bytes(bytes(4096))
         with loop_on(folder / "gone"):
             (folder / "gone").unlink()
-            expect("wipe", drive, f"passed: {DRIVE_BYTES} bytes wiped and read back")
+            expect_answer("wipe", drive, f"passed: {DRIVE_BYTES} bytes wiped and read back")
 
 
 def a_loop_device_stops_a_wipe_just_if_it_may_be_on_that_drive():
@@ -223,7 +223,7 @@ def a_loop_device_stops_a_wipe_just_if_it_may_be_on_that_drive():
             else:
                 outcome = "passed: 16384 bytes wiped and read back"
             shut = fault(drive=loop, call="open", number=1, error=errno.EACCES) if is_shut else None
-            expect("wipe", drive, outcome, shut)
+            expect_answer("wipe", drive, outcome, shut)
             assert image.read_bytes() == (b"\0" if outcome.startswith("passed") else b"Z") * 16384, case
 
 
@@ -231,12 +231,12 @@ def a_drive_and_its_partition_are_on_one_drive():
     with loop_device(options=["--partscan"]) as (drive, _):
         subprocess.run(["addpart", drive, "1", "2048", "2048"], check=True)
         for path in filter(os.path.exists, [drive, f"{drive}p1"]):
-            expect("place", path, f"on {Path(drive).name}")
+            expect_answer("place", path, f"on {Path(drive).name}")
 
 
 def a_wipe_lets_go_of_its_drive_before_the_next_starts():
     with loop_device() as (drive, _):
-        expect("wipe-twice", drive, "true")
+        expect_answer("wipe-twice", drive, "true")
 
 
 def a_wipe_keeps_to_its_drive_when_its_link_moves():
@@ -252,7 +252,7 @@ def a_wipe_keeps_to_its_drive_when_its_link_moves():
             link.symlink_to(f"../{Path(other).name}")
             outcome = process.communicate(timeout=60)[0]
             assert re.fullmatch("failed: .+: the path now leads to another drive\n", outcome), outcome
-            assert other_image.read_bytes() == b"Z" * DRIVE_BYTES
+            assert other_image.read_bytes() == OLD_DATA
 
 
 def bytes_moved(drive):
@@ -266,7 +266,7 @@ def a_second_scan_reaches_the_drive():
     with loop_device() as (drive, _):
         for _ in range(2):
             read_before = bytes_moved(drive)[0]
-            expect("scan", drive, f"passed: {DRIVE_BYTES} bytes read")
+            expect_answer("scan", drive, f"passed: {DRIVE_BYTES} bytes read")
             read = bytes_moved(drive)[0] - read_before
             assert read >= DRIVE_BYTES, read
 
@@ -277,7 +277,7 @@ def both_rounds_of_a_wipe_reach_the_drive():
         for size in [sector_bytes, 4 << 20, (4 << 20) + sector_bytes]:
             with loop_device(size, [f"--sector-size={sector_bytes}"]) as (drive, image):
                 read_before, written_before = bytes_moved(drive)
-                expect("wipe", drive, f"passed: {size} bytes wiped and read back")
+                expect_answer("wipe", drive, f"passed: {size} bytes wiped and read back")
                 read, written = bytes_moved(drive)
                 assert read - read_before >= 2 * size and written - written_before == 2 * size
                 assert image.read_bytes() == bytes(size)
@@ -295,11 +295,10 @@ def blank_drives(count, gibibytes):
 
 def run_demo(verb, drives, limit=None):
     """Checks all of the drives at once, and returns the most MiB that the demo was seen to have held."""
-    command = [demo, "--name", "r12-07", "--root", "/", "--at-once", str(len(drives))]
-    for drive in drives:
-        command += [f"--{verb}", drive, "--wipe-list", drive]
+    checks = " ".join(f"--{verb} {drive} --wipe-list {drive}" for drive in drives)
+    command = demo_command(demo, "/", f"--at-once {len(drives)} {checks}")
     environment = {**os.environ, "STET_MEMORY": limit} if limit else None
-    with subprocess.Popen(command, env=environment, stdout=subprocess.PIPE, text=True) as process:
+    with start(command, environment) as process:
         peak = 0  # The figure that wait4 gives would include this script's own peak.
         while process.poll() is None:
             if found := re.search(r"VmHWM:\s*(\d+)", Path(f"/proc/{process.pid}/status").read_text()):
@@ -330,7 +329,7 @@ def each_scan_or_wipe_fits_in_64_mib_whatever_its_size():
 program, folder = build_with_copied_provider(PROGRAM), new_folder()
 a_character_device_can_be_read()
 for no_drive in ["/dev/zero", "/dev/no-such-drive", "/proc/version"]:
-    expect("place", no_drive, "no drive")
+    expect_answer("place", no_drive, "no drive")
 if has_loop_devices():
     a_drive_can_be_scanned()
     a_drive_with_a_bad_sector_fails()
