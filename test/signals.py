@@ -143,13 +143,14 @@ fn go_round(_machine: Machine) -> Step { Step.compute(go_round) }
 
 fn runaway(options: Options) -> List<Check> {
   host = local.name_of(options.host[0])
-  step = match Str(options.bios[0]) {
+  step = match Str(options.runaway) {
     "compute" => Step.compute(spin_first)
     "round" => Step.compute(go_round)
     "size" => Step.size("/dev/sda", spin_on_size)
     "read" => Step.read("/dev/sda", 0, 1, spin_on_reply)
     "text" => Step.read_text("/dev/sda", spin_on_text, 1 << 24)
-    else => Step.exchange(host, "", spin_on_reply)
+    "exchange" => Step.exchange(host, "", spin_on_reply)
+    else => panic("no such step")
   }
 
   [Check.new("runaway", step, ["/dev/sda"], [host]), standard.surface_scan("/dev/sda")]
@@ -163,7 +164,9 @@ def has_computed(process):
 
 
 def any_step_that_never_ends_can_be_stopped():
+    """The program is the demo, with an option --runaway that chooses its checks."""
     main = replace(DEMO_MAIN, "chosen_checks(options),", "runaway(options),")
+    main = replace(main, "is cli.Cli {\n", "is cli.Cli {\n  runaway: Text,\n")
     program = build_for_faults(main + RUNAWAYS)
     no_fault = server.fault("/dev/sda")
     with socket.create_server(("127.0.0.1", 0)) as listener:
@@ -175,7 +178,7 @@ def any_step_that_never_ends_can_be_stopped():
             for signal, at_once in [(SIGTERM, 1), (SIGINT, 2), (SIGHUP, 2)]:
                 if step == "exchange":
                     threading.Thread(target=lambda: listener.accept()[0].close()).start()
-                arguments = f"--bios {step} --host {host} --at-once {at_once}"
+                arguments = f"--runaway {step} --host {host} --at-once {at_once}"
                 process = signal_when(has_computed, signal, program, arguments, no_fault)
                 expect_canceled(process, "runaway", "scan /dev/sda", used)
 
