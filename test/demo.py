@@ -9,7 +9,7 @@ import threading
 import time
 
 from builds import build_demo
-from lab import OLD_DATA, ZEROS, Server, expect, scan_entry, wipe_entry, wipes
+from lab import OLD_DATA, ZEROS, Server, expect, scan_entry, untimed, wipe_entry, wipes
 
 
 def listen():
@@ -88,6 +88,45 @@ def only_the_listed_idle_drive_is_wiped():
     assert drives == [OLD_DATA, ZEROS, OLD_DATA]
 
 
+def a_partition_is_scanned_but_not_wiped():
+    sdb1, split = "/dev/sdb1", Server()
+    split.add_partition("sdb", "sdb1", "8:17", OLD_DATA[:4096])
+    expect(split.start(demo, f"--scan {sdb1} {wipes(sdb1)}"), 1, [
+        "r12-07: 1 passed, 0 failed, 1 skipped",
+        *scan_entry(sdb1, "passed: 4096 bytes read"),
+        f"wipe {sdb1}: skipped: can't tell whether {sdb1} is mounted: sdb1 isn't a whole drive",
+    ])
+    assert split.read(sdb1) == OLD_DATA[:4096] and split.read("/dev/sdb") == OLD_DATA
+
+
+def a_wipe_does_not_wait_for_a_missing_drive():
+    process = Server().start(demo, f"--tries 3 {wipes('/dev/sdz', '/dev/sdc')}")
+    report = process.communicate(timeout=120)[0]
+    totals, skipped, *rest = untimed(report).splitlines()
+    assert process.returncode == 1 and totals == "r12-07: 1 passed, 0 failed, 1 skipped", report
+    assert skipped.startswith("wipe /dev/sdz: skipped: can't tell whether /dev/sdz is mounted: "), report
+    assert rest == wipe_entry("/dev/sdc"), report
+
+    # It took less than one wait between tries.
+    assert re.search(r"wipe /dev/sdz \(([0-9.]+ms|[0-4](\.\d+)?s)\)", report), report
+
+
+def a_link_is_judged_once_whatever_its_speed():
+    file, linked = "/sys/class/net/eth0/speed", Server()
+    for speed, failed, outcome in [
+        ("10000", 0, "passed: 10000 Mbit/s"),
+        ("9999", 1, "failed: only 9999 Mbit/s"),
+        ("-1", 1, "failed: only -1 Mbit/s"),
+        ("fast", 1, "failed: fast isn't a speed"),
+    ]:
+        linked.write(file, f"{speed}\n")
+        expect(linked.start(demo, f"--tries 3 --link {file}"), failed, [
+            f"r12-07: {1 - failed} passed, {failed} failed, 0 skipped",
+            f"link speed: {outcome}",
+            f"  read {file}",
+        ])
+
+
 def a_version_stays_on_its_own_line():
     file = "/sys/class/dmi/id/bios_version"
     scan = "scan /dev/sdz (1s): passed: 5 bytes read"
@@ -162,6 +201,9 @@ sound_server_passes()
 each_upload_goes_to_its_own_host()
 interrupted_run_reports_every_check()
 only_the_listed_idle_drive_is_wiped()
+a_partition_is_scanned_but_not_wiped()
+a_wipe_does_not_wait_for_a_missing_drive()
+a_link_is_judged_once_whatever_its_speed()
 a_version_stays_on_its_own_line()
 a_file_that_never_comes_is_tried_twice()
 a_host_that_drops_one_connection_passes()

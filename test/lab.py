@@ -150,7 +150,7 @@ def untimed(report):
 def expect(process, code, lines):
     """Compares the report, apart from what was measured."""
     report = untimed(process.communicate(timeout=120)[0])
-    report = re.sub(r"passed: \d+ Mbit/s", "passed: N Mbit/s", report)
+    report = re.sub(r"(throughput .*: passed:) \d+ Mbit/s", r"\1 N Mbit/s", report)
     assert (process.returncode, report.splitlines()) == (code, lines), (process.returncode, report)
 
 

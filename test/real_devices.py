@@ -20,7 +20,8 @@ import time
 from pathlib import Path
 
 from builds import build_demo, build_with_copied_provider, new_folder
-from lab import DRIVE_BYTES, OLD_DATA, ZEROS, demo_command, fault, start, start_paused
+from lab import (DRIVE_BYTES, OLD_DATA, ZEROS, demo_command, expect, fault, scan_entry, start,
+                 start_paused, wipe_entry, wipes)
 
 # It does one thing to one path, and prints a line in answer.
 PROGRAM = """
@@ -255,6 +256,22 @@ def a_wipe_keeps_to_its_drive_when_its_link_moves():
             assert other_image.read_bytes() == OLD_DATA
 
 
+def an_open_that_gives_another_drive_fails_its_check():
+    """Again a wipe's third open is the one to write."""
+    swapped = "the path now leads to another drive"
+    with loop_device(16384) as (drive, image), loop_device(16384) as (other, other_image):
+        for check, number, entry, error in [
+            (wipes(drive), 3, wipe_entry, "can't write"),
+            (f"--scan {drive}", 1, scan_entry, "can't read 16384 bytes at 0"),
+        ]:
+            swap = fault(drive=drive, call="open", number=number, other=other)
+            expect(start(demo_command(demo, "/", check), swap), 1, [
+                "r12-07: 0 passed, 1 failed, 0 skipped",
+                *entry(drive, f"failed: {drive}: {error}: {swapped}"),
+            ])
+            assert image.read_bytes() == other_image.read_bytes() == OLD_DATA[:16384]
+
+
 def bytes_moved(drive):
     """What has been read from the drive itself and written to it, by the kernel's count."""
     counts = Path("/sys/block", Path(drive).name, "stat").read_text().split()
@@ -347,6 +364,7 @@ if has_loop_devices():
     a_second_scan_reaches_the_drive()
     both_rounds_of_a_wipe_reach_the_drive()
     demo = build_demo()
+    an_open_that_gives_another_drive_fails_its_check()
     large_drives_pass_under_a_memory_limit()
     each_scan_or_wipe_fits_in_64_mib_whatever_its_size()
 else:

@@ -6,7 +6,7 @@ import shutil
 import time
 
 from builds import build_demo, build_for_faults
-from lab import DRIVE_BYTES, OLD_DATA, ZEROS, Server, expect, wipes
+from lab import DRIVE_BYTES, OLD_DATA, ZEROS, Server, expect, scan_entry, wipe_entry, wipes
 
 LINK = "/dev/disk/by-id/ata-1"
 SCAN = f"--scan {LINK}"
@@ -29,16 +29,17 @@ def replace_drive(server):
     server.write("/sys/block/sdb/diskseq", "9\n")
 
 
+def skipped_wipe(drive):
+    return f"wipe {drive}: skipped: can't tell whether {drive} is mounted: {SWAPPED}"
+
+
 def a_wipe_is_skipped_if_its_link_moves_during_the_question_about_mounts():
     for tries in [1, 3]:
         server = Server()
         with server.start_with_slow_file(plain_demo, f"{WIPE} --tries {tries}",
                                    "/proc/self/mountinfo") as process:
             move_link(server)
-        expect(process, 1, [
-            "r12-07: 0 passed, 0 failed, 1 skipped",
-            f"wipe {LINK}: skipped: can't tell whether {LINK} is mounted: {SWAPPED}",
-        ])
+        expect(process, 1, ["r12-07: 0 passed, 0 failed, 1 skipped", skipped_wipe(LINK)])
         assert server.read("/dev/sdb") == server.read("/dev/sdc") == OLD_DATA
 
 
@@ -52,6 +53,29 @@ def a_bad_drive_fails_its_scan_if_its_link_moves_to_a_sound_one():
         f"scan {LINK}: failed: {LINK}: can't read 4194304 bytes at 0: {SWAPPED}",
         f"  read {LINK}",
     ])
+
+
+def a_drive_that_is_replaced_as_it_is_opened_is_not_written():
+    """A wipe's first open is the exclusive one that asks about mounts, and its second is to write."""
+    sdb = "/dev/sdb"
+    for number, totals, entry in [
+        (1, "0 failed, 1 skipped", [skipped_wipe(sdb)]),
+        (2, "1 failed, 0 skipped", wipe_entry(sdb, f"failed: {sdb}: can't write: {SWAPPED}")),
+    ]:
+        server = Server()
+        process = server.start_held_up(plain_demo, wipes(sdb), [sdb], "open", number)
+        replace_drive(server)
+        expect(process, 1, [f"r12-07: 0 passed, {totals}", *entry])
+        assert server.read(sdb) == OLD_DATA
+
+
+def a_wipe_is_skipped_if_its_link_has_moved_since_an_earlier_scan():
+    server = Server()
+    process = server.start_held_up(demo, f"{SCAN} --scan /dev/sdc {WIPE}", ["/dev/sdc"], "read")
+    move_link(server)
+    expect(process, 1, ["r12-07: 2 passed, 0 failed, 1 skipped", *scan_entry(LINK),
+                        *scan_entry("/dev/sdc"), skipped_wipe(LINK)])
+    assert server.read("/dev/sdb") == server.read("/dev/sdc") == OLD_DATA
 
 
 def a_path_that_comes_late_has_not_moved():
@@ -128,6 +152,8 @@ def a_link_that_is_made_again_for_the_same_drive_has_not_moved():
 demo, plain_demo = build_for_faults(), build_demo()
 a_wipe_is_skipped_if_its_link_moves_during_the_question_about_mounts()
 a_bad_drive_fails_its_scan_if_its_link_moves_to_a_sound_one()
+a_drive_that_is_replaced_as_it_is_opened_is_not_written()
+a_wipe_is_skipped_if_its_link_has_moved_since_an_earlier_scan()
 a_path_that_comes_late_has_not_moved()
 no_swap_at_any_call_gets_a_pass_or_reaches_the_other_drive()
 a_swap_that_lasts_for_just_one_open_is_noticed()
