@@ -10,7 +10,7 @@ Then put this below its entry in your package.stet. `files.read` is only for the
 
       may use Clock, files.read, tasks
 
-The package opens no device and no connection itself. Your program does, by providing the port `Hardware`. For the Linux machine that it runs on, copy [local.stet](demo/local.stet), [drives.stet](demo/drives.stet) and [drives.c](demo/drives.c) from demo/. In local.stet, change the two imports of this package to `lab/acceptance` and `lab/acceptance/linux`. Then add this to your package.stet, with your own management hosts:
+The package opens no device and no connection itself. Your program does, by providing the port `Hardware`. For the Linux machine that it runs on, copy [local.stet](demo/local.stet), the folder [local/](demo/local), [drives.stet](demo/drives.stet) and [drives.c](demo/drives.c) from demo/. In local.stet, change the two imports of this package to `lab/acceptance` and `lab/acceptance/linux`. Then add this to your package.stet, with your own management hosts:
 
     foreign drives trusted
 
@@ -18,7 +18,7 @@ The package opens no device and no connection itself. Your program does, by prov
       may read /dev, /sys, /proc
       may connect to mgmt.lab.example:5201
 
-Copy all three again when you update the package, since they're what keeps a wipe to its drive and finds the loop devices on it.
+Copy them all again when you update the package, since they're what keeps a wipe to its drive and finds the loop devices on it.
 
 drives.c reads and writes the drives, since Stet can't write to a block device, or read one past Linux's cache. So you need `cc` to build, and have to ship the folder NAME.foreign along with the program. Your limits don't apply to that C code, so to rule out writes, ban the wipe as shown below.
 

@@ -40,7 +40,7 @@ def build_for_faults(main=DEMO_MAIN):
     """
     folder = new_folder() / "project"
     shutil.copytree(PACKAGE, folder, ignore=shutil.ignore_patterns(".*", "out", "tmp"))
-    provider = folder / "demo/local.stet"
+    provider = folder / "demo/local/reads.stet"
     provider.write_text(replace(provider.read_text(), "kind is :block_device", "kind is :file"))
     (folder / "demo/main.stet").write_text(main)
     return build(folder, "demo/main.stet")
@@ -86,6 +86,7 @@ def build_with_copied_provider(main):
     provider = (PACKAGE / "demo/local.stet").read_text()
     provider = replace(provider, "import acceptance", "import lab/acceptance")
     (app / "local.stet").write_text(replace(provider, "../linux", "lab/acceptance/linux"))
+    shutil.copytree(PACKAGE / "demo/local", app / "local")
     for name in ["drives.stet", "drives.c"]:
         shutil.copy(PACKAGE / "demo" / name, app)
     (app / "main.stet").write_text(main)
