@@ -26,19 +26,19 @@ pub type LocalHardware {
   root: Path,
   kernel: linux.Kernel,
   hosts: List<settings.Peer>,
-  number: Size,  // It stands for this provider in `Sightings`.
+  id: ProviderId,
 }
 
 pub fn LocalHardware.new(take root: Path, take hosts: List<settings.Peer>) -> LocalHardware {
   kernel = linux.Kernel { sys: grants.readable("{root}/sys"), proc: grants.readable("{root}/proc") }
-  LocalHardware { root, kernel, hosts, number: Sightings.add_provider() }
+  LocalHardware { root, kernel, hosts, id: Pins.add_provider() }
 }
 
 // A call on a file would hold up every check while a device is slow, so those that open one go
 // through `cores.without_blocking`. drives.c's calls run on other threads already.
 pub LocalHardware is Hardware {
   fn size(self, device: DevicePath) -> Hardware.size {
-    found = @keep_to_drive(device) catch e { return :failed("{e}") }
+    found = @pinned_drive(device) catch e { return :failed("{e}") }
     cores.without_blocking(() => @kernel.size(found.name)) catch e { :failed("{e}") }
   }
 

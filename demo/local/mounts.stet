@@ -3,7 +3,7 @@
 part of local
 
 fn LocalHardware.ask_about_mounts(self, drive: DevicePath) -> Hardware.mount_state {
-  found = @keep_to_drive(drive)
+  found = @pinned_drive(drive)
 
   // An image has no number for a loop device to be on, so there only names count.
   var backings = linux.Backings()
@@ -18,7 +18,7 @@ fn LocalHardware.ask_about_mounts(self, drive: DevicePath) -> Hardware.mount_sta
   if listed is not :unmounted { return listed }
 
   held = Drives.is_held(@real_path(drive), found.node)
-  _ = @keep_to_drive(drive)
+  @fail_if_swapped(drive)
   match held {
     :ok(false) => :unmounted
     :ok(true) => :mounted("something holds it, such as a mount in another container")

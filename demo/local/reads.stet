@@ -16,10 +16,10 @@ fn LocalHardware.read_up_to(
   claim if succeeds { result.size <= size }
 
   // A scan or a wipe finds its drive before it reads. Any other file is free to be replaced.
-  if not Sightings.has(@number, device) { return @read_node(device, none, at, size, block) }
+  if not Pins.has(@id, device) { return @read_node(device, none, at, size, block) }
 
-  bytes = @read_node(device, @keep_to_drive(device).node, at, size, block)
-  _ = @keep_to_drive(device)
+  bytes = @read_node(device, @pinned_drive(device).node, at, size, block)
+  @fail_if_swapped(device)
   bytes
 }
 

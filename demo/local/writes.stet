@@ -3,9 +3,9 @@
 part of local
 
 fn LocalHardware.open_to_write(self, drive: DevicePath) -> Drives.open {
-  found = @keep_to_drive(drive)
+  found = @pinned_drive(drive)
   opening = Drive.open(@real_path(drive), found.node)
-  _ = @keep_to_drive(drive)
+  @fail_if_swapped(drive)
   opening
 }
 
