@@ -4,7 +4,6 @@
 #include <fcntl.h>
 #include <linux/fs.h>
 #include <linux/loop.h>
-#include <stdio.h>
 #include <stdlib.h>
 #include <string.h>
 #include <sys/ioctl.h>
@@ -18,8 +17,13 @@ struct Drive { int fd; };
 struct Block { Bytes bytes; void *memory; int64_t mapped; };
 
 static bool is_node(struct stat file, Node node) {
-  if (S_ISBLK(file.st_mode)) return file.st_rdev == makedev(node.major, node.minor);
-  return file.st_dev == (dev_t)node.file_system && file.st_ino == (ino_t)node.inode;
+  if (S_ISBLK(file.st_mode)) {
+    return node.kind == Node_device
+      && file.st_rdev == makedev(node.device.major, node.device.minor);
+  }
+
+  return node.kind == Node_file
+    && file.st_dev == (dev_t)node.file.file_system && file.st_ino == (ino_t)node.file.inode;
 }
 
 // A path can change at any moment, so only the open file can say which drive it is. If that's the
@@ -48,28 +52,28 @@ static StetOutcome drives_is_held(Text path, Node node, StetOutcome ok(bool resu
   return ok(false);
 }
 
-// An ordinary file has 0 for its number.
-static Text number_text(dev_t device) {
-  char text[32] = "";
-  if (device != 0) snprintf(text, sizeof text, "%u:%u", major(device), minor(device));
-  return stet_string(text);
+// Linux gives 0 as the `device` of an ordinary file.
+static Node node_of(dev_t device, dev_t file_system, ino_t inode) {
+  if (device == 0) return (Node){Node_file, .file = {file_system, inode}};
+  return (Node){Node_device, .device = {major(device), minor(device)}};
 }
 
-static StetOutcome drives_number_under(Text path, Node node, StetOutcome ok(Text result)) {
+static StetOutcome drives_node_under(Text path, Node node, StetOutcome ok(Node result)) {
   int fd = open_node(path, node, O_RDONLY);
   if (fd < 0) return fail_to_open();
   struct loop_info64 loop;
-  StetOutcome outcome =
-    ioctl(fd, LOOP_GET_STATUS64, &loop) == 0 ? ok(number_text(loop.lo_rdevice)) : stet_fail("%m");
+  StetOutcome outcome = ioctl(fd, LOOP_GET_STATUS64, &loop) == 0
+    ? ok(node_of(loop.lo_rdevice, loop.lo_device, loop.lo_inode))
+    : stet_fail("%m");
   close(fd);
   return outcome;
 }
 
-static StetOutcome drives_number_at(Text path, StetOutcome ok(Text result)) {
+static StetOutcome drives_node_at(Text path, StetOutcome ok(Node result)) {
   struct stat file;
   if (stat(path.data, &file) != 0) return stet_fail("%m");
   if (!S_ISBLK(file.st_mode) && !S_ISREG(file.st_mode)) return stet_fail("it's no drive or file");
-  return ok(number_text(file.st_rdev));
+  return ok(node_of(file.st_rdev, file.st_dev, file.st_ino));
 }
 
 // Memory that's aligned for O_DIRECT, or NULL. It's freed by munmap. Memory from posix_memalign
@@ -133,7 +137,7 @@ static void drives_free_Block(Block *self) {
 static StetOutcome drives_Drive_open(Text path, Node node, StetOutcome ok(Drive *result)) {
   // O_DIRECT leaves no backlog in Linux's cache for a cancel to wait on. The file system that an
   // image is on may not have it.
-  int fd = open_node(path, node, O_WRONLY | O_EXCL | (node.major != 0 ? O_DIRECT : 0));
+  int fd = open_node(path, node, O_WRONLY | O_EXCL | (node.kind == Node_device ? O_DIRECT : 0));
   if (fd < 0) return fail_to_open();
 
   Drive *drive = malloc(sizeof *drive);

@@ -7,11 +7,11 @@ pub data FakeDrives { image: Path }
 pub FakeDrives is Drives {
   fn is_held(self, _path: Str, _node: Node) -> Drives.is_held { :ok(false) }
 
-  fn number_under(self, _path: Str, _node: Node) -> Drives.number_under {
+  fn node_under(self, _path: Str, _node: Node) -> Drives.node_under {
     panic("an image isn't a block device")
   }
 
-  fn number_at(self, _path: Str) -> Drives.number_at {
+  fn node_at(self, _path: Str) -> Drives.node_at {
     :failed(glue.LibraryError { message: "no such file" })
   }
 

@@ -9,9 +9,14 @@ pub foreign type Drive
 // waits, or in an `edit` buffer, take six times as long as they do in small parts of one of these.
 pub foreign type Block
 
-// What a path led to when it was looked at: a block device's number, or else an image file's file
-// system and inode. An operation that's given one fails if its path opens anything else.
-pub data Node { major: Int = 0, minor: Int = 0, file_system: Int = 0, inode: Int = 0 }
+// What a path led to when it was looked at. An operation that's given one fails if its path opens
+// anything else.
+pub type Node = device(DeviceNumber) | file(FileId)
+
+// A block device's number, which Linux writes as in "8:1".
+pub data DeviceNumber { major: Int, minor: Int }
+
+pub data FileId { file_system: Int, inode: Int }
 
 pub port Drives {
   // Whether Linux has given the drive or a partition of it to anyone, as it does for a mount of any
@@ -19,14 +24,12 @@ pub port Drives {
   is_held(path: Str, node: Node) readonly within forever -> ok(Bool) | failed(glue.LibraryError)
     require not path.has(0)
 
-  // The number of the block device that a loop device is on, as in "8:1". It's empty if that's on
-  // an ordinary file.
-  number_under(path: Str, node: Node) readonly within forever
-    -> ok(Text) | failed(glue.LibraryError)
+  // The block device or the file that a loop device is on.
+  node_under(path: Str, node: Node) readonly within forever -> ok(Node) | failed(glue.LibraryError)
     require not path.has(0)
 
-  // The same, of what's at this path. That can be anywhere, and it isn't opened.
-  number_at(path: Str) readonly within forever -> ok(Text) | failed(glue.LibraryError)
+  // The block device or the file at this path. That can be anywhere, and it isn't opened.
+  node_at(path: Str) readonly within forever -> ok(Node) | failed(glue.LibraryError)
     require not path.has(0)
 
   // Reads from a block device itself, and not from Linux's cache. It gives fewer than `size`

@@ -14,7 +14,7 @@ import settings
 import tasks
 import unix
 import ../linux
-import ./drives { Drive, Drives, Node }
+import ./drives { DeviceNumber, Drive, Drives, FileId, Node }
 
 const block_bytes = 4 << 20
 

@@ -278,9 +278,12 @@ test "a loop device with no node is judged by its file, unless that's been delet
   hardware = LocalHardware.new("server", [])
   device = linux.LoopDevice { name: "loop0", file: "/srv/data", is_deleted: false }
   expect hardware.backing_of(device) is :unknown(_)
-  for (number, backing) in [("8:16", linux.Backing.device("8:16")), ("", linux.Backing.file)] {
-    Drives.number_at.answer_next(:ok(number))
-    expect hardware.backing_of(linux.LoopDevice { ..device, is_deleted: true }) is :unknown(_)
-    expect hardware.backing_of(device) == backing
-  }
+  (node, backing) = each<(Node, linux.Backing)>(
+    (:device(DeviceNumber { major: 8, minor: 16 }), :device("8:16")),
+    (:file(FileId { file_system: 8, inode: 16 }), :file),
+  )
+
+  Drives.node_at.answer_next(:ok(node))
+  expect hardware.backing_of(linux.LoopDevice { ..device, is_deleted: true }) is :unknown(_)
+  expect hardware.backing_of(device) == backing
 }

@@ -5,9 +5,9 @@ part of local
 fn LocalHardware.ask_about_mounts(self, drive: DevicePath) -> Hardware.mount_state {
   found = @pinned_drive(drive)
 
-  // An image has no number for a loop device to be on, so there only names count.
+  // An image isn't a device for a loop device to be on, so there only names count.
   var backings = linux.Backings()
-  if found.node.major != 0 {
+  if found.node is :device(_) {
     for device in cores.without_blocking(() => @kernel.loop_devices()) {
       backings[device.name] = @backing_of(device)
     }
@@ -30,26 +30,29 @@ fn LocalHardware.ask_about_mounts(self, drive: DevicePath) -> Hardware.mount_sta
 
 // A container may have no node for the loop device, which leaves only its file to go by.
 fn LocalHardware.backing_of(self, device: linux.LoopDevice) -> linux.Backing {
-  asked = as_backing(@number_under(device.name)) catch e { :unknown("{e}") }
+  asked = as_backing(@node_under(device.name)) catch e { :unknown("{e}") }
   if asked is not :unknown(_) or device.is_deleted { return asked }
 
-  match Drives.number_at(device.file) {
-    :ok(number) => as_backing(number)
+  match Drives.node_at(device.file) {
+    :ok(node) => as_backing(node)
     :failed(_) | :malformed | :timed_out | :canceled => asked
   }
 }
 
-fn as_backing(number: Str) -> linux.Backing {
-  if number == "" { :file } else { :device(number) }
+fn as_backing(node: Node) -> linux.Backing {
+  match node {
+    :device(number) => :device("{number.major}:{number.minor}")
+    :file(_) => :file
+  }
 }
 
-fn LocalHardware.number_under(self, name: Str) -> Text {
+fn LocalHardware.node_under(self, name: Str) -> Node {
   path = DevicePath("/dev/{name}")
   found = @metadata(path)
   if @kernel_name(path, found) != name { fail Swapped {} }
 
-  match take Drives.number_under(@real_path(path), node_of(found)) {
-    :ok(number) => number
+  match take Drives.node_under(@real_path(path), node_of(found)) {
+    :ok(node) => node
     :failed(e) => fail e
     :malformed | :timed_out | :canceled => fail NoAnswer {}
   }

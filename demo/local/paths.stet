@@ -41,8 +41,8 @@ fn LocalHardware.metadata(self, device: DevicePath) -> unix.Metadata {
 
 fn node_of(file: unix.Metadata) -> Node {
   match file.kind {
-    :block_device => Node { major: file.major, minor: file.minor }
-    else => Node { file_system: file.device, inode: file.inode }
+    :block_device => :device(DeviceNumber { major: file.major, minor: file.minor })
+    else => :file(FileId { file_system: file.device, inode: file.inode })
   }
 }
 
