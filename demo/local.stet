@@ -11,11 +11,13 @@ import grants
 import io
 import net
 import settings
+import system
 import tasks
 import unix
 import ../linux
 import ./drives { DeviceNumber, Drive, Drives, FileId, Node }
 
+// A drive or a file is read and written this much at a time.
 const block_bytes = 4 << 20
 
 // `root` is the folder that has dev, sys and proc in it. On a real server, that's /.

@@ -66,11 +66,14 @@ test "a short file can be read by asking for far more than it has" {
 }
 
 test "a read gives just the bytes that are there, for any offset and size" {
-  contents = each("", "abc", "abcd", "abcdefghi").bytes
+  // The pattern's length doesn't divide a block's, so no two blocks are alike.
+  length = each(0, block_bytes - 1, block_bytes, 2 * block_bytes + 1)
+  pattern = "abcdefghi".repeat(length.ceil_div(9))
+  contents = pattern.bytes[..length]
   Fs.write_file("server/dev/sdb", contents)
-  at: Size = each(0, 3, 1 << 56)
-  size: Size = each(0, 1, 4, 5, 1 << 56)
-  expect LocalHardware.new("server", []).read_up_to("/dev/sdb", at, size, block: 4)
+  at: Size = each(0, block_bytes - 1, 1 << 56)
+  size: Size = each(0, 1, block_bytes, block_bytes + 1, 1 << 56)
+  expect LocalHardware.new("server", []).read_up_to("/dev/sdb", at, size)
     == contents[min(at, contents.size)..].first_items(size)
 }
 

@@ -40,8 +40,8 @@ def build_for_faults(main=DEMO_MAIN):
     """
     folder = new_folder() / "project"
     shutil.copytree(PACKAGE, folder, ignore=shutil.ignore_patterns(".*", "out", "tmp"))
-    provider = folder / "demo/local/reads.stet"
-    provider.write_text(replace(provider.read_text(), "kind is :block_device", "kind is :file"))
+    reads, line = folder / "demo/local/reads.stet", "const uncached_kind = system.FileKind.{}\n"
+    reads.write_text(replace(reads.read_text(), line.format("block_device"), line.format("file")))
     (folder / "demo/main.stet").write_text(main)
     return build(folder, "demo/main.stet")
 
