@@ -80,17 +80,7 @@ pub LocalHardware is Hardware {
         and (every Drives.sync(_) returned answer { answer is :ok(_) })
     }
 
-    opening = @open_to_write(drive) catch e { return :failed("{e}") }
-    file = match take opening {
-      :ok(opened) => opened
-      :failed(e) => return :failed(e.message)
-      :malformed => return :malformed
-      :timed_out | :canceled => return :canceled
-    }
-
-    written = fill_and_sync(file, size, byte)
-    _ = file.close()  // The sync has already said whether the drive has the bytes.
-    written
+    @fill_drive(drive, size, byte) catch e { :failed("{e}") }
   }
 
   fn exchange(self, host: ManagementHost, request: [u8], repeats: Size) -> Hardware.exchange {

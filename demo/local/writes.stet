@@ -2,11 +2,19 @@
 
 part of local
 
-fn LocalHardware.open_to_write(self, drive: DevicePath) -> Drives.open {
+fn LocalHardware.fill_drive(self, drive: DevicePath, size: Size, byte: u8) -> Hardware.overwrite {
   found = @pinned_drive(drive)
   opening = Drive.open(@real_path(drive), found.node)
   @fail_if_swapped(drive)
-  opening
+  file = match take opening {
+    :ok(opened) => opened
+    :failed(e) => return :failed(e.message)
+    other => return unanswered_write(is_malformed: other is :malformed)
+  }
+
+  written = fill_and_sync(file, size, byte)
+  _ = file.close()  // The sync has already said whether the drive has the bytes.
+  written
 }
 
 fn fill_and_sync(file: Drive, size: Size, byte: u8) -> Hardware.overwrite {
@@ -15,17 +23,21 @@ fn fill_and_sync(file: Drive, size: Size, byte: u8) -> Hardware.overwrite {
     match file.fill(at, min(size - at, block_bytes), byte) {
       :ok(_) => {}
       :failed(e) => return :failed(e.message)
-      :malformed => return :malformed
-      :timed_out | :canceled => return :canceled
+      other => return unanswered_write(is_malformed: other is :malformed)
     }
   }
 
   match file.sync() {
     :ok(_) => :done
     :failed(e) => :failed(e.message)
-    :malformed => :malformed
-    :timed_out | :canceled => :canceled
+    other => unanswered_write(is_malformed: other is :malformed)
   }
+}
+
+// How a write ends when a call on drives.c broke, timed out or was canceled. It can't be given the
+// call's answer, since each operation's has a type of its own.
+fn unanswered_write(is_malformed: Bool) -> Hardware.overwrite {
+  if is_malformed { :malformed } else { :canceled }
 }
 
 spec fn was_written(offset: Int, byte: u8) -> Bool {
