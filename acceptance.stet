@@ -2,7 +2,7 @@
 
 pub module
 
-part at_once, check, hardware, history, journal, report, rules, runner
+part at_once, check, hardware, history, journal, report, requests, rules, runner, steps, tries
 
 import tasks
 import ./schedule { Needs, Resource, Schedule }

@@ -1,0 +1,101 @@
+// Tries a check, and decides whether to try it again.
+
+part of acceptance
+
+// How long a provider may go on computing after a time limit or a cancel, before it's stopped.
+const grace_period = 1s
+
+const wait_between_tries = 5s
+
+// How one try of a check ended. Only a glitch can lead to another.
+type Ending = final(Outcome) | glitch(Failure) | interrupted
+
+fn keep_trying(machine: Machine, check: Check) -> (Ending, Tries) {
+  // Another try follows only a glitch, and a glitch ends the check only if no try is left.
+  claim before try_once(_, _) {
+    every try_once returned ending { ending is :glitch(_) }
+  }
+
+  claim if result.0 is :glitch(_) { result.1 == check.tries }
+  claim try_once.calls.size == result.1 and result.1 <= check.tries
+
+  // What holds of each try holds of them all together.
+  spec outcome = result.0.outcome()
+  claim if check.wipes is some(drive) { respects_wipe_rule(outcome, machine, drive) }
+  claim every Hardware.mount_state(drive) returned state {
+    check.wipes == drive and respects_mount_state(outcome, drive, state)
+  }
+
+  claim is_cut_short(outcome) or were_notes_followed()
+  claim are_notes_declared(check)
+  claim is_all_noted()
+  claim has_hardware_answered_unless(outcome is :failed(_) or result.1 > 1)
+  claim were_transfers_sound_unless(outcome is :failed(_) or not check.tests_surface)
+  claim result.1 > 1 or is_cut_short(outcome) or blames_failed_target(outcome)
+
+  var tries: Tries = 1
+  loop {
+    ending = try_once(machine, check)
+    if ending is not :glitch(_) or tries == check.tries { return (ending, tries) }
+
+    // The wait may run its full length just as the time runs out.
+    if tasks.sleep(wait_between_tries) is not :woke or tasks.is_canceled() {
+      return (:interrupted, tries)
+    }
+
+    tries += 1
+  }
+}
+
+// Runs the steps in a task of their own, so that the try has an ending whatever their code does.
+fn try_once(machine: Machine, check: Check) -> Ending {
+  claim follow_steps.calls.size <= 1
+  claim if check.wipes is some(drive) { respects_wipe_rule(result.outcome(), machine, drive) }
+  claim every Hardware.mount_state(drive) returned state {
+    check.wipes == drive and respects_mount_state(result.outcome(), drive, state)
+  }
+
+  claim is_cut_short(result.outcome()) or were_notes_followed()
+  claim are_notes_declared(check)
+  claim is_all_noted()
+
+  // A pass is this one try's own work, and none of its requests failed.
+  claim if result is :final(:passed(_)) { has_earned_pass(check) and has_hardware_answered() }
+
+  // If a target failed, the try names it. Nothing else is a glitch.
+  claim has_hardware_answered_unless(result.outcome() is :failed(_))
+  claim is_cut_short(result.outcome()) or blames_failed_target(result.outcome())
+  claim if result is :glitch(failure) {
+    failure is :device_error(_, _) | :host_error(_, _) and not has_hardware_answered()
+  }
+
+  claim were_transfers_sound_unless(result is not :glitch(_) or not check.tests_surface)
+  claim every Hardware.mount_state(_) returned state {
+    state is :unmounted or result is not :glitch(_)
+  }
+
+  limits = tasks.Limits { stop_after_cancel: grace_period }
+  Ending.final(tasks.isolated(limits, () => follow_steps(machine, check))) catch problem {
+    match problem {
+      Failure(failure) => :final(:failed(failure))
+      TargetError(error) => if error.is_final {
+        :final(:failed(error.failure))
+      } else {
+        :glitch(error.failure)
+      }
+      Interrupted(_) => :interrupted
+      tasks.StopReport(stop) => match failure_for(stop.reason) {
+        some(failure) => :final(:failed(failure))
+        none => :interrupted
+      }
+    }
+  }
+}
+
+// It's none if the work was interrupted.
+table failure_for(reason: tasks.StopReason) -> Failure? {
+  :canceled or :cpu => none
+  :shutdown         => :canceled
+  :memory           => :out_of_memory
+  :panic            => :panicked
+}
