@@ -17,7 +17,7 @@ pub type Check {
   pub readonly time_limit: Duration,
   pub readonly runs_alone: Bool,
   pub readonly tries: Tries = 1,
-  tests_surface: Bool = false,  // It's a scan or a wipe, so a read that fails is what it looks for.
+  tests_surface: Bool = false,  // It's a scan or a wipe.
   first_step: Step,
 }
 

@@ -7,8 +7,32 @@ const broken_answer: Str = "the hardware's provider gave a malformed answer"
 // The check's time ran out, or the run was canceled. Only `supervise` can tell which.
 type Interrupted {}
 
-// A device or a host gave an error. Unless it's final, the check may be tried again.
-data TargetError { failure: Failure, is_final: Bool = false }
+// What a check asked of a device or a host.
+type Request =
+  | size(DevicePath)
+  | read(DevicePath, at: Size, size: Size)
+  | overwrite(DevicePath)
+  | exchange(ManagementHost)
+
+// A device or a host gave an error. `details` is none if the provider's answer was malformed.
+data TargetError { request: Request, details: Text? }
+
+fn TargetError.failure(self) -> Failure {
+  text = if @details is some(details) { explain(@request, details) } else { Text(broken_answer) }
+  match @request {
+    :size(device) | :read(device, _, _) | :overwrite(device) => :device_error(device, text)
+    :exchange(host) => :host_error(host, text)
+  }
+}
+
+fn explain(request: Request, details: Str) -> Text {
+  match request {
+    :size(_) => "can't find its size: {details}"
+    :read(_, at, size) => "can't read {size} bytes at {at}: {details}"
+    :overwrite(_) => "can't write: {details}"
+    :exchange(_) => details
+  }
+}
 
 fn reason_not_to_wipe(machine: Machine, drive: DevicePath) -> SkipReason? {
   if not machine.wipe_list.has(drive) { return :not_on_wipe_list(drive) }
@@ -32,26 +56,19 @@ fn device_size(check: Check, device: DevicePath) -> Size {
   admit_read(check, device)
   match Hardware.size(device) {
     :ok(size) => size
-    :failed(details) =>
-      fail_unless_interrupted(:device_error(device, "can't find its size: {details}"))
-    :malformed => fail TargetError { failure: :device_error(device, broken_answer) }
+    :failed(details) => fail_request(:size(device), details)
+    :malformed => fail_request(:size(device), none)
     :timed_out | :canceled => fail Interrupted {}
   }
 }
 
 fn read_device(check: Check, device: DevicePath, at: Size, size: Size) -> Reply {
   admit_read(check, device)
-
-  // A drive that fails a read now and then mustn't pass its scan or its wipe on a lucky try.
-  is_final = check.tests_surface
   start = Clock.monotonic()
   match take Hardware.read(device, at, size) {
     :ok(bytes) => Reply { bytes, took: Clock.monotonic() - start }
-    :failed(details) => fail_unless_interrupted(
-      :device_error(device, "can't read {size} bytes at {at}: {details}"),
-      is_final,
-    )
-    :malformed => fail TargetError { failure: :device_error(device, broken_answer), is_final }
+    :failed(details) => fail_request(:read(device, at, size), details)
+    :malformed => fail_request(:read(device, at, size), none)
     :timed_out | :canceled => fail Interrupted {}
   }
 }
@@ -61,9 +78,8 @@ fn overwrite(check: Check, drive: DevicePath, size: Size, byte: u8) {
   Journal.note_write(drive)
   match Hardware.overwrite(drive, size, byte) {
     :done => {}
-    :failed(details) =>
-      fail_unless_interrupted(:device_error(drive, "can't write: {details}"), is_final: true)
-    :malformed => fail TargetError { failure: :device_error(drive, broken_answer), is_final: true }
+    :failed(details) => fail_request(:overwrite(drive), details)
+    :malformed => fail_request(:overwrite(drive), none)
     :timed_out | :canceled => fail Interrupted {}
   }
 }
@@ -74,14 +90,15 @@ fn exchange(check: Check, host: ManagementHost, request: [u8], repeats: Size) ->
   start = Clock.monotonic()
   match take Hardware.exchange(host, request, repeats) {
     :ok(bytes) => Reply { bytes, took: Clock.monotonic() - start }
-    :failed(details) => fail_unless_interrupted(:host_error(host, details))
-    :malformed => fail TargetError { failure: :host_error(host, broken_answer) }
+    :failed(details) => fail_request(:exchange(host), details)
+    :malformed => fail_request(:exchange(host), none)
     :timed_out | :canceled => fail Interrupted {}
   }
 }
 
-// A provider's own calls fail when they're interrupted, and that says nothing about the target.
-fn fail_unless_interrupted(take failure: Failure, is_final: Bool = false) -> never {
-  if tasks.is_canceled() { fail Interrupted {} }
-  fail TargetError { failure, is_final }
+fn fail_request(take request: Request, take details: Text?) -> never {
+  // A provider's own calls fail when they're interrupted, and that says nothing about the target.
+  // A malformed answer isn't let off in that way.
+  if details is not none and tasks.is_canceled() { fail Interrupted {} }
+  fail TargetError { request, details }
 }

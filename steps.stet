@@ -45,8 +45,8 @@ fn follow_steps(machine: Machine, check: Check) -> Outcome {
   claim if fails Failure(_) { has_hardware_answered() }
   claim if fails TargetError(error) {
     not has_hardware_answered()
-      and blames_failed_target(:failed(error.failure))
-      and (error.is_final or not check.tests_surface or were_transfers_sound())
+      and blames_failed_target(:failed(error.failure()))
+      and (error.request is :read(_, _, _) | :overwrite(_) or were_transfers_sound())
   }
 
   claim if succeeds and result is :passed(_) { has_earned_pass(check) }

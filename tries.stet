@@ -10,6 +10,16 @@ const wait_between_tries = 5s
 // How one try of a check ended. Only a glitch can lead to another.
 type Ending = final(Outcome) | glitch(Failure) | interrupted
 
+// Whether an error in this request is just a glitch. A drive that fails a read or a write now and
+// then mustn't pass its scan or its wipe on a lucky try.
+fn allows_another_try(check: Check, failed: Request) -> Bool {
+  match failed {
+    :size(_) | :exchange(_) => true
+    :read(_, _, _) => not check.tests_surface
+    :overwrite(_) => false
+  }
+}
+
 fn keep_trying(machine: Machine, check: Check) -> (Ending, Tries) {
   // Another try follows only a glitch, and a glitch ends the check only if no try is left.
   claim before try_once(_, _) {
@@ -78,10 +88,10 @@ fn try_once(machine: Machine, check: Check) -> Ending {
   Ending.final(tasks.isolated(limits, () => follow_steps(machine, check))) catch problem {
     match problem {
       Failure(failure) => :final(:failed(failure))
-      TargetError(error) => if error.is_final {
-        :final(:failed(error.failure))
+      TargetError(error) => if allows_another_try(check, error.request) {
+        :glitch(error.failure())
       } else {
-        :glitch(error.failure)
+        :final(:failed(error.failure()))
       }
       Interrupted(_) => :interrupted
       tasks.StopReport(stop) => match failure_for(stop.reason) {
