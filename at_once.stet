@@ -18,37 +18,8 @@ shared port Turns = Schedule { is_running, end }
 pub fn run_at_once(machine: Machine, checks: [Check], at_once: AtOnce) -> Report
     uses Hardware, Topology, Clock, tasks {
   // What `run` claims of the report and the hardware holds at any number.
-  claim result.entries.size == checks.size
-  claim every i, check in checks { result.entries[i].name == check.name }
-  claim every i, check in checks {
-    if check.wipes is some(drive) {
-      respects_wipe_rule(result.entries[i].outcome, machine, drive)
-    }
-  }
-
-  claim every Hardware.mount_state(drive) returned state {
-    any i, check in checks {
-      check.wipes == drive and respects_mount_state(result.entries[i].outcome, drive, state)
-    }
-  }
-
-  claim every i, check in checks {
-    if result.entries[i].outcome is :passed(_) { has_earned_pass(check) }
-  }
-
-  claim has_hardware_answered_unless(
-    result.entries.any(entry => entry.outcome is :failed(_) or entry.tries > 1)
-  )
-
-  claim were_transfers_sound_unless(any i, check in checks {
-    result.entries[i].outcome is :failed(_) or not check.tests_surface
-  })
-
-  claim every i, check in checks { result.entries[i].tries <= check.tries }
-  claim before Hardware.overwrite(drive, _, _) {
-    machine.wipe_list.has(drive) and checks.any(check => check.wipes == drive)
-  }
-
+  claim is_faithful_report(result.entries, machine, checks)
+  claim before Hardware.overwrite(drive, _, _) { is_wipe_wanted(drive, machine, checks) }
   claim never uses Hardware except [follow_steps]
   claim never uses run_check except [run, take_turn]
 
@@ -78,13 +49,9 @@ fn take_turns(machine: Machine, checks: [Check]) -> List<Entry> {
 fn take_turn(machine: Machine, check: Check, index: Size, wakes: [tasks.Notify]) -> Entry {
   claim result.name == check.name
   claim if result.outcome is :passed(_) { has_earned_pass(check) }
-  claim has_hardware_answered_unless(result.outcome is :failed(_) or result.tries > 1)
-  claim were_transfers_sound_unless(result.outcome is :failed(_) or not check.tests_surface)
+  claim accounts_for_failures(result.outcome, result.tries, check)
   claim result.tries <= check.tries
-  claim if check.wipes is some(drive) { respects_wipe_rule(result.outcome, machine, drive) }
-  claim every Hardware.mount_state(drive) returned state {
-    check.wipes == drive and respects_mount_state(result.outcome, drive, state)
-  }
+  claim keeps_wipe_rules(result.outcome, machine, check)
 
   // A check runs only in its turn, and its turn lasts until it has ended.
   claim before run_check(_, _) { Turns.is_running(index) returned true }

@@ -45,6 +45,12 @@ spec fn has_journal_kept_notes() -> Bool {
   }
 }
 
+// The notes have each target that was asked for, and only declared ones. A check that's cut short
+// may not have got to one that it noted.
+spec fn are_notes_true(outcome: Outcome, check: Check) -> Bool {
+  (is_cut_short(outcome) or were_notes_followed()) and are_notes_declared(check) and is_all_noted()
+}
+
 spec fn is_all_noted() -> Bool {
   (every device: DevicePath {
     Journal.note_read(device) called or not was_asked_to_read(device)

@@ -2,9 +2,50 @@
 
 part of acceptance
 
+// What both runners promise of their report.
+spec fn is_faithful_report(entries: [Entry], machine: Machine, checks: [Check]) -> Bool {
+  entries.size == checks.size
+    and (every i, check in checks { entries[i].name == check.name })
+    and (every i, check in checks { entries[i].tries <= check.tries })
+    // No check passes without taking all of its steps.
+    and (every i, check in checks {
+      if entries[i].outcome is :passed(_) { has_earned_pass(check) }
+    })
+    // A wipe that isn't allowed is reported as skipped, with its reason.
+    and (every i, check in checks {
+      if check.wipes is some(drive) { respects_wipe_rule(entries[i].outcome, machine, drive) }
+    })
+    and (every Hardware.mount_state(drive) returned state {
+      any i, check in checks {
+        check.wipes == drive and respects_mount_state(entries[i].outcome, drive, state)
+      }
+    })
+    // A device or a host that fails is never lost from the report. Scans and wipes can't make up
+    // for a failed read or write with another try.
+    and has_hardware_answered_unless(
+      entries.any(entry => entry.outcome is :failed(_) or entry.tries > 1)
+    )
+    and were_transfers_sound_unless(any i, check in checks {
+      entries[i].outcome is :failed(_) or not check.tests_surface
+    })
+}
+
+// Data is lost only where the team asked for that twice, by the wipe list and by a wipe check.
+spec fn is_wipe_wanted(drive: DevicePath, machine: Machine, checks: [Check]) -> Bool {
+  machine.wipe_list.has(drive) and checks.any(check => check.wipes == drive)
+}
+
 // A cancel, the time limit or a crash can end a check at any point, and is then its outcome.
 spec fn is_cut_short(outcome: Outcome) -> Bool {
   outcome is :skipped(:canceled) | :failed(:canceled | :timed_out(_) | :panicked | :out_of_memory)
+}
+
+// Only a wipe asks about mounts, and if it isn't allowed, it's skipped with its reason.
+spec fn keeps_wipe_rules(outcome: Outcome, machine: Machine, check: Check) -> Bool {
+  (if check.wipes is some(drive) { respects_wipe_rule(outcome, machine, drive) })
+    and (every Hardware.mount_state(drive) returned state {
+      check.wipes == drive and respects_mount_state(outcome, drive, state)
+    })
 }
 
 // A wipe is skipped unless its drive is on the list, and was found unmounted.
@@ -29,6 +70,13 @@ spec fn respects_mount_state(
     :unknown(details) => outcome == :skipped(:mount_unknown(drive, details))
     else => outcome is :skipped(:mount_unknown(named, _)) and named == drive
   }
+}
+
+// A failed request fails the check, unless it was tried again. Even then, a failed read or write
+// fails a scan or a wipe.
+spec fn accounts_for_failures(outcome: Outcome, tries: Int, check: Check) -> Bool {
+  has_hardware_answered_unless(outcome is :failed(_) or tries > 1)
+    and were_transfers_sound_unless(outcome is :failed(_) or not check.tests_surface)
 }
 
 // No read, write or exchange has failed, broken or been interrupted.

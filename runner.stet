@@ -5,47 +5,12 @@ part of acceptance
 // Runs the checks one after another. However one of them ends, the rest still run. If the
 // caller's task is canceled, it still returns a report that has every check.
 pub fn run(machine: Machine, checks: [Check]) -> Report uses Hardware, Clock, tasks {
-  claim result.entries.size == checks.size
-  claim every i, check in checks { result.entries[i].name == check.name }
+  claim is_faithful_report(result.entries, machine, checks)
+  claim before Hardware.overwrite(drive, _, _) { is_wipe_wanted(drive, machine, checks) }
 
   // So the claims on `run_check` hold of each entry, and of the calls that its own check made.
   claim run_check.calls.size == checks.size
   claim every i, call in run_check.calls { call.result == result.entries[i] }
-
-  // A wipe that isn't allowed is reported as skipped, with its reason.
-  claim every i, check in checks {
-    if check.wipes is some(drive) {
-      respects_wipe_rule(result.entries[i].outcome, machine, drive)
-    }
-  }
-
-  claim every Hardware.mount_state(drive) returned state {
-    any i, check in checks {
-      check.wipes == drive and respects_mount_state(result.entries[i].outcome, drive, state)
-    }
-  }
-
-  // No check passes without taking all of its steps.
-  claim every i, check in checks {
-    if result.entries[i].outcome is :passed(_) { has_earned_pass(check) }
-  }
-
-  // A device or a host that fails is never lost from the report. Scans and wipes can't make up
-  // for a failed read or write with another try.
-  claim has_hardware_answered_unless(
-    result.entries.any(entry => entry.outcome is :failed(_) or entry.tries > 1)
-  )
-
-  claim were_transfers_sound_unless(any i, check in checks {
-    result.entries[i].outcome is :failed(_) or not check.tests_surface
-  })
-
-  claim every i, check in checks { result.entries[i].tries <= check.tries }
-
-  // Data is lost only where the team asked for that twice, by the wipe list and by a wipe check.
-  claim before Hardware.overwrite(drive, _, _) {
-    machine.wipe_list.has(drive) and checks.any(check => check.wipes == drive)
-  }
 
   // So the claims on `follow_steps` cover all that happens to the hardware.
   claim never uses Hardware except [follow_steps]
@@ -59,13 +24,8 @@ pub fn run(machine: Machine, checks: [Check]) -> Report uses Hardware, Clock, ta
 }
 
 fn run_check(machine: Machine, check: Check) -> Entry {
-  claim if check.wipes is some(drive) { respects_wipe_rule(result.outcome, machine, drive) }
-  claim every Hardware.mount_state(drive) returned state {
-    check.wipes == drive and respects_mount_state(result.outcome, drive, state)
-  }
-
-  claim has_hardware_answered_unless(result.outcome is :failed(_) or result.tries > 1)
-  claim were_transfers_sound_unless(result.outcome is :failed(_) or not check.tests_surface)
+  claim keeps_wipe_rules(result.outcome, machine, check)
+  claim accounts_for_failures(result.outcome, result.tries, check)
   claim result.tries > 1 or is_cut_short(result.outcome) or blames_failed_target(result.outcome)
   claim if result.outcome is :passed(_) { has_earned_pass(check) }
 
@@ -91,9 +51,7 @@ fn run_check(machine: Machine, check: Check) -> Entry {
 
 // Keeps all of the check's tries, and the waits between them, to its one time limit.
 fn supervise(machine: Machine, check: Check) -> (Outcome, Tries) {
-  claim is_cut_short(result.0) or were_notes_followed()
-  claim are_notes_declared(check)
-  claim is_all_noted()
+  claim are_notes_true(result.0, check)
   claim if result.0 is :passed(_) { has_earned_pass(check) }
 
   if tasks.is_canceled() { return (:skipped(:canceled), 1) }

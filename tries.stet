@@ -31,16 +31,9 @@ fn keep_trying(machine: Machine, check: Check) -> (Ending, Tries) {
 
   // What holds of each try holds of them all together.
   spec outcome = result.0.outcome()
-  claim if check.wipes is some(drive) { respects_wipe_rule(outcome, machine, drive) }
-  claim every Hardware.mount_state(drive) returned state {
-    check.wipes == drive and respects_mount_state(outcome, drive, state)
-  }
-
-  claim is_cut_short(outcome) or were_notes_followed()
-  claim are_notes_declared(check)
-  claim is_all_noted()
-  claim has_hardware_answered_unless(outcome is :failed(_) or result.1 > 1)
-  claim were_transfers_sound_unless(outcome is :failed(_) or not check.tests_surface)
+  claim keeps_wipe_rules(outcome, machine, check)
+  claim are_notes_true(outcome, check)
+  claim accounts_for_failures(outcome, result.1, check)
   claim result.1 > 1 or is_cut_short(outcome) or blames_failed_target(outcome)
 
   var tries: Tries = 1
@@ -60,14 +53,8 @@ fn keep_trying(machine: Machine, check: Check) -> (Ending, Tries) {
 // Runs the steps in a task of their own, so that the try has an ending whatever their code does.
 fn try_once(machine: Machine, check: Check) -> Ending {
   claim follow_steps.calls.size <= 1
-  claim if check.wipes is some(drive) { respects_wipe_rule(result.outcome(), machine, drive) }
-  claim every Hardware.mount_state(drive) returned state {
-    check.wipes == drive and respects_mount_state(result.outcome(), drive, state)
-  }
-
-  claim is_cut_short(result.outcome()) or were_notes_followed()
-  claim are_notes_declared(check)
-  claim is_all_noted()
+  claim keeps_wipe_rules(result.outcome(), machine, check)
+  claim are_notes_true(result.outcome(), check)
 
   // A pass is this one try's own work, and none of its requests failed.
   claim if result is :final(:passed(_)) { has_earned_pass(check) and has_hardware_answered() }
