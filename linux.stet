@@ -81,14 +81,15 @@ pub fn Kernel.drive_of(self, name: Str) -> Topology.drive_of uses files.read {
   // A path is never set apart from others on the strength of a file that couldn't be read.
   claim result is :unknown or was_all_read()
 
-  identity = @identity(name) catch io.Error(_) { return :unknown }
-  if identity is some(drive) { :drive(drive) } else { :no_drive }
+  key = @drive_key(name) catch io.Error(_) { return :unknown }
+  if key is some(drive) { :drive(drive) } else { :no_drive }
 }
 
 // A count that Linux gives to a drive when it appears, and never to another until the next boot,
 // though that may get the same name and number. A partition has its drive's. Before Linux 5.15,
 // there's none.
 pub fn Kernel.sequence_number(self, name: Str) -> Text? fails io.Error uses files.read {
+  // A provider asks this at every read, so a whole drive is spared the search.
   drive = if @sys.exists("class/block/{name}/partition") { try @whole_drive(name) } else { name }
   file = "class/block/{drive}/diskseq"
   if @sys.exists(file) { @sys.read_text(file).trim() } else { none }
@@ -100,21 +101,6 @@ spec fn was_all_read() -> Bool {
     and grants.Readable.list never failed
     and grants.Readable.list_names never failed
     and grants.Readable.exists never failed
-}
-
-fn Kernel.whole_drive(self, name: Str) -> Text? {
-  drives = @sys.list_names("block")
-  drives.first_where(whole => {
-    name == whole or (name.starts_with(whole) and @sys.exists("block/{whole}/{name}"))
-  })
-}
-
-fn Kernel.identity(self, name: Str) -> Text? {
-  drive = try @whole_drive(name)
-
-  // No name has a space, so a drive with an id can't be taken for one without.
-  id_file = @id_file(drive) else return drive
-  "{@sys.read_text("block/{drive}/size")} {@sys.read(id_file).utf8_lossy()}"
 }
 
 fn Kernel.find_use(self, drive: Str, backings: Backings) -> Text? {
@@ -151,32 +137,65 @@ fn Kernel.names_of(self, drive: Str) -> List<Text> {
   drives = @sys.list_names("block")
   if not drives.has(drive) { fail CannotTell { why: "{drive} isn't a whole drive" } }
 
-  drives.filter(other => other == drive or @is_same_drive(drive, other))
+  drives.filter(other => other == drive or @is_other_path_to(drive, other))
 }
 
-fn Kernel.is_same_drive(self, drive: Str, other: Str) -> Bool {
-  id_file = @id_file(drive) else return false
-  other_id_file = @id_file(other) else return false
+// Two names are one drive if these files hold the same for both: the size, and then the worldwide
+// id. A drive with no id has none, and is only itself.
+fn Kernel.fingerprint_files(self, drive: Str) -> [Text; 2]? {
+  folder = "block/{drive}"
+  if @sys.exists("{folder}/wwid") { return ["{folder}/size", "{folder}/wwid"] }
 
-  // NVMe's hidden paths have no `dev`, and can't be used. The sizes come before the ids, so that a
-  // USB stick whose id can't be read doesn't stop every wipe.
-  @sys.exists("block/{other}/dev")
-    and @sys.read("block/{drive}/size") == @sys.read("block/{other}/size")
-    and @sys.read(id_file) == @sys.read(other_id_file)
-}
-
-// The file that has the drive's worldwide id. A SCSI drive's is there even if it has no id.
-fn Kernel.id_file(self, drive: Str) -> Text? {
-  if @sys.exists("block/{drive}/wwid") { return "block/{drive}/wwid" }
-  if @sys.exists("block/{drive}/device/vpd_pg83") { return "block/{drive}/device/wwid" }
+  // A SCSI drive's wwid is there even if it has no id.
+  if @sys.exists("{folder}/device/vpd_pg83") { return ["{folder}/size", "{folder}/device/wwid"] }
   none
 }
 
+// This stops at the first file that differs, so that a USB stick whose id can't be read doesn't
+// stop every wipe.
+fn Kernel.is_other_path_to(self, drive: Str, other: Str) -> Bool {
+  files = @fingerprint_files(drive) else return false
+  other_files = @fingerprint_files(other) else return false
+
+  // NVMe's hidden paths have no `dev`, and can't be used.
+  if not @sys.exists("block/{other}/dev") { return false }
+
+  for index, file in files {
+    if @sys.read(file) != @sys.read(other_files[index]) { return false }
+  }
+
+  true
+}
+
+// Text that's the same for every name of a drive and of its partitions. With no other drive to
+// compare, it needs the whole fingerprint, so it fails on any id that can't be read.
+fn Kernel.drive_key(self, name: Str) -> Text? {
+  drive = try @whole_drive(name)
+
+  // No name has a space, so a drive with an id can't be taken for one without.
+  [size_file, id_file] = @fingerprint_files(drive) else return drive
+  "{@sys.read_text(size_file)} {@sys.read(id_file).utf8_lossy()}"
+}
+
+// A partition's name starts with its drive's, and its folder is inside the drive's. So `name` is a
+// partition of the drive if this gives a folder, and that's there.
+fn partition_folder(drive: Str, name: Str) -> Text? {
+  if name.starts_with(drive) { "block/{drive}/{name}" } else { none }
+}
+
+// This looks for just the one folder, so another drive that can't be listed doesn't matter.
+fn Kernel.whole_drive(self, name: Str) -> Text? {
+  drives = @sys.list_names("block")
+  drives.first_where(drive => {
+    name == drive or (partition_folder(drive, name) is some(folder) and @sys.exists(folder))
+  })
+}
+
+// The drive and all of its partitions. It fails if any can't be read, since that one may be in use.
 fn Kernel.volumes(self, drive: Str) -> List<Volume> {
-  // A partition's folder is inside its drive's, and its name starts with the drive's.
   var volumes: List<Volume> = [@volume(drive, "block/{drive}")]
   for name in @sys.list_names("block/{drive}") {
-    if name.starts_with(drive) { volumes.push(@volume(name, "block/{drive}/{name}")) }
+    if partition_folder(drive, name) is some(folder) { volumes.push(@volume(name, folder)) }
   }
 
   volumes

@@ -285,6 +285,14 @@ test "two drives are one just if they have the same size and id, as they are for
   expect not are_on_one_drive("sda", "sdaa")
 }
 
+test "an id that can't be read leaves a path's drive unknown, even where it stops no wipe" {
+  identify("sda", :scsi, "naa.1")
+  identify("sdb", :scsi, "naa.2", sectors: 8)
+  Fs.denied.push("sys/block/sdb/device/wwid")
+  expect kernel().drive_of("sdb") == :unknown and kernel().mount_state("sdb") == :unmounted
+  expect kernel().drive_of("sda") is :drive(_)
+}
+
 test "a name that the kernel doesn't list is no drive" {
   expect kernel().drive_of(each("sdz", "sda2", "holders", "")) == :no_drive
 }
