@@ -1,8 +1,7 @@
 import sim
+import ./tests/helpers { crash, crash_next }
 
 with acceptance
-
-fn crash(_machine: Machine) -> Step { panic("no such sensor") }
 
 test "a check that panics has failed, and the next one still runs" {
   sim.allow_panics(1)
@@ -29,7 +28,6 @@ test "a run that's already canceled reports every check as skipped" {
 fn measure(size: Size) -> Step { Step.passed("{size} bytes") }
 fn quote(reply: Reply) -> Step { Step.passed(reply.bytes.utf8_lossy()) }
 fn read_next(_reply: Reply, device: DevicePath) -> Step { Step.read(device, 0, 1, quote) }
-fn crash_on(_reply: Reply) -> Step { Step.compute(crash) }
 
 fn entry_for(check: Check) -> Entry { run(server(), [check]).entries[0] }
 
@@ -93,7 +91,8 @@ test "a device's error fails the check" {
 test "a check that crashes still reports the targets that it had used" {
   sim.allow_panics(1)
   Hardware.devices["/dev/sda"] = FakeDevice.drive(8)
-  entry = entry_for(Check.new("crash", Step.read("/dev/sda", 0, 1, crash_on), reads: ["/dev/sda"]))
+  entry =
+    entry_for(Check.new("crash", Step.read("/dev/sda", 0, 1, crash_next), reads: ["/dev/sda"]))
   expect entry.outcome == :failed(:panicked) and entry.used == Targets { read: ["/dev/sda"] }
 }
 

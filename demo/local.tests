@@ -1,4 +1,5 @@
-// test/demo.py runs the provider on image files. This covers what only a real device reaches.
+// The provider's paths, reads, writes, mounts and pins, on a fake disk and a fake drives.c. The
+// scripts in test/ run it with the real drives.c, and on real sockets.
 
 import acceptance { Machine }
 import glue

@@ -8,6 +8,7 @@ import sim
 import tasks
 import ../destructive
 import ../standard
+import ./helpers { crash, pass, run_either_way }
 
 with acceptance
 
@@ -17,11 +18,7 @@ data Timed { entries: List<Entry>, starts: List<Duration>, took: Duration }
 fn run_timed(at_once: AtOnce?, checks: [Check], take wipe_list: List<DevicePath> = []) -> Timed {
   sim.set_max_delay(0ms)
   machine = Machine { name: "r12-07", wipe_list }
-  report = match at_once {
-    some(number) => acceptance.run_at_once(machine, checks, number)
-    none => acceptance.run(machine, checks)
-  }
-
+  report = run_either_way(machine, checks, at_once)
   expect report.machine == "r12-07"
   expect report.entries.map(entry => entry.name) == checks.map(check => check.name)
   first = report.entries[0].started
@@ -41,8 +38,6 @@ fn scan(drive: DevicePath, time: Duration) -> Check {
   add_drive(drive, time / 2)
   standard.surface_scan(drive)
 }
-
-fn pass(_reply: Reply) -> Step { Step.passed("fine") }
 
 // A team's own check, which spends its time on a file that no other check declares.
 fn own(
@@ -151,8 +146,6 @@ fn set_mounted(drive: DevicePath, is_mounted: Bool) {
   edit device = Hardware.devices.get(drive) else panic("no such drive")
   device.mounted_at = if is_mounted { "/mnt" } else { none }
 }
-
-fn crash(_machine: Machine) -> Step { panic("no such sensor") }
 
 test "a check that panics or runs out of time ends no other, and frees its targets" {
   sim.allow_panics(1)

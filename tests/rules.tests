@@ -7,6 +7,7 @@ import acceptance {
 import sim
 import tasks
 import ../destructive
+import ./helpers { run_either_way }
 
 with acceptance
 
@@ -58,16 +59,16 @@ fn check_for(plan: Plan) -> Check {
   }
 }
 
-type Ending = passed | failed | skipped
+type Verdict = passed | failed | skipped
 
-fn summary(entry: Entry) -> (Ending, Targets) {
-  ending: Ending = match entry.outcome {
+fn summary(entry: Entry) -> (Verdict, Targets) {
+  verdict: Verdict = match entry.outcome {
     :passed(_) => :passed
     :failed(_) => :failed
     :skipped(_) => :skipped
   }
 
-  (ending, entry.used)
+  (verdict, entry.used)
 }
 
 // The model, from the words of SPEC.md.
@@ -75,7 +76,7 @@ fn may_wipe(lab: Lab, drive: Drive) -> Bool {
   lab.wipe_list.has(drive) and not lab.mounted.has(drive)
 }
 
-fn expected_summary(lab: Lab, plan: Plan) -> (Ending, Targets) {
+fn expected_summary(lab: Lab, plan: Plan) -> (Verdict, Targets) {
   var used = Targets {}
   match plan {
     :wipe(drive) => {
@@ -103,15 +104,9 @@ fn holds(drive: Drive, byte: u8) -> Bool {
   Hardware.devices.get(path(drive)) is some(device) and device.contents == [byte, byte]
 }
 
-fn run_with(at_once: AtOnce?, machine: Machine, checks: [Check]) -> List<Entry> {
-  match at_once {
-    some(number) => acceptance.run_at_once(machine, checks, number).entries
-    none => acceptance.run(machine, checks).entries
-  }
-}
-
 test "a run agrees with the model, and with what the hardware saw" (lab: Lab, plans: List<Plan>) {
-  entries = run_with(each<AtOnce?>(none, 2, 100), set_up(lab), plans.map(check_for))
+  at_once = each<AtOnce?>(none, 2, 100)
+  entries = run_either_way(set_up(lab), plans.map(check_for), at_once).entries
   expect entries.map(summary) == plans.map(plan => expected_summary(lab, plan))
 
   seen = Hardware.touched
@@ -139,7 +134,7 @@ test "whatever the hardware does, no check is missing and no data is lost" {
   machine = set_up(busy_lab())
   checks = busy_plans().map(check_for)
   at_once = each<AtOnce?>(none, 3)
-  entries = simulate(() => run_with(at_once, machine, checks))
+  entries = simulate(() => run_either_way(machine, checks, at_once)).entries
   expect entries.map(entry => entry.name) == checks.map(check => check.name)
   expect holds(:sda, 0x5a) and holds(:sdc, 0x5a)
   expect holds(:sdb, 0) or entries[1].outcome is not :passed(_)

@@ -8,6 +8,7 @@ import sim
 import tasks
 import ../destructive
 import ../standard
+import ./helpers { crash, crash_next, pass }
 
 with acceptance
 
@@ -105,9 +106,6 @@ test "a scan of a drive that comes late passes, and lists it once" {
   expect "{entries[0]}" == "scan /dev/sda (5s, 2 tries): passed: 8 bytes read\n  read /dev/sda"
 }
 
-fn pass(_reply: Reply) -> Step { Step.passed("fine") }
-fn crash(_machine: Machine) -> Step { panic("no such sensor") }
-
 test "an ending that's no target's error is final" {
   sim.allow_panics(2)
   Hardware.devices[sda] = FakeDevice { ..FakeDevice.drive(8), mounted_at: "/srv" }
@@ -200,8 +198,7 @@ test "each try of a wipe asks about mounts afresh" {
   expect Hardware.touched.written.is_empty() == (state is not :unmounted)
 }
 
-fn dial_next(_reply: Reply) -> Step { Step.exchange(mgmt, "ping", crash_on) }
-fn crash_on(_reply: Reply) -> Step { Step.compute(crash) }
+fn dial_next(_reply: Reply) -> Step { Step.exchange(mgmt, "ping", crash_next) }
 
 test "a try that panics is counted, and is the last" {
   sim.allow_panics(1)
@@ -267,7 +264,8 @@ fn arrange(luck: Luck) {
   )
 }
 
-// The model, from the words of the ticket. It returns the summary, and what each try met.
+// The model, from "Trying a check again" in README.md. It returns the summary, and what each try
+// met.
 fn expected_tries(
   lucks: [Luck],
   tries: Int,

@@ -1,7 +1,8 @@
 // When each check starts, tried on generated checks against a plain model of the rule.
 
-import acceptance { Check, DevicePath, FakeDevice, Hardware, Machine, ManagementHost, Reply, Step }
+import acceptance { Check, DevicePath, FakeDevice, Hardware, Machine, ManagementHost, Step }
 import sim
+import ./helpers { pass }
 
 with acceptance
 
@@ -23,7 +24,6 @@ fn Plan.targets(self) -> List<Target> {
 fn time_of(plan: Plan, index: Int) -> Duration { 100s * (1 + Int(plan.pace)) + 1ms * (1 << index) }
 
 fn path(target: Target) -> DevicePath { DevicePath("/dev/{target.name}") }
-fn pass(_reply: Reply) -> Step { Step.passed("fine") }
 
 fn set_up(plans: [Plan]) -> List<Check> {
   drive = FakeDevice.drive(1)
@@ -49,7 +49,7 @@ fn set_up(plans: [Plan]) -> List<Check> {
   })
 }
 
-// The model, from the words of the ticket.
+// The model, from "Running checks side by side" in README.md.
 fn do_clash(a: Plan, b: Plan) -> Bool {
   a.targets().any(target => b.targets().has(target))
     or [a, b].all(plan => plan.targets().any(target => target is :sda | :sda1))
