@@ -6,10 +6,11 @@ fn LocalHardware.fill_drive(self, drive: DevicePath, size: Size, byte: u8) -> Ha
   found = @pinned_drive(drive)
   opening = Drive.open(@real_path(drive), found.node)
   @fail_if_swapped(drive)
+  is_malformed = opening is :malformed
   file = match take opening {
     :ok(opened) => opened
     :failed(e) => return :failed(e.message)
-    other => return unanswered_write(is_malformed: other is :malformed)
+    :malformed | :timed_out | :canceled => return unanswered_write(is_malformed)
   }
 
   written = fill_and_sync(file, size, byte)
@@ -20,17 +21,19 @@ fn LocalHardware.fill_drive(self, drive: DevicePath, size: Size, byte: u8) -> Ha
 fn fill_and_sync(file: Drive, size: Size, byte: u8) -> Hardware.overwrite {
   for at in 0..size by block_bytes {
     if not tasks.yield_now() { return :canceled }
-    match file.fill(at, min(size - at, block_bytes), byte) {
+    filled = file.fill(at, min(size - at, block_bytes), byte)
+    match filled {
       :ok(_) => {}
       :failed(e) => return :failed(e.message)
-      other => return unanswered_write(is_malformed: other is :malformed)
+      :malformed | :timed_out | :canceled => return unanswered_write(filled is :malformed)
     }
   }
 
-  match file.sync() {
+  synced = file.sync()
+  match synced {
     :ok(_) => :done
     :failed(e) => :failed(e.message)
-    other => unanswered_write(is_malformed: other is :malformed)
+    :malformed | :timed_out | :canceled => unanswered_write(synced is :malformed)
   }
 }
 
