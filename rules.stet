@@ -1,4 +1,8 @@
 // The words that the runner's claims use. None of this is built.
+//
+// A rule is defined once, here, but is claimed by each function from `try_once` up to the runners.
+// The prover needs that. Where a function leaves one out, its callers' proofs have to go through
+// all of the code below it, and get stuck.
 
 part of acceptance
 
@@ -128,6 +132,10 @@ spec fn blames_failed_target(outcome: Outcome) -> Bool {
     and (every Hardware.exchange(host, _, _) returned answer {
       answer is :ok(_) or (outcome is :failed(:host_error(named, _)) and named == host)
     })
+}
+
+spec fn blames_unless_retried(outcome: Outcome, tries: Int) -> Bool {
+  tries > 1 or is_cut_short(outcome) or blames_failed_target(outcome)
 }
 
 spec fn blames(outcome: Outcome, device: DevicePath) -> Bool {

@@ -16,7 +16,9 @@ pub fn run(machine: Machine, checks: [Check]) -> Report uses Hardware, Clock, ta
   claim never uses Hardware except [follow_steps]
 
   var entries = List<Entry>()
-  for check in checks {
+  for done, check in checks {
+    invariant is_faithful_report(entries, machine, checks[..done])
+
     with Journal = Targets {} { entries.push(run_check(machine, check)) }
   }
 
@@ -26,7 +28,7 @@ pub fn run(machine: Machine, checks: [Check]) -> Report uses Hardware, Clock, ta
 fn run_check(machine: Machine, check: Check) -> Entry {
   claim keeps_wipe_rules(result.outcome, machine, check)
   claim accounts_for_failures(result.outcome, result.tries, check)
-  claim result.tries > 1 or is_cut_short(result.outcome) or blames_failed_target(result.outcome)
+  claim blames_unless_retried(result.outcome, result.tries)
   claim if result.outcome is :passed(_) { has_earned_pass(check) }
 
   // The count is true, and within the check's number.
@@ -52,6 +54,11 @@ fn run_check(machine: Machine, check: Check) -> Entry {
 // Keeps all of the check's tries, and the waits between them, to its one time limit.
 fn supervise(machine: Machine, check: Check) -> (Outcome, Tries) {
   claim are_notes_true(result.0, check)
+  claim keeps_wipe_rules(result.0, machine, check)
+  claim accounts_for_failures(result.0, result.1, check)
+  claim result.1 <= check.tries and is_count_of_tries(result.1, result.0)
+  claim is_cut_short(result.0) or is_from_last_try(result.0)
+  claim blames_unless_retried(result.0, result.1)
   claim if result.0 is :passed(_) { has_earned_pass(check) }
 
   if tasks.is_canceled() { return (:skipped(:canceled), 1) }

@@ -34,7 +34,8 @@ fn keep_trying(machine: Machine, check: Check) -> (Ending, Tries) {
   claim keeps_wipe_rules(outcome, machine, check)
   claim are_notes_true(outcome, check)
   claim accounts_for_failures(outcome, result.1, check)
-  claim result.1 > 1 or is_cut_short(outcome) or blames_failed_target(outcome)
+  claim blames_unless_retried(outcome, result.1)
+  claim if outcome is :passed(_) { has_earned_pass(check) }
 
   var tries: Tries = 1
   loop {
