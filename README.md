@@ -1,28 +1,32 @@
 # acceptance
 
-Acceptance checks for new servers, as a Stet package. Each check declares the device paths and management hosts that it touches, and can't reach any other. `run` carries out the checks that you choose, and returns a report with each one's result, timing and targets.
+This Stet package runs acceptance checks on a new server before it joins a fleet. It has checks for memory, drives, network throughput and firmware, and you can write your own. Each check declares the device paths and management hosts that it touches, and can't reach any other. A run returns a report with every check's result, timing and targets.
 
-## Adding it
-
-    stet add PATH/TO/THIS/FOLDER lab/acceptance
-
-Then put this below its entry in your package.stet. `files.read` is only for the `linux` module, which reads /sys and /proc.
-
-      may use Clock, files.read, tasks
-
-The package opens no device and no connection itself. Your program does, by providing the port `Hardware`. For the Linux machine that it runs on, copy [local.stet](demo/local.stet), the folder [local/](demo/local), [drives.stet](demo/drives.stet) and [drives.c](demo/drives.c) from demo/. In local.stet, change the two imports of this package to `lab/acceptance` and `lab/acceptance/linux`. Then add this to your package.stet, with your own management hosts:
-
-    foreign drives trusted
-
-    limits main.stet
-      may read /dev, /sys, /proc
-      may connect to mgmt.lab.example:5201
-
-Copy them all again when you update the package, since they're what keeps a wipe to its drive and finds the loop devices on it.
-
-drives.c reads and writes the drives, since Stet can't write to a block device, or read one past Linux's cache. So you need `cc` to build, and have to ship the folder NAME.foreign along with the program. Your limits don't apply to that C code, so to rule out writes, ban the wipe as shown below.
+One check wipes a drive. You have to opt in to it, and it runs only on a drive that's on the machine's wipe list and isn't mounted. Read the [limits](#limits) before you use it.
 
 ## Running checks
+
+The package opens no device and no connection itself. Your program does that through a *provider* of the port `Hardware`, and demo/ has one for Linux that you can copy. In a new folder, with PACKAGE set to this folder's path, run these commands. You need `cc` as well as `stet`.
+
+```sh
+echo 'stet 55' > package.stet
+stet add "$PACKAGE" lab/acceptance
+cat >> package.stet <<END
+  may use Clock, files.read, tasks
+
+foreign drives trusted
+
+limits main.stet
+  may read /dev, /sys, /proc
+  may connect to mgmt.lab.example:5201
+END
+
+cp -r "$PACKAGE/demo/local" "$PACKAGE/demo/drives.stet" "$PACKAGE/demo/drives.c" .
+sed -e 's|import acceptance|import lab/acceptance|' -e 's|\.\./linux|lab/acceptance/linux|' \
+  "$PACKAGE/demo/local.stet" > local.stet
+```
+
+Then save this as main.stet. It runs one ready-made check and one of its own. It works on any Linux machine, needs no root and wipes nothing.
 
 ```stet
 import sockets
@@ -30,14 +34,14 @@ import lab/acceptance { Check, DevicePath, Hardware, Machine, Report, Step }
 import lab/acceptance/standard
 import ./local
 
-const speed_file: DevicePath = "/sys/class/net/eth0/speed"
+const version_file: DevicePath = "/proc/version"
 
-fn link_speed() -> Check {
-  Check.new("link speed", Step.read_text(speed_file, judge_speed), reads: [speed_file])
+fn kernel() -> Check {
+  Check.new("kernel", Step.read_text(version_file, judge_kernel), reads: [version_file])
 }
 
-fn judge_speed(speed: Str) -> Step {
-  if speed == "25000" { Step.passed("25 Gbit/s") } else { Step.failed("{speed} Mbit/s") }
+fn judge_kernel(version: Str) -> Step {
+  if version.starts_with("Linux") { Step.passed("it's Linux") } else { Step.failed(version) }
 }
 
 // A signal cancels the run, which still returns its report. The end of a login may send a second
@@ -53,150 +57,21 @@ fn run_and_print(machine: Machine, checks: [Check]) -> Report {
 }
 
 fn main() -> u8 {
-  checks = [standard.memory(1024), standard.surface_scan("/dev/sda"), link_speed()]
+  checks = [standard.memory(64), kernel()]
   with Hardware = local.LocalHardware.new("/", []) {
     if run_and_print(Machine { name: "r12-07" }, checks).all_passed() { 0 } else { 1 }
   }
 }
 ```
 
-Each of `report.entries` has a `name`, an `outcome` (`:passed`, `:failed` or `:skipped`, with its finding or reason), when it `started`, how long it `took`, the targets that it `used`, and its count of `tries`.
+`stet build main.stet -o main && ./main` prints this report, with your own timings. The targets that a check used are listed below it.
 
-Those values are raw, but whatever a report, an entry or an outcome prints is escaped, so that no text can pose as another line. A line feed is printed as `\n`, a carriage return as `\r` and a tab as `\t`. Any other character in U+0000 to U+001F or U+007F to U+009F, and U+2028 and U+2029, is printed like `\u{1b}`. Everything else, including a backslash, is printed as it is.
-
-| Ready-made check | It passes if | Time limit |
-|-|-|-|
-| `standard.memory(mebibytes)` | That much of this process's memory reads back two patterns | 4 h |
-| `standard.surface_scan(drive)` | Every byte can be read | 72 h |
-| `standard.throughput(host, mebibytes, min_megabits_per_second)` | The upload is that fast, and the host replies with its size in bytes, as `wc -c` would | 10 min |
-| `standard.firmware(version_file, accepted)` | The file holds one of those versions | 10 min |
-| `destructive.wipe(drive)` | The drive reads back all ones, and then all zeros | 14 days |
-
-To change a limit, pass `time_limit`. For a check of your own, it starts at 10 minutes.
-
-## Signals and long runs
-
-A package can't catch signals, so copy `run_and_print` into your program. Without it, a signal ends the program with no report, even in the middle of a wipe. With it, Ctrl-C, the terminate signal or a hangup cancels the run. Each check that was running has failed, those that hadn't started are skipped, and the report is printed with all of them.
-
-That includes a memory check, and a step of your own that never stops computing. The report waits for a memory check's memory to be freed, which took 0.1 s for 16 GiB, or 1 s without huge pages. So keep the 2 minutes' grace, and raise it for a check of more than a terabyte. A provider of your own isn't stopped that way, so it mustn't compute for long without a wait.
-
-A dropped login sends a hangup, so start a long run under `nohup`, which lets it go on. Send the report to a file, since a terminal that has hung up can't show it.
-
-    nohup tmp/demo --name r12-07 --root / --scan /dev/sda > report.txt &
-
-## Writing a check
-
-A check is a chain of steps. `Step.passed`, `Step.failed` and `Step.skipped` end it. `Step.read_text`, `Step.read`, `Step.size`, `Step.exchange` and `Step.compute` each ask for one thing, and name the function that turns the answer into the next step. To carry values along, store them with the function, as in `judge(_, expected)`. For thousands of steps, have each one make the next, since a chain that's built ahead of time is copied at every step.
-
-Those functions can't use any port, so a step that opens a file or a socket by itself doesn't compile. A step that asks for a path that isn't in the check's `reads`, or a host that isn't in its `dials`, is refused, and the check fails.
-
-To test a check, use the package's fake hardware. [acceptance.fakes](acceptance.fakes) has drives that are mounted, slow or bad, and hosts that record what they're sent.
-
-```stet
-import lab/acceptance { FakeDevice }
-
-test "a slow link fails" with acceptance {
-  Hardware.devices[speed_file] = FakeDevice.file("1000\n")
-  report = acceptance.run(Machine { name: "fake" }, [link_speed()])
-  expect report.entries[0].outcome == :failed(:rejected("1000 Mbit/s"))
-}
+```text
+r12-07: 2 passed, 0 failed, 0 skipped
+memory (15.693ms): passed: 64 MiB read back right
+kernel (0.651ms): passed: it's Linux
+  read /proc/version
 ```
-
-## Trying a check again
-
-A new server may still be settling when its checks begin. `with_tries` gives any check, ready-made or your own, a number of tries from 1 up. Without it, a check has one.
-
-```stet
-checks = [standard.throughput("mgmt:7", 1, 1).with_tries(3), link_speed().with_tries(2)]
-```
-
-When a device or a host gives a check an error and it has a try left, it waits 5 seconds and starts again from its beginning. Any other ending is final: a pass, a skip, the check's own finding, an undeclared target, a panic, running out of time or memory, or a cancel.
-
-The check still has one entry, with the outcome of its last try and the targets of them all. `entry.tries` is 1 unless another try began, and a count above 1 is printed after the timing:
-
-    throughput mgmt:7 (11s, 3 tries): passed: 8 Mbit/s
-      dialed mgmt:7
-
-A check is running from its first try until it ends, so its start time, timing and time limit cover the waits, and checks that clash with it go on waiting. If the time limit or a cancel comes during a wait, the check fails at once.
-
-- **A scan or a wipe isn't tried again once a read, a write or a sync of its drive has failed,** since a drive that fails now and then mustn't pass. It's tried again only if the drive's size couldn't be found, as in a scan of a drive that isn't there yet. A check of your own is tried again after any failed read, so give it one try if it looks for bad spots.
-- **A wipe doesn't wait for its drive to appear.** Each try asks about mounts, and nobody can tell whether a missing drive is mounted, so the wipe is skipped.
-- **A host is sent each request again,** even those that it answered in an earlier try.
-
-## Wiping a drive
-
-The wipe is the only check that writes. To opt in, import `lab/acceptance/destructive`, add `destructive.wipe("/dev/sdb")` to the checks, and list the drive in `Machine { name: "r12-07", wipe_list: ["/dev/sdb"] }`. It's skipped, with its reason, if the drive isn't on that list, is mounted when the check starts, or can't be shown not to be. Names such as sdb can change at boot, so prefer those in /dev/disk/by-id.
-
-**A drive that a program merely has open isn't mounted, and is still wiped.** A virtual machine or a database may use a raw drive that way, so stop those before you list their drives.
-
-To ban the wipe, put this in your program's `limits` block. A program that calls it then doesn't build.
-
-      nobody may use lab/acceptance/destructive.wipe
-
-## When a path moves to another drive
-
-A scan or a wipe keeps to the drive that it first found, in every try. If a link moves, or another drive takes the first one's place, the check fails or is skipped with `the path now leads to another drive`, and writes nothing there. A write that's under way goes on to its end, on the first drive.
-
-That's the provider's job, and one of your own has to do it too. The demo's remembers the drive from when it's first asked about a path's size or mounts, and compares it before and after each read, and each time that it opens the drive. Once a path has led to another drive, it refuses that path to every later check, so make a new `LocalHardware` after you change drives. It can't notice these:
-
-- **A swap before the check has found its drive.** The wipe list has paths, so the drive that's wiped is the one that the path leads to when the wipe starts.
-- **A drive that gets the first one's device number, on Linux before 5.15.** Later kernels tell them apart, by `diskseq` in /sys.
-- **A swap that Linux doesn't see as a new drive,** as behind a RAID controller, a device-mapper table or a hypervisor. A card or a cartridge that's changed during a round of writes is only noticed after that round.
-- **On a made-up server, an image that's rewritten in place,** or replaced by one with the same name and inode number.
-- **A link that moves away and back between two looks.** That does no harm, since all of the work is on the first drive.
-
-## Running checks side by side
-
-`run_at_once` is `run` with a number: how many checks may run at once. With 1, it's just `run`. This program wipes three drives together.
-
-```stet
-import sockets
-import lab/acceptance { DevicePath, Hardware, Machine, Topology }
-import lab/acceptance/destructive
-import ./local
-
-fn main() -> u8 {
-  drives: List<DevicePath> =
-    ["/dev/disk/by-id/ata-0", "/dev/disk/by-id/ata-1", "/dev/disk/by-id/ata-2"]
-  machine = Machine { name: "r12-07", wipe_list: drives }
-  checks = drives.map(drive => destructive.wipe(drive))
-  with Hardware, Topology = local.LocalHardware.new("/", []) {
-    // Signals are handled as in `run_and_print`, above.
-    sockets.ignore_signals([:term, :hup], () => {
-      (report, _) = sockets.until_signal([:int, :term, :hup], 2m, () => {
-        acceptance.run_at_once(machine, checks, 3)
-      })
-
-      Console.print("{report}")
-      _ = Stdout.flush()
-      if report.all_passed() { 0 } else { 1 }
-    })
-  }
-}
-```
-
-Two checks *clash* if they declare the same path or host, if they declare paths on the same drive, or if either must run alone. The memory and throughput checks must, and so must one of yours that's made with `runs_alone: true`. Whenever there's room, the earliest waiting check starts, of those that clash with no running check and no earlier waiting one. Its timing and time limit count from then. The report is still in the order that you gave.
-
-Before the first check, the port `Topology` is asked which drive each declared path is on. The demo's provider knows links, partitions, and a second path with the same size and worldwide id. A provider of your own needs one more method, `drive_of` in [hardware.stet](hardware.stet). Several checks call it at once, so none of its methods may block the core, or they won't overlap. A path that's missing or is no drive clashes only by its spelling. If the provider can't tell, or hasn't answered in 10 seconds, each check that declares the path runs alone. Two names for one drive still differ for the wipe list, and for what a check may touch.
-
-In a test, `FakeDevice { ..FakeDevice.drive(8), location: :drive("/dev/sda") }` is on the same drive as the fake at /dev/sda, though it has its own contents and mount. `location: :unknown` is one that the hardware can't place.
-
-These are the limits:
-
-- **Paths are matched to drives only once,** before the first check. A drive that's plugged in later, or a link that changes, doesn't change which checks clash, even when a check is tried again.
-- **A RAID array or a volume isn't matched to the drives under it,** so their checks may overlap. Nor is a character device such as /dev/sg0 or /dev/nvme0 matched to its drive. To keep such checks apart, declare the drive as well, or mark them to run alone.
-- **A step that computes for long slows every other check,** since all steps share one core, and another long step may have to wait until it's done. The others' timings and time limits go on counting meanwhile, so give such a check `runs_alone: true`.
-- **All scans together read about 2 GB/s at most,** since that core handles every byte. That was measured with the demo's provider, on 6 and on 16 loop devices in a virtual machine with 4 cores, where one scan alone read about 1 GB/s. Divide the drives' total size by that rate, or by what you measure, and set `time_limit` well above the result. Sixteen 20 TB drives need about 45 hours. A wipe reads its drive twice and also compares each byte on that core, so it takes more than twice as long.
-- **Each running check has its own buffers,** and a scan or a wipe fits in 64 MiB whatever its drive's size. The whole demo peaked at 14 MiB for a scan of 8 GiB or a wipe of 1 GiB, 43 MiB for 6 scans at once, and 81 MiB for 16. Running thousands at once can use up the process's memory, and lose the report.
-
-## The demo
-
-[demo/main.stet](demo/main.stet) checks the server that it runs on. `--help` lists its checks.
-
-    stet build demo/main.stet -o tmp/demo
-    tmp/demo --name r12-07 --root / --memory 256
-    tmp/demo --name r12-07 --root / --at-once 2 --scan /dev/sda --scan /dev/sdb
-    tmp/demo --name r12-07 --root / --tries 3 --link /sys/class/net/eth0/speed
 
 ## What's proved
 
@@ -230,31 +105,171 @@ The rest are about single parts. How those are put together is only tested.
 - The demo's provider says that a write is done only after drives.c has said that it wrote every byte and then synced. It asks for no write past the size that it was given.
 - The demo's provider never says that a read or a write succeeded if drives.c said that one of its reads, writes or syncs failed.
 
-The proofs leave these out:
-
-- **That there's a report at all,** after a signal, a hang or a crash, or that any check ever passes.
-- **Which drive a path leads to.** To the proofs, a drive is just its path. They take the provider's word for its size, its bytes and whether it's mounted. Even for the demo's provider, it's only tested that the right drive is asked about, read and written.
-- **That a check's requests are made just as its steps say.** Their order, what's sent to a host and the time measured for each are only tested. That includes a wipe's order: ones and then zeros, each read back after it's written.
-
-## What's checked at run time
-
-- That a `DevicePath` is absolute, has no detours and is under 4,096 bytes, and that a `ManagementHost` isn't empty.
-- That the provider doesn't answer a read with more bytes than were asked for.
-
 ## What's only tested
 
-- That sound hardware passes, that an allowed wipe does run, and that a check's own finding reaches its entry.
-- Which errors do lead to another try, the 5 seconds between tries, and that the time limit or a cancel ends that wait. The tries of a generated check are compared with a plain model's.
-- Each entry's timing, the order of its targets, and the report's wording and escapes, including that no other control character is printed.
-- That `run_at_once` as a whole keeps clashing checks in order and keeps to its number, that the earliest check goes first, and that checks which don't clash overlap. Its starts are compared with a plain model's on generated checks. The 10 seconds are tested too.
-- That a scan or a wipe keeps to its drive, with the demo's provider. A link is moved, a node is replaced and a drive is swapped at each of their calls on the drive, and between tries.
-- Finding which drive a path is on, on made-up /dev and /sys trees, and as root on loop devices.
-- That a scan or a wipe fits in 64 MiB, as root on loop devices of up to 8 GiB. Their speed was only measured by hand.
-- That the demo's other checks go on while a drive is slow to open, read, write, sync or close.
-- That a run still returns when a check panics, hangs, runs out of memory or is canceled, that it says which, and that nothing else cuts a check short.
-- That the demo and the first example above print their report after Ctrl-C, the terminate signal or a hangup, and that the demo goes on under `nohup`. That includes a signal during a memory check, and during each kind of step that never stops computing.
-- That the memory check fails on a stuck bit or a dead address line. The tests plant those, since to a proof memory always reads back right.
-- Finding out whether a drive is mounted. `linux.Kernel` counts partitions, swap, RAID, volume groups, loop devices, other drives' journals and a second path to the same drive, and answers "unknown" while there's any ZFS pool. That's tested on made-up /sys and /proc trees. It misses some mounts, such as FAT in another container, so a provider mustn't rely on it alone. By itself it only knows a loop device's drive by the name of its file. The demo's also asks each loop device what it's on, which is tested as root, and opens the drive exclusively, which Linux refuses for any mount. Neither sees a program that merely has the raw drive open, or a second path to a drive that has no worldwide id. Through a second path, only the uses that `linux.Kernel` counts are seen. A loop device that can't be opened is judged by what's now at its file's path, which may be wrong if it was set up in another container.
-- The rest of the demo's provider, including drives.c, which drive it opens, and that a cancel stops a write. It's tested on a fake disk, image files and loopback sockets, and as root on loop devices. [faults.c](test/faults.c) gives it a bad sector, and fails each open, read, write and sync of a scan and a wipe in turn. It hasn't read or written a physical drive.
+The proofs don't show that a run returns, or that any check ever passes. To them, a drive is just its path, and they take the provider's word for its size, its bytes and whether it's mounted. Tests cover the following, on fake hardware, made-up servers, loopback sockets and, as root, loop devices. No physical drive has been read or written.
 
-No report is returned if the whole process dies, as it does by SIGKILL or a second Ctrl-C, or if the provider is stuck in a system call that never returns, or is still computing when a signal's grace runs out. So for a memory test near the machine's size, set STET_MEMORY, which fails the check before Linux kills the process.
+- There's a report at all when a check panics, hangs, runs out of memory or is stopped by a signal, and it says which. The [limits](#limits) have the exceptions.
+- Sound hardware passes, an allowed wipe does run, and a check's own finding reaches its entry.
+- A check's requests are made, ordered and timed as its steps say. For a wipe, that's ones and then zeros, each read back after it's written.
+- The right errors lead to another try, after a wait that the time limit or a cancel can end.
+- `run_at_once` as a whole keeps to its number, keeps clashing checks in order and overlaps the others, even while a drive is slow.
+- The report has the right timings, wording, escapes and order of targets.
+- The memory check fails on a stuck bit or a dead address line.
+- The demo's provider finds which drive a path is on and whether that's mounted. It reads and writes the right drive, and keeps to it if the path moves.
+- drives.c reports each open, read, write or sync that fails, and a cancel stops a write.
+- A scan or a wipe fits in 64 MiB, on loop devices of up to 8 GiB. Their speed was only measured by hand.
+
+Three things are checked as the program runs. A `DevicePath` has to be absolute, with no detours and under 4,096 bytes. A `ManagementHost` can't be empty. A provider can't answer a read with more bytes than were asked for.
+
+## The details
+
+### The checks and the report
+
+| Ready-made check | It passes if | Time limit |
+|-|-|-|
+| `standard.memory(mebibytes)` | That much of this process's memory reads back two patterns | 4 h |
+| `standard.surface_scan(drive)` | Every byte can be read | 72 h |
+| `standard.throughput(host, mebibytes, min_megabits_per_second)` | The upload is that fast, and the host replies with its size in bytes, as `wc -c` would | 10 min |
+| `standard.firmware(version_file, accepted)` | The file holds one of those versions | 10 min |
+| `destructive.wipe(drive)` | The drive reads back all ones, and then all zeros | 14 days |
+
+To change a time limit, pass `time_limit`. For a check of your own, it starts at 10 minutes.
+
+Each of `report.entries` has a `name`, an `outcome` (`:passed`, `:failed` or `:skipped`, with its finding or reason), when it `started`, how long it `took`, the targets that it `used`, and its count of `tries`.
+
+Those values are raw, but whatever a report, an entry or an outcome prints is escaped, so that no text can pose as another line. A line feed is printed as `\n`, a carriage return as `\r` and a tab as `\t`. Any other character in U+0000 to U+001F or U+007F to U+009F, and U+2028 and U+2029, is printed like `\u{1b}`. Everything else, including a backslash, is printed as it is.
+
+### Writing a check
+
+A check is a chain of steps. `Step.passed`, `Step.failed` and `Step.skipped` end it. `Step.read_text`, `Step.read`, `Step.size`, `Step.exchange` and `Step.compute` each ask for one thing, and name the function that turns the answer into the next step. To carry values along, store them with the function, as in `judge(_, expected)`. For thousands of steps, have each one make the next, since a chain that's built ahead of time is copied at every step.
+
+Those functions can't use any port, so a step that opens a file or a socket by itself doesn't compile. A step that asks for a path that isn't in the check's `reads`, or a host that isn't in its `dials`, is refused, and the check fails.
+
+To test a check, use the package's fake hardware. [acceptance.fakes](acceptance.fakes) has drives that are mounted, slow or bad, and hosts that record what they're sent.
+
+```stet
+import lab/acceptance { FakeDevice }
+
+test "another kernel fails" with acceptance {
+  Hardware.devices[version_file] = FakeDevice.file("Plan 9\n")
+  report = acceptance.run(Machine { name: "fake" }, [kernel()])
+  expect report.entries[0].outcome == :failed(:rejected("Plan 9"))
+}
+```
+
+### Wiping a drive
+
+The wipe is the only check that writes. To opt in, import `lab/acceptance/destructive`, add `destructive.wipe("/dev/sdb")` to the checks, and list the drive in `Machine { name: "r12-07", wipe_list: ["/dev/sdb"] }`. Names such as sdb can change at boot, so prefer those in /dev/disk/by-id.
+
+A drive also counts as mounted if it, a partition of it or a second path to it is in use. That covers mounts, swap, RAID arrays, volume groups, loop devices and other drives' journals. While there's any ZFS pool, nobody can tell, so every wipe is skipped.
+
+Your program's limits don't apply to drives.c. To rule out writes, put this in its `limits` block. A program that calls the wipe then doesn't build.
+
+      nobody may use lab/acceptance/destructive.wipe
+
+### Trying a check again
+
+A new server may still be settling when its checks begin. A check has one try, unless you give it more, as in `kernel().with_tries(3)`. When a device or a host gives it an error and it has a try left, it waits 5 seconds and starts again from its beginning, so a host is sent each request again. Any other ending is final, including a provider's own `:timed_out`. A scan or a wipe is tried again only if its drive's size couldn't be found, since a drive that fails now and then mustn't pass.
+
+The check still has one entry, with the outcome of its last try and the targets of them all. A count above 1 is printed after the timing, as in `(11s, 3 tries)`. Its timing and time limit cover the waits, and it keeps its turn during them. If the time limit or a cancel comes during a wait, the check fails at once.
+
+### Running checks side by side
+
+`run_at_once` is `run` with a number: how many checks may run at once. With 1, it's just `run`. This program wipes three drives together.
+
+```stet
+import sockets
+import lab/acceptance { DevicePath, Hardware, Machine, Topology }
+import lab/acceptance/destructive
+import ./local
+
+fn main() -> u8 {
+  drives: List<DevicePath> =
+    ["/dev/disk/by-id/ata-0", "/dev/disk/by-id/ata-1", "/dev/disk/by-id/ata-2"]
+  machine = Machine { name: "r12-07", wipe_list: drives }
+  checks = drives.map(drive => destructive.wipe(drive))
+  with Hardware, Topology = local.LocalHardware.new("/", []) {
+    // Signals are handled as in `run_and_print`, above.
+    sockets.ignore_signals([:term, :hup], () => {
+      (report, _) = sockets.until_signal([:int, :term, :hup], 2m, () => {
+        acceptance.run_at_once(machine, checks, 3)
+      })
+
+      Console.print("{report}")
+      _ = Stdout.flush()
+      if report.all_passed() { 0 } else { 1 }
+    })
+  }
+}
+```
+
+Two checks *clash* if they declare the same path or host, if they declare paths on the same drive, or if either must run alone. The memory and throughput checks must, and so must one of yours that's made with `runs_alone: true`. Whenever there's room, the earliest waiting check starts, of those that clash with no running check and no earlier waiting one. Its timing and time limit count from then. The report is still in the order that you gave.
+
+Before the first check, the port `Topology` is asked which drive each declared path is on. The demo's provider knows links, partitions, and a second path with the same size and worldwide id. A path that's missing or is no drive clashes only by its spelling. If the provider can't tell, or hasn't answered in 10 seconds, each check that declares the path runs alone. In a test, a `FakeDevice`'s `location` gives that answer.
+
+### Signals and long runs
+
+A package can't catch signals, so copy `run_and_print` into your program. Without it, a signal ends the program with no report, even in the middle of a wipe. With it, Ctrl-C, the terminate signal or a hangup cancels the run, even if a step never stops computing. Each check that was running has failed, those that hadn't started are skipped, and the report has all of them.
+
+A dropped login sends a hangup, so start a long run under `nohup`, which lets it go on. Send the report to a file, since a terminal that has hung up can't show it.
+
+### The provider
+
+Give your management hosts to `LocalHardware.new`, and list them after `may connect to`. The provider reads and writes drives through drives.c, since Stet can't write to a block device or read one past Linux's cache. So ship the folder NAME.foreign along with your program. Copy the provider again whenever you update the package, since it's what keeps a wipe to its drive.
+
+It pins a path to the drive that's there when it's first asked about that path's size or mounts. If a link then moves, or another drive takes the first one's place, the check fails or is skipped with `the path now leads to another drive`, and writes nothing there. A write that's under way goes on to its end, on the first drive. The path is refused to every later check too, so make a new `LocalHardware` after you change drives.
+
+To write your own provider, see [hardware.stet](hardware.stet). It has to pin paths too. None of its methods may block the core or compute for long, or checks won't overlap and a signal won't stop it. It can ask `linux.Kernel` about mounts, which is all that the package needs `files.read` for. But that misses some, such as FAT in another container, and by itself knows a loop device's drive only by name. So also open the drive exclusively and ask each loop device what it's on, as the demo's does.
+
+### The demo
+
+[demo/main.stet](demo/main.stet) checks the server that it runs on. `--help` lists its checks.
+
+    stet build demo/main.stet -o tmp/demo
+    tmp/demo --name r12-07 --root / --memory 256
+    tmp/demo --name r12-07 --root / --at-once 2 --scan /dev/sda --scan /dev/sdb
+    tmp/demo --name r12-07 --root / --tries 3 --link /sys/class/net/eth0/speed
+
+## Limits
+
+Those that mention Linux's devices or files are limits of the demo's provider.
+
+### These can lose data
+
+- **A drive that a program merely has open is still wiped.** A virtual machine or a database may use a raw drive that way, so stop those before you list their drives.
+- **A listed loop device is wiped while the drive under it is in use,** even if that drive isn't listed.
+- **A drive that's in use through a second path can be wiped.** That happens if it has no worldwide id, or if `linux.Kernel` misses that use.
+- **A drive under a loop device can be missed** if that can't be opened. It's then judged by what's now at its file's path, which may be wrong if it was set up in another container.
+- **The wipe list has paths, and not drives.** The drive that's wiped is the one that the path leads to when it's first pinned.
+- **A write that's held up can land after its wipe has run out of time,** even after a later check of that drive, or after the report. A second wipe meanwhile is skipped, and blames a mount.
+
+### These can pass bad or unwiped hardware
+
+- **A plain file below /dev stands in for the drive that it's named after,** so its wipe passes and the drive keeps its data. A stray `dd of=/dev/sdb` while the drive is absent leaves such a file.
+- **Some swaps of one drive for another go unnoticed,** so a scan or a wipe carries on with the second drive. Linux doesn't see those behind a RAID controller, a device-mapper table or a hypervisor, and before 5.15 it can't tell two drives with one device number apart. A changed card or cartridge is noticed only after a round of writes. On a made-up server, images with the same name and inode number look alike.
+- **A check of your own can pass on another try after a drive's I/O error,** and the report doesn't show the error. So give it one try if it looks for bad spots.
+
+### These can lose the report
+
+- **A panic in a shared provider's `edit self` method ends the program.** In a provider without state, it fails just that check.
+- **There's no report if the process dies,** as it does by SIGKILL or a second Ctrl-C, or if the provider is stuck in a system call or is still computing when a signal's grace runs out.
+- **Linux may kill a process that uses up its memory.** For a memory check near the machine's size, set STET_MEMORY, which fails the check first. Each running scan or wipe also takes up to 64 MiB, and a host's reply has no limit on its size.
+- **After a signal, the report waits for a memory check's memory to be freed.** That can take 1 s for each 16 GiB, so raise the 2 minutes' grace for more than a terabyte.
+
+### These can fail or skip sound hardware, or give the wrong reason
+
+- **A provider's own `:timed_out` or `:canceled` is reported as the check's time limit,** and isn't tried again. So have yours answer `:failed` when it gives up on a target.
+- **A malformed answer after the time limit or a cancel is blamed on the device or the host,** unless the check would have been tried again.
+- **An NFS export that's named after an idle drive stops its wipe,** as nas:/backups/sdb does for sdb.
+- **Some glitches get no second try.** They include a link whose speed is still -1, a drive whose size is still 0, a wipe's drive that's missing or can't be opened to write, and a host that closes with no reply. A step can't ask for another try.
+- **The throughput check also times the wait for the host to close,** so a host that lingers looks slow.
+- **A step that computes for long slows every other check,** since all steps share one core. The others' time limits go on counting, so give such a check `runs_alone: true`.
+- **All scans together read about 2 GB/s at most,** and one alone about 1 GB/s, as measured on loop devices with 4 cores. Sixteen 20 TB drives need about 45 hours, and wipes take more than twice as long, so set `time_limit` well above that.
+- **A file in /proc/sys can't be read by asking for 4 MiB or more,** however short it is.
+
+### Other limits
+
+- **Paths are matched to drives only once,** before the first check. So two checks of a drive that appears later, or whose link changes, may overlap.
+- **A RAID array, a volume or a character device such as /dev/sg0 isn't matched to its drives,** so their checks may overlap. To keep them apart, declare the drive as well, or mark them to run alone.
+- **A fake's `delay` is rounded down to a millisecond,** and one of more than a day is reported as the check's time limit.

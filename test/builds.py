@@ -1,6 +1,7 @@
 """Builds the programs that the scripts run. All that it makes is removed when the script ends."""
 
 import atexit
+import os
 import re
 import shutil
 import subprocess
@@ -60,34 +61,15 @@ def build_example_for_faults(main, root):
     return build_for_faults(main)
 
 
-def new_importer(entries):
-    """Makes a project that has added the package, with these lines below that in package.stet."""
+def new_importer():
+    """Makes a lab's own project, with its copy of the provider, by README.md's commands."""
     app = new_folder()
-    (app / "package.stet").write_text((PACKAGE / "package.stet").read_text().splitlines(True)[0])
-    subprocess.run(["stet", "add", PACKAGE, "lab/acceptance"], cwd=app, check=True)
-    with open(app / "package.stet", "a") as file:
-        file.write(entries)
+    subprocess.run(["sh", "-ec", readme_block("Running checks", "sh")], cwd=app, check=True,
+                   env={**os.environ, "PACKAGE": str(PACKAGE)})
     return app
 
 
-PROVIDER_ENTRIES = """  may use Clock, files.read, tasks
-
-foreign drives trusted
-
-limits main.stet
-  may read /dev, /sys, /proc
-  may connect to mgmt.lab.example:5201
-"""
-
-
-def build_with_copied_provider(main):
-    """Builds a lab's own program, in a project that's set up as README.md says."""
-    app = new_importer(PROVIDER_ENTRIES)
-    provider = (PACKAGE / "demo/local.stet").read_text()
-    provider = replace(provider, "import acceptance", "import lab/acceptance")
-    (app / "local.stet").write_text(replace(provider, "../linux", "lab/acceptance/linux"))
-    shutil.copytree(PACKAGE / "demo/local", app / "local")
-    for name in ["drives.stet", "drives.c"]:
-        shutil.copy(PACKAGE / "demo" / name, app)
+def build_importer(main):
+    app = new_importer()
     (app / "main.stet").write_text(main)
     return build(app, "main.stet")

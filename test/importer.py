@@ -3,6 +3,7 @@
 
 import os
 import re
+import shutil
 import subprocess
 
 from builds import new_importer, replace
@@ -152,7 +153,17 @@ def a_step_cannot_go_round_the_runner(app):
         expect_refused(done, "A stored function can't use ports")
 
 
-app = new_importer("  may use Clock, tasks\n")
+def without_the_demos_provider(app):
+    """These programs have their own, so they allow no C, and don't let the package read files."""
+    entries = (app / "package.stet").read_text().split("\nforeign drives")[0]
+    (app / "package.stet").write_text(replace(entries, "files.read, ", ""))
+    shutil.rmtree(app / "local")
+    for name in ["local.stet", "drives.stet", "drives.c"]:
+        (app / name).unlink()
+    return app
+
+
+app = without_the_demos_provider(new_importer())
 runaway_checks_are_reported(app)
 a_runaway_check_ends_no_other(app)
 the_wipe_can_be_banned(app)

@@ -19,7 +19,7 @@ import tempfile
 import time
 from pathlib import Path
 
-from builds import build_demo, build_with_copied_provider, new_folder
+from builds import build_demo, build_importer, new_folder
 from lab import (DRIVE_BYTES, OLD_DATA, ZEROS, demo_command, expect, fault, scan_entry, start,
                  start_paused, wipe_entry, wipes)
 
@@ -343,7 +343,7 @@ def each_scan_or_wipe_fits_in_64_mib_whatever_its_size():
         assert 0 < max(peaks) <= 64 and peaks[1] <= peaks[0] + 12, (verb, count, peaks)
 
 
-program, folder = build_with_copied_provider(PROGRAM), new_folder()
+program, folder = build_importer(PROGRAM), new_folder()
 a_character_device_can_be_read()
 for no_drive in ["/dev/zero", "/dev/no-such-drive", "/proc/version"]:
     expect_answer("place", no_drive, "no drive")

@@ -184,7 +184,9 @@ def any_step_that_never_ends_can_be_stopped():
 
 
 def the_example_can_be_stopped():
-    main = replace(readme_block("Running checks"), "memory(1024)", "memory(1)")
+    """It's given a scan, so that there's a call to pause."""
+    main = replace(readme_block("Running checks"), "memory(64)",
+                   'memory(1), standard.surface_scan("/dev/sda")')
     example = build_example_for_faults(main, server.root)
     environment = server.fault("/dev/sda", call="read", number=1)
     every_way_to_stop_gives_the_same_report([example], environment, "1 passed, 1 failed, 1 skipped")
